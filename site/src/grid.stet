@@ -1,0 +1,152 @@
+// Families of evenly spaced lines, and where they cross. It's all in whole numbers, so there's
+// never any doubt about which side of a line a crossing is on.
+import ./point { Point, toward }
+
+// The distance from one line of a family to the next.
+pub const gap = 10_000
+
+// The length of an arrow that stands for a direction.
+pub const unit = 1_000_000_000
+
+pub table Directions | count: Int {
+  five               | 5
+  seven              | 7
+  nine               | 9
+}
+
+pub data Arrow { x: Int, y: Int }
+
+// How far `b` is turned from `a`. It's positive for clockwise, and zero if they're parallel.
+pub fn turn(a: Arrow, b: Arrow) -> i128 { i128(a.x) * b.y - i128(a.y) * b.x }
+
+const normals_of_five = spread(5)
+const normals_of_seven = spread(7)
+const normals_of_nine = spread(9)
+
+fn spread(count: Int) -> List<Arrow> {
+  List.filled_by(count, index => {
+    tip = toward(F64(index) / F64(count)) * F64(unit)
+    Arrow { x: tip.x.round().to_int_clamped(), y: tip.y.round().to_int_clamped() }
+  })
+}
+
+// A family's lines run square to its normal, and slide along it.
+pub data Family { normal: Arrow, offset: Int }
+
+// Line 0 of a family is at its offset from the hub, line 1 is a gap further on, and so on.
+pub data Line { family: Size, number: Int }
+
+pub data Crossing { first: Line, second: Line }
+
+// An exact point, which is (x / scale, y / scale).
+pub data Spot { x: i128, y: i128, scale: i128 }
+
+pub type Grid {
+  pub readonly families: List<Family>,
+  // How many gaps from the hub a crossing may be, and still count.
+  pub readonly reach: F64,
+}
+  // No two families are parallel, so each line crosses every line of every other family.
+  claim every i, a in @families {
+    every j, b in @families { i == j or turn(a.normal, b.normal) != 0 }
+  }
+
+pub fn Grid.new(directions: Directions, offsets: [Int], reach: F64) -> Grid {
+  require offsets.size == directions.count
+  claim result.families.map(family => family.offset) == offsets
+
+  normals = match directions {
+    :five => normals_of_five
+    :seven => normals_of_seven
+    :nine => normals_of_nine
+  }
+
+  families = List.filled_by(offsets.size, i => Family { normal: normals[i], offset: offsets[i] })
+  Grid { families, reach }
+}
+
+// How far a line is from the hub, along its family's normal.
+pub fn Grid.place(self, line: Line) -> Int { line.number * gap + @families[line.family].offset }
+
+// The lines are numbered from -span to span, which takes in all that come within reach.
+pub fn Grid.span(self) -> Int { @reach.to_int_clamped(0, 1000) + 2 }
+
+pub fn Grid.has_line(self, line: Line) -> Bool {
+  line.family < @families.size and -@span() <= line.number <= @span()
+}
+
+pub spec fn once_if(condition: Bool) -> Int {
+  if condition { 1 } else { 0 }
+}
+
+pub fn Grid.lines(self) -> List<Line> {
+  claim every line: Line { result.count(it => it == line) == once_if(@has_line(line)) }
+
+  var lines = List<Line>()
+  for family in 0..@families.size {
+    invariant every line: Line {
+      lines.count(it => it == line) == once_if(@has_line(line) and line.family < family)
+    }
+
+    for number in -@span()..=@span() {
+      invariant every line: Line {
+        lines.count(it => it == line)
+          == once_if(@has_line(line) and (line.family, line.number) < (family, number))
+      }
+
+      lines.push(Line { family, number })
+    }
+  }
+
+  lines
+}
+
+pub fn Grid.spot(self, crossing: Crossing) -> Spot {
+  (a, b) = (@families[crossing.first.family].normal, @families[crossing.second.family].normal)
+  (along_a, along_b) = (i128(@place(crossing.first)), i128(@place(crossing.second)))
+  Spot { x: along_a * b.y - along_b * a.y, y: along_b * a.x - along_a * b.x, scale: turn(a, b) }
+}
+
+// Where a spot is drawn, in gaps from the hub.
+pub fn Spot.point(self) -> Point {
+  Point { x: F64(@x), y: F64(@y) } * (F64(unit) / F64(gap) / F64(@scale))
+}
+
+// Two lines make one crossing and not two, since the second has to be clockwise from the first.
+pub fn Grid.has_crossing(self, crossing: Crossing) -> Bool {
+  @has_line(crossing.first)
+    and @has_line(crossing.second)
+    and turn(@families[crossing.first.family].normal, @families[crossing.second.family].normal) > 0
+    and @spot(crossing).point().length() <= @reach
+}
+
+pub fn Grid.crossings(self) -> List<Crossing> {
+  claim every crossing: Crossing {
+    result.count(it => it == crossing) == once_if(@has_crossing(crossing))
+  }
+
+  lines = @lines()
+  var crossings = List<Crossing>()
+  for i, first in lines {
+    invariant every crossing: Crossing {
+      crossings.count(it => it == crossing)
+        == if @has_crossing(crossing) { lines[..i].count(it => it == crossing.first) } else { 0 }
+    }
+
+    spec before = crossings
+    for j, second in lines {
+      invariant every crossing: Crossing {
+        crossings.count(it => it == crossing) - before.count(it => it == crossing)
+          == if @has_crossing(crossing) and crossing.first == first {
+            lines[..j].count(it => it == crossing.second)
+          } else {
+            0
+          }
+      }
+
+      if @has_crossing(Crossing { first, second }) { crossings.push(Crossing { first, second }) }
+    }
+  }
+
+  crossings
+}

@@ -1,0 +1,29 @@
+test "line 0 of the first family is level, at its offset above the hub" {
+  grid = Grid(:five, [2500, 0, 0, 0, 0], 3.0)
+  for crossing in grid.crossings() {
+    if crossing.first == Line { family: 0, number: 0 } {
+      expect grid.spot(crossing).point().y.is_near(-0.25, 1e-8)
+    }
+  }
+}
+
+test "a crossing is on both of its lines" {
+  directions = each(Directions.five, Directions.seven, Directions.nine)
+  grid = Grid(directions, List.filled_by(directions.count, i => 700 * i + 300), 3.0)
+  for crossing in grid.crossings() {
+    at = grid.spot(crossing).point()
+    for line in [crossing.first, crossing.second] {
+      normal = toward(F64(line.family) / F64(directions.count))
+      wanted = F64(line.number) + 0.07 * F64(line.family) + 0.03
+      expect (at.x * normal.x + at.y * normal.y).is_near(wanted, 1e-7)
+    }
+  }
+}
+
+test "five lines round the hub cross at a pentagon's corners, and then at a pentagram's points" {
+  // The corners are 0.1 / cos 36° = 0.124 from the hub, and the points 0.1 / cos 72° = 0.324.
+  offsets = List.filled(5, 1000)
+  expect Grid(:five, offsets, 0.12).crossings().size == 0
+  expect Grid(:five, offsets, 0.13).crossings().size == 5
+  expect Grid(:five, offsets, 0.33).crossings().size == 10
+}
