@@ -112,6 +112,18 @@ pub fn Spot.point(self) -> Point {
   Point { x: F64(@x), y: F64(@y) } * (F64(unit) / F64(gap) / F64(@scale))
 }
 
+// How far a spot is from the hub along this family's normal, times the spot's scale.
+pub fn Family.height(self, spot: Spot) -> i128 { spot.x * @normal.x + spot.y * @normal.y }
+
+// The number of the first line that's at the spot or beyond it.
+pub fn Family.line_ahead(self, spot: Spot) -> Int {
+  require spot.scale > 0
+  claim ((result - 1) * gap + @offset) * spot.scale < @height(spot)
+  claim @height(spot) <= (result * gap + @offset) * spot.scale
+
+  -Int((spot.scale * @offset - @height(spot)).floor_div(spot.scale * gap))
+}
+
 // Two lines make one crossing and not two, since the second has to be clockwise from the first.
 pub fn Grid.has_crossing(self, crossing: Crossing) -> Bool {
   @has_line(crossing.first)
@@ -121,6 +133,7 @@ pub fn Grid.has_crossing(self, crossing: Crossing) -> Bool {
 }
 
 pub fn Grid.crossings(self) -> List<Crossing> {
+  claim every crossing: Crossing { result.has(crossing) == @has_crossing(crossing) }
   claim every crossing: Crossing {
     result.count(it => it == crossing) == once_if(@has_crossing(crossing))
   }

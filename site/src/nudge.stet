@@ -1,0 +1,114 @@
+// Where three lines meet there's no one way to lay the diamonds, so those lines are nudged apart.
+import ./grid { Crossing, Directions, Family, Grid, Spot, gap }
+
+// A line meets a crossing if it passes within a thousandth of an offset's smallest step. That's
+// more than rounding the normals can move it, so no true meeting is missed.
+const closeness = 1000
+
+// The most that an offset is ever moved, which is half a percent of a gap.
+pub const max_nudge = 50
+
+// What the rule means: a line, of any number, passes through the spot.
+pub spec fn passes_through(family: Family, number: Int, spot: Spot) -> Bool {
+  opaque
+
+  miss = (number * gap + family.offset) * spot.scale - family.height(spot)
+  -spot.scale <= miss * closeness <= spot.scale
+}
+
+pub spec fn is_lone(grid: Grid, crossing: Crossing) -> Bool {
+  every index, family in grid.families {
+    index == crossing.first.family
+      or index == crossing.second.family
+      or every number: Int { not passes_through(family, number, grid.spot(crossing)) }
+  }
+}
+
+// No third line passes through any crossing.
+pub spec fn is_clear(grid: Grid) -> Bool {
+  every crossing: Crossing {
+    if grid.has_crossing(crossing) { is_lone(grid, crossing) }
+  }
+}
+
+fn has_line_through(family: Family, spot: Spot) -> Bool {
+  require spot.scale > 0
+  claim result == any number: Int { passes_through(family, number, spot) }
+
+  ahead = family.line_ahead(spot)
+  to_next = (ahead * gap + family.offset) * spot.scale - family.height(spot)
+  to_last = gap * spot.scale - to_next
+  prove passes_through(family, ahead, spot) == (to_next * closeness <= spot.scale)
+  prove passes_through(family, ahead - 1, spot) == (to_last * closeness <= spot.scale)
+  min(to_next, to_last) * closeness <= spot.scale
+}
+
+fn is_meeting(grid: Grid, crossing: Crossing) -> Bool {
+  proved require grid.has_crossing(crossing)
+  claim result == not is_lone(grid, crossing)
+
+  spot = grid.spot(crossing)
+  for index, family in grid.families {
+    is_third = index != crossing.first.family and index != crossing.second.family
+    if is_third and has_line_through(family, spot) { return true }
+  }
+
+  false
+}
+
+// The crossings that a third line passes through. Each pair of the lines that meet is listed.
+fn meetings_in(grid: Grid) -> List<Crossing> {
+  claim result.is_empty() == is_clear(grid)
+
+  crossings = grid.crossings()
+  var meetings = List<Crossing>()
+  for i, crossing in crossings {
+    invariant meetings.is_empty() == every k in 0..i { is_lone(grid, crossings[k]) }
+
+    if is_meeting(grid, crossing) { meetings.push(crossing) }
+  }
+
+  meetings
+}
+
+pub type Settled {
+  pub readonly grid: Grid,
+  // What was added to each family's offset.
+  pub readonly nudges: List<Int>,
+  // Where lines met before they were nudged.
+  pub readonly meetings: List<Crossing>,
+}
+  claim is_clear(@grid)
+
+// Adds one step to the offset of each family that's in a meeting, until there are none. The same
+// step on all three lines always parts them, and it keeps a symmetric pattern symmetric.
+pub fn settle(directions: Directions, offsets: [Int], reach: F64) -> Settled {
+  require offsets.size == directions.count
+  claim result.nudges.size == offsets.size and result.grid.families.size == offsets.size
+  claim every i, family in result.grid.families { family.offset == offsets[i] + result.nudges[i] }
+  claim every nudge in result.nudges { 0 <= nudge <= max_nudge }
+
+  // There's a nudge to tell of if lines met, and otherwise nothing is touched.
+  claim result.nudges.all(nudge => nudge == 0) == is_clear(Grid(directions, offsets, reach))
+
+  var grid = Grid(directions, offsets, reach)
+  var nudges = List.filled(offsets.size, 0)
+  meetings = meetings_in(grid)
+  if meetings.is_empty() { return Settled { grid, nudges, meetings } }
+
+  var left = meetings
+  for round in 0..max_nudge {
+    invariant nudges.size == offsets.size and every nudge in nudges { 0 <= nudge <= round }
+
+    nudges = List.filled_by(offsets.size, i => nudges[i] + if is_in(left, i) { 1 } else { 0 })
+    grid = Grid(directions, List.filled_by(offsets.size, i => offsets[i] + nudges[i]), reach)
+    left = meetings_in(grid)
+    if left.is_empty() { return Settled { grid, nudges, meetings } }
+  }
+
+  panic("no nudge parted the lines")
+}
+
+fn is_in(meetings: [Crossing], family: Int) -> Bool {
+  meetings.any(crossing => crossing.first.family == family or crossing.second.family == family)
+}
