@@ -16,6 +16,10 @@ pub table Directions | count: Int {
 
 pub data Arrow { x: Int, y: Int }
 
+pub fn Arrow.moved(self, along: Arrow, times: Int) -> Arrow {
+  Arrow { x: @x + times * along.x, y: @y + times * along.y }
+}
+
 // How far `b` is turned from `a`. It's positive for clockwise, and zero if they're parallel.
 pub fn turn(a: Arrow, b: Arrow) -> i128 { i128(a.x) * b.y - i128(a.y) * b.x }
 
