@@ -1,16 +1,17 @@
 // Turns each crossing into a diamond, by de Bruijn's method. Each open space between the lines
 // becomes a corner, so the four spaces round a crossing give a diamond, and neighbors share sides.
-import ./grid { Arrow, Crossing, Family, Grid, Spot, gap, once_if }
-import ./nudge { Settled }
+import ./grid { Arrow, Crossing, Family, Grid, Spot, exact_line_ahead, gap, is_at, once_if }
+import ./nudge { Settled, is_lone }
+import ./overlap { are_apart, diamonds_never_overlap }
 
 // The corners go round clockwise. Each side is `gap` times one of the two lines' normals.
-pub data Diamond { crossing: Crossing, corners: [Arrow; 4] }
+pub data Diamond { crossing: Crossing, spot: Spot, corners: [Arrow; 4] }
 
 // The place of a family's first line that's at the spot or beyond it.
-pub fn place_ahead(family: Family, spot: Spot) -> Int {
+pub spec fn place_ahead(family: Family, spot: Spot) -> Int {
   require spot.scale > 0
 
-  family.line_ahead(spot) * gap + family.offset
+  exact_line_ahead(family, spot) * gap + family.offset
 }
 
 // A space's corner is reached by going along each normal, as far as that family's next line.
@@ -21,20 +22,44 @@ fn corner_at(families: [Family], spot: Spot) -> Arrow {
 
   var corner = Arrow { x: 0, y: 0 }
   for family in families {
-    corner = corner.moved(family.normal, place_ahead(family, spot))
+    corner = corner.moved(family.normal, family.line_ahead(spot) * gap + family.offset)
   }
 
   corner
 }
 
-pub fn diamond_at(grid: Grid, crossing: Crossing) -> Diamond {
-  proved require grid.has_crossing(crossing)
+// What the proof in overlap.stet needs to know about a diamond.
+pub spec fn is_well_laid(families: [Family], diamond: Diamond) -> Bool {
+  if not is_at(families, diamond.crossing, diamond.spot) { return false }
+  first = families[diamond.crossing.first.family].normal
+  second = families[diamond.crossing.second.family].normal
+  corners = diamond.corners
+  is_lone(families, diamond.crossing, diamond.spot)
+    and corners[0].x == families.sum(it => place_ahead(it, diamond.spot) * it.normal.x)
+    and corners[0].y == families.sum(it => place_ahead(it, diamond.spot) * it.normal.y)
+    and is_side(corners[0], corners[1], first)
+    and is_side(corners[3], corners[2], first)
+    and is_side(corners[0], corners[3], second)
+}
 
-  first = grid.families[crossing.first.family].normal
-  second = grid.families[crossing.second.family].normal
-  start = corner_at(grid.families, grid.spot(crossing))
+spec fn is_side(from: Arrow, to: Arrow, normal: Arrow) -> Bool {
+  to.x == from.x + gap * normal.x and to.y == from.y + gap * normal.y
+}
+
+fn diamond_at(settled: Settled, crossing: Crossing) -> Diamond {
+  proved require settled.grid.has_crossing(crossing)
+  claim result.crossing == crossing and is_well_laid(settled.grid.families, result)
+
+  (families, spot) = (settled.grid.families, settled.grid.spot(crossing))
+  (first, second) =
+    (families[crossing.first.family].normal, families[crossing.second.family].normal)
+  start = corner_at(families, spot)
   next = start.moved(first, gap)
-  Diamond { crossing, corners: [start, next, next.moved(second, gap), start.moved(second, gap)] }
+  Diamond {
+    crossing,
+    spot,
+    corners: [start, next, next.moved(second, gap), start.moved(second, gap)],
+  }
 }
 
 pub fn lay_diamonds(settled: Settled) -> List<Diamond> {
@@ -43,5 +68,16 @@ pub fn lay_diamonds(settled: Settled) -> List<Diamond> {
     result.count(it => it.crossing == crossing) == once_if(settled.grid.has_crossing(crossing))
   }
 
-  settled.grid.crossings().map(crossing => diamond_at(settled.grid, crossing))
+  // No two diamonds overlap.
+  claim every j in 0..result.size {
+    every i in 0..j { are_apart(result[i], result[j]) }
+  }
+
+  diamonds = settled.grid.crossings().map(crossing => diamond_at(settled, crossing))
+  prove every crossing: Crossing {
+    diamonds.count(it => it.crossing == crossing) == once_if(settled.grid.has_crossing(crossing))
+  }
+
+  proof diamonds_never_overlap(settled.grid.families, diamonds)
+  diamonds
 }

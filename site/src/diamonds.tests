@@ -21,7 +21,7 @@ test "each side belongs to two diamonds that lie on opposite sides of it, except
   }
 
   for diamond in diamonds {
-    if settled.grid.spot(diamond.crossing).point().length() > 2.9 { continue }
+    if diamond.spot.point().length() > 2.9 { continue }
     for i in 0..4 {
       expect sides.has((diamond.corners[(i + 1) % 4], diamond.corners[i]))
     }

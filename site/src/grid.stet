@@ -106,6 +106,10 @@ pub fn Grid.lines(self) -> List<Line> {
 }
 
 pub fn Grid.spot(self, crossing: Crossing) -> Spot {
+  claim if result.scale > 0 { is_at(@families, crossing, result) }
+  claim result.scale
+    == turn(@families[crossing.first.family].normal, @families[crossing.second.family].normal)
+
   (a, b) = (@families[crossing.first.family].normal, @families[crossing.second.family].normal)
   (along_a, along_b) = (i128(@place(crossing.first)), i128(@place(crossing.second)))
   Spot { x: along_a * b.y - along_b * a.y, y: along_b * a.x - along_a * b.x, scale: turn(a, b) }
@@ -122,11 +126,43 @@ pub fn Family.height(self, spot: Spot) -> i128 { spot.x * @normal.x + spot.y * @
 // The number of the first line that's at the spot or beyond it.
 pub fn Family.line_ahead(self, spot: Spot) -> Int {
   require spot.scale > 0
-  claim ((result - 1) * gap + @offset) * spot.scale < @height(spot)
-  claim @height(spot) <= (result * gap + @offset) * spot.scale
+  claim result == exact_line_ahead(self, spot)
 
   -Int((spot.scale * @offset - @height(spot)).floor_div(spot.scale * gap))
 }
+
+// The same two for proofs, where numbers have no limit.
+pub spec fn exact_height(family: Family, spot: Spot) -> Int {
+  spot.x * family.normal.x + spot.y * family.normal.y
+}
+
+pub spec fn exact_line_ahead(family: Family, spot: Spot) -> Int {
+  require spot.scale > 0
+  claim ((result - 1) * gap + family.offset) * spot.scale < exact_height(family, spot)
+  claim exact_height(family, spot) <= (result * gap + family.offset) * spot.scale
+
+  behind: Int = spot.scale * family.offset - exact_height(family, spot)
+  stride: Int = spot.scale * gap
+  -behind.floor_div(stride)
+}
+
+pub spec fn is_on(families: [Family], line: Line, spot: Spot) -> Bool {
+  line.family < families.size
+    and exact_height(families[line.family], spot)
+      == (line.number * gap + families[line.family].offset) * spot.scale
+}
+
+pub spec fn is_at(families: [Family], crossing: Crossing, spot: Spot) -> Bool {
+  spot.scale > 0
+    and is_on(families, crossing.first, spot)
+    and is_on(families, crossing.second, spot)
+    and is_clockwise(
+      families[crossing.first.family].normal,
+      families[crossing.second.family].normal,
+    )
+}
+
+spec fn is_clockwise(a: Arrow, b: Arrow) -> Bool { a.x * b.y > a.y * b.x }
 
 // Two lines make one crossing and not two, since the second has to be clockwise from the first.
 pub fn Grid.has_crossing(self, crossing: Crossing) -> Bool {

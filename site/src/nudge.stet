@@ -1,5 +1,5 @@
 // Where three lines meet there's no one way to lay the diamonds, so those lines are nudged apart.
-import ./grid { Crossing, Directions, Family, Grid, Spot, gap }
+import ./grid { Crossing, Directions, Family, Grid, Spot, exact_height, gap }
 
 // A line meets a crossing if it passes within a thousandth of an offset's smallest step. That's
 // more than rounding the normals can move it, so no true meeting is missed.
@@ -12,22 +12,22 @@ pub const max_nudge = 50
 pub spec fn passes_through(family: Family, number: Int, spot: Spot) -> Bool {
   opaque
 
-  miss = (number * gap + family.offset) * spot.scale - family.height(spot)
+  miss = (number * gap + family.offset) * spot.scale - exact_height(family, spot)
   -spot.scale <= miss * closeness <= spot.scale
 }
 
-pub spec fn is_lone(grid: Grid, crossing: Crossing) -> Bool {
-  every index, family in grid.families {
+pub spec fn is_lone(families: [Family], crossing: Crossing, spot: Spot) -> Bool {
+  every index, family in families {
     index == crossing.first.family
       or index == crossing.second.family
-      or every number: Int { not passes_through(family, number, grid.spot(crossing)) }
+      or every number: Int { not passes_through(family, number, spot) }
   }
 }
 
 // No third line passes through any crossing.
 pub spec fn is_clear(grid: Grid) -> Bool {
   every crossing: Crossing {
-    if grid.has_crossing(crossing) { is_lone(grid, crossing) }
+    if grid.has_crossing(crossing) { is_lone(grid.families, crossing, grid.spot(crossing)) }
   }
 }
 
@@ -45,7 +45,7 @@ fn has_line_through(family: Family, spot: Spot) -> Bool {
 
 fn is_meeting(grid: Grid, crossing: Crossing) -> Bool {
   proved require grid.has_crossing(crossing)
-  claim result == not is_lone(grid, crossing)
+  claim result == not is_lone(grid.families, crossing, grid.spot(crossing))
 
   spot = grid.spot(crossing)
   for index, family in grid.families {
@@ -63,7 +63,9 @@ fn meetings_in(grid: Grid) -> List<Crossing> {
   crossings = grid.crossings()
   var meetings = List<Crossing>()
   for i, crossing in crossings {
-    invariant meetings.is_empty() == every k in 0..i { is_lone(grid, crossings[k]) }
+    invariant meetings.is_empty() == every k in 0..i {
+      is_lone(grid.families, crossings[k], grid.spot(crossings[k]))
+    }
 
     if is_meeting(grid, crossing) { meetings.push(crossing) }
   }
