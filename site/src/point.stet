@@ -11,5 +11,9 @@ pub fn toward(turn: F64) -> Point {
 }
 
 pub fn Point.length(self) -> F64 { (@x * @x + @y * @y).sqrt() }
+pub fn Point.dot(self, other: Point) -> F64 { @x * other.x + @y * other.y }
+
+// It's positive if `other` is clockwise from this one.
+pub fn Point.cross(self, other: Point) -> F64 { @x * other.y - @y * other.x }
 
 expect (toward(0.25) - Point { x: 1.0 }).length() < 1e-12

@@ -1,0 +1,62 @@
+// Convex polygons, each a list of corners that go round clockwise.
+import ./point { Point, toward }
+
+// A scrap smaller than this is only rounding, as when a diamond's side lies along a cut.
+const least_area = 1e-6
+
+// The first corner is straight above the middle.
+pub fn regular(sides: Int, radius: F64) -> List<Point> {
+  List.filled_by(sides, i => toward(F64(i) / F64(sides)) * radius)
+}
+
+pub fn area(corners: [Point]) -> F64 {
+  var doubled = 0.0
+  for i, corner in corners { doubled += corner.cross(corners[(i + 1) % corners.size]) }
+  doubled / 2.0
+}
+
+pub fn middle(corners: [Point]) -> Point {
+  var total = Point {}
+  for corner in corners { total += corner }
+  total / F64(corners.size)
+}
+
+pub fn contains(corners: [Point], point: Point) -> Bool {
+  for i, from in corners {
+    if depth(point, from, corners[(i + 1) % corners.size]) < 0.0 { return false }
+  }
+
+  true
+}
+
+// The part of a polygon that's inside another, or none if they don't overlap.
+pub fn clip(corners: [Point], within: [Point]) -> List<Point>? {
+  var kept: List<Point> = corners
+  for i, from in within {
+    to = within[(i + 1) % within.size]
+    if kept.all(corner => depth(corner, from, to) <= 0.0) { return none }
+    if kept.any(corner => depth(corner, from, to) < 0.0) { kept = trim(kept, from, to) }
+  }
+
+  if area(kept) < least_area { none } else { kept }
+}
+
+// It's positive on the inner side of an edge.
+fn depth(point: Point, from: Point, to: Point) -> F64 {
+  (to.x - from.x) * (point.y - from.y) - (to.y - from.y) * (point.x - from.x)
+}
+
+// Cuts off whatever is on the outer side of an edge.
+fn trim(corners: [Point], from: Point, to: Point) -> List<Point> {
+  var kept = List<Point>()
+  for i, here in corners {
+    next = corners[(i + 1) % corners.size]
+    (here_depth, next_depth) = (depth(here, from, to), depth(next, from, to))
+    if here_depth >= 0.0 { kept.push(here) }
+    if here_depth * next_depth < 0.0 {
+      kept.push(here + (next - here) * (here_depth / (here_depth - next_depth)))
+    }
+  }
+
+  kept
+}
