@@ -5,6 +5,7 @@ import ./grid { Arrow, Crossing, Directions, gap, unit }
 import ./nudge { Settled, settle }
 import ./point { Point }
 import ./polygon
+import ./shapes
 
 // How far a family has been slid, as a part of the gap between its lines.
 pub type Percent = Int where 0 <= it <= 99
@@ -19,6 +20,10 @@ pub data Tile {
   // Where its lines cross, in gaps from the hub.
   origin: Point,
   outline: List<Point>,
+  // In steps, as shapes.stet counts them.
+  sharp_angle: Int,
+  // How many points its star has, or 0 if it's in none.
+  star_points: Int,
 }
 
 pub data Canopy { settled: Settled, radius: F64, hem: List<Point>, tiles: List<Tile> }
@@ -31,16 +36,28 @@ pub fn grow(directions: Directions, offsets: [Percent], radius: Radius, ribs: Ri
   reach = (F64(radius) + 5.0) / magnification(directions)
   settled = settle(directions, offsets.map(percent => percent * gap / 100), reach)
   hem = polygon.regular(ribs, F64(radius))
-  tiles = lay_diamonds(settled).filter_map(diamond => tile_of(diamond, hem))
+  tiles = trim(directions, lay_diamonds(settled), hem)
   Canopy { settled, radius: F64(radius), hem, tiles }
 }
 
 // How many diamonds' sides on the canopy stand for one gap between the lines.
 pub fn magnification(directions: Directions) -> F64 { F64(directions.count) / 2.0 }
 
-fn tile_of(diamond: Diamond, hem: [Point]) -> Tile? {
-  outline = try polygon.clip(diamond.corners.map(point_of), within: hem)
-  Tile { crossing: diamond.crossing, origin: diamond.spot.point(), outline }
+fn trim(directions: Directions, diamonds: [Diamond], hem: [Point]) -> List<Tile> {
+  star_points = shapes.star_points(directions, diamonds)
+  var tiles = List<Tile>()
+  for i, diamond in diamonds {
+    outline = polygon.clip(diamond.corners.map(point_of), within: hem) else continue
+    tiles.push(Tile {
+      crossing: diamond.crossing,
+      origin: diamond.spot.point(),
+      outline,
+      sharp_angle: shapes.sharp_angle(directions, diamond),
+      star_points: star_points[i],
+    })
+  }
+
+  tiles
 }
 
 fn point_of(corner: Arrow) -> Point {
