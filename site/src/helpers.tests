@@ -1,0 +1,34 @@
+// Reads the page's drawings back, for the page tests.
+import test_tabs { BrowserTab, css }
+import ./point { Point }
+
+// The polygons or segments in a path such as "M0 0L1 0L0 1Z".
+pub fn shapes_in(path: Str) -> List<List<Point>> {
+  path.replace("Z", "")
+    .split('M')
+    .list()
+    .filter(it => not it.is_empty())
+    .map(shape => shape.split('L').list().map(point_in))
+}
+
+fn point_in(pair: Str) -> Point {
+  [x, y] = pair.words().list().filter_map(it => it.to_float()) else panic("{pair} isn't a point")
+  Point { x, y }
+}
+
+pub fn drawn(tab: BrowserTab, selector: Str) -> List<List<Point>> {
+  shapes_in(tab.attribute(css(selector), "d") else panic("{selector} isn't a path"))
+}
+
+// The tiles of one ink on the picture from above.
+pub fn tiles_of(tab: BrowserTab, letter: Str) -> List<List<Point>> {
+  drawn(tab, ".top-view [data-ink={letter}]")
+}
+
+pub fn all_tiles(tab: BrowserTab) -> List<List<Point>> {
+  ["A", "B", "C", "D", "E"].flat_map(letter => tiles_of(tab, letter))
+}
+
+pub fn at_hub(tiles: [List<Point>]) -> Int {
+  tiles.count(tile => tile.any(corner => corner.length() < 0.01))
+}

@@ -1,0 +1,16 @@
+// The design that's open, and what follows from it.
+import ./canopy as canopies
+import ./design { Design }
+import ./wedges
+
+pub var design = Design {}
+
+// Each part has a live value of its own, so that a new color doesn't regrow the tiles.
+pub live lines = @design.lines
+pub live radius = @design.radius
+pub live ribs = @design.ribs
+pub live scheme = @design.scheme
+pub live palette = @design.palette
+
+pub live canopy = canopies.grow(@lines.directions, @lines.offsets, @radius, @ribs)
+pub live painted = wedges.paint(@canopy, @scheme)
