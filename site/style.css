@@ -33,3 +33,50 @@
 .ribs { fill: none; stroke: #fff; stroke-opacity: 0.4; stroke-width: 0.25 }
 .hem { fill: none; stroke: var(--brass); stroke-width: 1; stroke-linejoin: round }
 .brass { fill: var(--brass); stroke: #8a6420; stroke-width: 0.3 }
+
+/* The parasol is round, so the stage's words go in its corners. */
+.stage { position: relative }
+.caption { grid-row: 3; margin: 0; padding: 0 1rem 0.75rem; text-align: center; font-size: 0.875rem }
+.notice { position: absolute; inset: 0.75rem auto auto 0.75rem; max-width: 15rem; pointer-events: none }
+
+.notice p {
+  margin: 0;
+  padding: 0.5rem 0.75rem;
+  border-radius: var(--radius);
+  color: #3b2800;
+  background: #ffe9b0;
+  font-size: 0.8125rem;
+  line-height: 1.35;
+}
+
+.controls { grid-area: controls; display: grid; grid-template-rows: auto minmax(0, 1fr) }
+.panel { display: flex; flex-direction: column; gap: 0.9rem; padding: 1rem 1.25rem; overflow-y: auto }
+.panel h2 { margin: 0; font: 600 0.875rem var(--font-sans); letter-spacing: 0 }
+.choice { display: flex; align-items: center; justify-content: space-between; gap: 1rem }
+.choice .segmented button { min-width: 3.5rem }
+.sliders { display: grid; gap: 0.15rem }
+
+.slider {
+  display: grid;
+  grid-template-columns: 5.75rem minmax(0, 1fr) 3.5rem;
+  align-items: center;
+  gap: 0.5rem;
+  font-size: 0.875rem;
+}
+
+.slider input { width: 100%; margin: 0 }
+.slider.family { font-weight: 400 }
+.slider.family input { accent-color: inherit }
+.reading { text-align: end; font-weight: 400; font-variant-numeric: tabular-nums; white-space: nowrap }
+.reading.nudged { color: light-dark(#8a4b00, #ffd98a); font-weight: 600 }
+
+.family-badge {
+  display: inline-grid;
+  place-items: center;
+  width: 1.25rem;
+  height: 1.25rem;
+  border-radius: 50%;
+  color: var(--night);
+  font-size: 0.75rem;
+  font-weight: 700;
+}

@@ -1,6 +1,6 @@
 // The design that's open, and what follows from it.
 import ./canopy as canopies
-import ./design { Design }
+import ./design { Design, Lines }
 import ./wedges
 
 pub var design = Design {}
@@ -14,3 +14,7 @@ pub live palette = @design.palette
 
 pub live canopy = canopies.grow(@lines.directions, @lines.offsets, @radius, @ribs)
 pub live painted = wedges.paint(@canopy, @scheme)
+
+pub fn change(design: Design) { @design = design }
+
+pub fn set_lines(lines: Lines) { change(Design { ..@design, lines }) }

@@ -1,0 +1,50 @@
+// The sentences that the page says about a pattern.
+import ./canopy { Canopy }
+import ./design { Lines }
+import ./grid { gap }
+
+pub fn summary(lines: Lines, canopy: Canopy) -> Text {
+  var parts: List<Text> = ["{canopy.tiles.size.with_commas()} diamonds"]
+  if symmetry(lines, canopy.settled.nudges) is some(folds) { parts.push("{folds}-fold symmetry") }
+  if is_penrose(lines, canopy.settled.nudges) { parts.push("a true Penrose tiling") }
+  parts.join(" · ")
+}
+
+// How many times the tiles look the same in one turn, if the families are all slid alike. Lines
+// that are halfway are the same from both sides, which doubles it.
+fn symmetry(lines: Lines, nudges: [Int]) -> Int? {
+  offset = try lines.common_offset()
+  if nudges.any(it => it != nudges[0]) { return none }
+  lines.directions.count * if offset == 50 and nudges[0] == 0 { 2 } else { 1 }
+}
+
+// De Bruijn showed that five families obey Penrose's rules if their offsets add up to whole gaps.
+fn is_penrose(lines: Lines, nudges: [Int]) -> Bool {
+  lines.directions == :five and lines.offsets.sum() % 100 == 0 and nudges.all(it => it == 0)
+}
+
+// What to say about the nudges, or none if there weren't any.
+pub fn nudge(nudges: [Int]) -> Text? {
+  var nudged = List<Text>()
+  for family, steps in nudges {
+    if steps > 0 { nudged.push("{family + 1}") }
+  }
+
+  last = try nudged.last()
+  who = if nudged.size == nudges.size {
+    "all {nudges.size} families"
+  } else {
+    "families {nudged[..nudged.size - 1].join(", ")} and {last}"
+  }
+
+  most = nudges.max() else 0
+  amount = if most == 1 { percent(most) } else { "up to {percent(most)}" }
+  "Three lines met at a point, so {who} were nudged by {amount} of a gap."
+}
+
+pub fn percent(steps: Int) -> Text { "{(F64(steps) * 100.0 / F64(gap)).to_fixed(2)}%" }
+
+expect nudge([0, 0, 0, 0, 0]) is none
+
+expect nudge([0, 2, 1, 0, 1])
+  == "Three lines met at a point, so families 2, 3 and 5 were nudged by up to 0.02% of a gap."

@@ -1,0 +1,86 @@
+// The controls for the lines that the pattern grows from.
+import ./canopy { Percent }
+import ./captions
+import ./design { Design, Lines }
+import ./families
+import ./grid { Directions }
+import ./studio
+
+pub view LinesPanel() {
+  <div class="choice">
+    <h2 id="directions">"Directions"</h2>
+    <div class="segmented" role="group" aria-labelledby="directions">
+      for directions in Directions.all {
+        <button
+          aria-label="{directions.count} directions"
+          aria-pressed={directions == studio.lines.directions}
+          on.click={studio.set_lines(studio.lines.with_directions(directions))}
+        >
+          "{directions.count}"
+        </button>
+      }
+    </div>
+  </div>
+  <div class="sliders">
+    <AllTogether/>
+    for family, offset in studio.lines.offsets key family {
+      <FamilySlider family={family} offset={offset}/>
+    }
+  </div>
+  <label class="slider">
+    <span>"Fineness"</span>
+    <input
+      type="range"
+      aria-label="Fineness"
+      min="6"
+      max="20"
+      value={studio.radius}
+      on.input={studio.change(Design { ..studio.design, radius: value })}
+    />
+    <span class="reading">"{studio.radius}"</span>
+  </label>
+}
+
+view AllTogether() {
+  live common = studio.lines.common_offset()
+  live shown: Percent = @common else studio.lines.offsets[0]
+
+  <label class="slider together">
+    <span>"All together"</span>
+    <input
+      type="range"
+      aria-label="All together"
+      min="0"
+      max="99"
+      value={@shown}
+      on.input={studio.set_lines(Lines.even(studio.lines.directions, value))}
+    />
+    <span class="reading">
+      if @common is some(offset) { "{offset}%" } else { "mixed" }
+    </span>
+  </label>
+}
+
+view FamilySlider(family: Size, offset: Percent) {
+  live count = studio.lines.directions.count
+  live nudge = studio.canopy.settled.nudges.get(family) else 0
+
+  <label class="slider family" style.accent-color={families.color(family, @count)}>
+    <span>"Family " <families.Badge family={family} count={@count}/></span>
+    <input
+      type="range"
+      aria-label="Family {family + 1}"
+      min="0"
+      max="99"
+      value={offset}
+      on.input={studio.set_lines(studio.lines.slid(family, to: value))}
+    />
+    <span class="reading" class.nudged={@nudge > 0}>
+      if @nudge > 0 {
+        {captions.percent(studio.canopy.settled.grid.families[family].offset)}
+      } else {
+        "{offset}%"
+      }
+    </span>
+  </label>
+}
