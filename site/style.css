@@ -64,9 +64,10 @@
   font-size: 0.875rem;
 }
 
-.slider input { width: 100%; margin: 0 }
+.slider > * { grid-column: auto }
+.slider input { width: 100%; height: 1.6rem; min-height: 0; margin: 0 }
 .slider.family { font-weight: 400 }
-.slider.family input { accent-color: inherit }
+.slider.together { font-weight: 600 }
 .reading { text-align: end; font-weight: 400; font-variant-numeric: tabular-nums; white-space: nowrap }
 .reading.nudged { color: light-dark(#8a4b00, #ffd98a); font-weight: 600 }
 
@@ -80,3 +81,18 @@
   font-size: 0.75rem;
   font-weight: 700;
 }
+
+.loom-figure { display: grid; grid-template-columns: 15.5rem 1fr; align-items: center; gap: 0.5rem; margin: 0 }
+.loom-figure figcaption { color: var(--muted-foreground); font-size: 0.8125rem; line-height: 1.4 }
+.loom { display: block; width: 100%; cursor: grab; touch-action: none; user-select: none }
+.loom.dragging { cursor: grabbing }
+.hoop { fill: var(--night); stroke: var(--brass); stroke-width: 2 }
+.threads path { fill: none; stroke-width: 1 }
+.threads text { fill: var(--night); font-size: 11px; font-weight: 700; text-anchor: middle; dominant-baseline: central }
+.threads.lit path { stroke-width: 2.8 }
+.threads.lit circle { stroke: var(--foreground); stroke-width: 2 }
+.crossings { stroke: #fff; stroke-width: 3.6; stroke-linecap: round }
+.meetings { stroke: #ffb020; stroke-width: 12; stroke-linecap: round }
+.overlay { fill: none; stroke-linecap: round; pointer-events: none }
+.overlay .casing { stroke: var(--night); stroke-width: 1.7 }
+.overlay .thread { stroke-width: 0.8 }

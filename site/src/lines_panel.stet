@@ -4,6 +4,8 @@ import ./captions
 import ./design { Design, Lines }
 import ./families
 import ./grid { Directions }
+import ./loom_view { Loom }
+import ./spotlight
 import ./studio
 
 pub view LinesPanel() {
@@ -21,6 +23,10 @@ pub view LinesPanel() {
       }
     </div>
   </div>
+  <figure class="loom-figure">
+    <Loom/>
+    <figcaption>"Drag a line to slide its family. Each dot is a diamond near the hub."</figcaption>
+  </figure>
   <div class="sliders">
     <AllTogether/>
     for family, offset in studio.lines.offsets key family {
@@ -65,7 +71,12 @@ view FamilySlider(family: Size, offset: Percent) {
   live count = studio.lines.directions.count
   live nudge = studio.canopy.settled.nudges.get(family) else 0
 
-  <label class="slider family" style.accent-color={families.color(family, @count)}>
+  <label
+    class="slider family"
+    on.pointerenter={spotlight.light_family(family)}
+    on.pointerleave={spotlight.light_family(none)}
+    style.--primary={families.color(family, @count)}
+  >
     <span>"Family " <families.Badge family={family} count={@count}/></span>
     <input
       type="range"

@@ -9,7 +9,9 @@ pub fn closed(corners: [Point]) -> Text {
   path + "Z"
 }
 
-pub fn segment(from: Point, to: Point) -> Text { "M{pair(from)}L{pair(to)}" }
+pub fn segments(ends: [(Point, Point)], scale: F64 = 1.0) -> Text {
+  ends.map(((from, to)) => "M{pair(from * scale)}L{pair(to * scale)}").join("")
+}
 
 pub fn of_ink(pieces: [Piece], ink: Ink) -> Text {
   var path = ""
