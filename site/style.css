@@ -96,3 +96,21 @@
 .overlay { fill: none; stroke-linecap: round; pointer-events: none }
 .overlay .casing { stroke: var(--night); stroke-width: 1.7 }
 .overlay .thread { stroke-width: 0.8 }
+
+.controls [role="tablist"] { display: flex; margin: 0 1.25rem }
+.controls [role="tab"] { flex: 1; justify-content: center }
+.panel > * { flex: none; margin-block: 0 }
+.hint { color: var(--muted-foreground); font-size: 0.8125rem; line-height: 1.4 }
+.family-toggles { display: flex; gap: 0.15rem }
+.family-toggles .family-badge { width: 1.75rem; height: 1.75rem; font-size: 0.875rem }
+.family-toggles [aria-pressed="false"] .family-badge { opacity: 0.35; filter: grayscale(1); text-decoration: line-through }
+.swatches { display: grid; grid-template-columns: repeat(3, 1fr); gap: 0.6rem }
+.swatches button { display: grid; grid-template-columns: 1fr; gap: 0.25rem; font-size: 0.8125rem; text-align: center }
+.swatches [aria-pressed="true"] { font-weight: 700 }
+.swatches [aria-pressed="true"] .stripes { outline: 2px solid var(--primary); outline-offset: 2px }
+.stripes { display: flex; height: 2rem; overflow: hidden; border: 1px solid var(--border); border-radius: 7px }
+.stripes span { flex: 1 }
+.key { display: grid; gap: 0.4rem; padding: 0; list-style: none }
+.key li { display: flex; align-items: center; gap: 0.5rem; margin: 0; font-size: 0.875rem }
+.key input { flex: none; width: 2.5rem; height: 2.1rem; cursor: pointer }
+.key .amount { margin-inline-start: auto; color: var(--muted-foreground); white-space: nowrap }

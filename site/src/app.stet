@@ -1,8 +1,17 @@
 // The page: a stage with the parasol on it, and the controls beside that.
+import widgets/tabs
 import ./captions
+import ./colors_panel { ColorsPanel }
 import ./lines_panel { LinesPanel }
 import ./studio
 import ./top_view { TopView }
+
+table Step | label: Str {
+  lines    | "Lines"
+  colors   | "Colors"
+}
+
+var step = Step.lines
 
 view Page() {
   <div class="studio">
@@ -17,6 +26,26 @@ view Page() {
         if captions.nudge(studio.canopy.settled.nudges) is some(text) { <p>{text}</p> }
       </div>
     </main>
-    <aside class="controls" aria-label="Controls"><div class="panel"><LinesPanel/></div></aside>
+    <Controls/>
   </div>
+}
+
+view Controls() {
+  <aside class="controls" aria-label="Controls">
+    <tabs.Tabs
+      id="steps"
+      aria-label="Steps"
+      items={Step.all}
+      selected={@step}
+      on.select={@step = value}
+    >
+      view label(step) { {step.label} }
+    </tabs.Tabs>
+    <tabs.Panel id="steps" class="panel">
+      match @step {
+        :lines => <LinesPanel/>
+        :colors => <ColorsPanel/>
+      }
+    </tabs.Panel>
+  </aside>
 }

@@ -22,14 +22,22 @@ pub table Mode | label: Str {
   star         | "Star"
 }
 
-// Going out from the hub, one ribbon in this many is colored.
-pub type Spacing = Int where 1 <= it <= 4
+// One of a family's ribbons in this many is colored, starting with the nearest to the hub.
+pub type Spacing = Int where 1 <= it <= 6
 
 pub data Scheme {
   mode: Mode = :star,
-  ribbon_spacing: Spacing = 2,
+  ribbon_spacing: Spacing = 3,
   // The families whose ribbons are left as ground.
   plain_families: List<Int> = [],
+}
+
+pub fn Scheme.toggled(self, family: Int) -> Scheme {
+  others = @plain_families.filter(other => other != family)
+  Scheme {
+    ..self,
+    plain_families: if @plain_families.has(family) { others } else { others + [family] },
+  }
 }
 
 // No star has fewer points, since a sharp corner is less than a quarter of a turn.
@@ -52,9 +60,11 @@ fn Scheme.ribbon_ink(self, grid: Grid, tile: Tile) -> Ink {
   brights[rank % brights.size]
 }
 
-// Counts the colored ribbons outward from the hub, starting at 0. It's none for a plain one.
+// Counts a family's colored ribbons outward from the hub, starting at 0. They come from each side
+// of the hub in turn. It's none for a plain ribbon.
 fn Scheme.rank(self, grid: Grid, line: Line) -> Int? {
-  gaps_out = grid.place(line).abs() / gap
-  if @plain_families.has(line.family) or gaps_out % @ribbon_spacing != 0 { return none }
-  gaps_out / @ribbon_spacing
+  place = grid.place(line)
+  from_nearest = (place + gap / 2).floor_div(gap)
+  if @plain_families.has(line.family) or from_nearest % @ribbon_spacing != 0 { return none }
+  2 * place.abs() / (@ribbon_spacing * gap)
 }

@@ -23,20 +23,27 @@ test "stars are colored by their points, and all the rosettes share an ink" {
   expect inks == [:e, :a, :b, :c, :d, :d]
 }
 
-test "the ribbons take the inks in turn, going outward on both sides of the hub" {
+test "the ribbons take the inks in turn, by their distance from the hub" {
   scheme = Scheme { mode: :ribbon, ribbon_spacing: 1, plain_families: [1] }
-  inks = [-3, -2, -1, 0, 1, 2, 3, 4].map(it => scheme.ink(even, tile(first: it)))
-  expect inks == [:c, :b, :a, :a, :b, :c, :d, :a]
+  inks = [0, -1, 1, -2, 2, -3].map(it => scheme.ink(even, tile(first: it)))
+  expect inks == [:a, :b, :c, :d, :a, :b]
 }
 
 test "the ribbons in between are ground" {
   scheme = Scheme { mode: :ribbon, ribbon_spacing: 3, plain_families: [0] }
-  expect [0, 1, 2, 3].map(it => scheme.ink(even, tile(second: it))) == [:a, :e, :e, :b]
+  inks = [-3, -2, -1, 0, 1, 2, 3].map(it => scheme.ink(even, tile(second: it)))
+  expect inks == [:b, :e, :e, :a, :e, :e, :c]
+}
+
+test "the count starts from the nearest ribbon, whichever side of the hub that's on" {
+  scheme = Scheme { mode: :ribbon, ribbon_spacing: 2, plain_families: [0] }
+  grid = Grid(:five, List.filled(5, 9000), 9.0)
+  expect [-3, -2, -1, 0, 1].map(it => scheme.ink(grid, tile(second: it))) == [:c, :e, :a, :e, :b]
 }
 
 test "where two colored ribbons cross, the one nearer the hub is on top" {
   scheme = Scheme { mode: :ribbon, ribbon_spacing: 2 }
-  expect scheme.ink(even, tile(first: 4, second: 2)) == :b
-  expect scheme.ink(even, tile(first: 2, second: 4)) == :b
-  expect scheme.ink(even, tile(first: 1, second: 4)) == :c
+  expect scheme.ink(even, tile(first: -2, second: 2)) == :b
+  expect scheme.ink(even, tile(first: 2, second: -2)) == :b
+  expect scheme.ink(even, tile(first: 1, second: 2)) == :c
 }

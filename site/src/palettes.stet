@@ -7,8 +7,17 @@ pub data Palette { colors: [Color; 5] }
 
 pub fn Palette.color(self, ink: Ink) -> Color { @colors[Int(ink)] }
 
+// As a color field wants it, such as "#ffc327".
+pub fn Palette.hex(self, ink: Ink) -> Text { "#{Int(@color(ink).rgba >> 8).hex(6)}" }
+
+pub fn Palette.with_color(self, ink: Ink, color: Color) -> Palette {
+  var changed = self
+  changed.colors[Int(ink)] = color
+  changed
+}
+
 pub table Swatch | label: Str  | hex: Str {
-  carnival       | "Carnival"  | "#ffc327 #ff3d7f #16c2c0 #ff7a2f #3b1f86"
+  carnival       | "Carnival"  | "#ffc327 #ff3d7f #16c2c0 #ff7a2f #4a24ad"
   peacock        | "Peacock"   | "#19c9b1 #f7c948 #2a6df4 #b6f05a #0d2f5e"
   sherbet        | "Sherbet"   | "#ff6f9c #ffc94d #5fd3bc #a98bff #fff3e0"
   lantern        | "Lantern"   | "#ffd166 #ff8a3d #fff1d0 #ff5d8f #b3122e"

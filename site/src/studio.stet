@@ -1,5 +1,6 @@
 // The design that's open, and what follows from it.
 import ./canopy as canopies
+import ./color_key as color_keys
 import ./design { Design, Lines }
 import ./wedges
 
@@ -14,6 +15,7 @@ pub live palette = @design.palette
 
 pub live canopy = canopies.grow(@lines.directions, @lines.offsets, @radius, @ribs)
 pub live painted = wedges.paint(@canopy, @scheme)
+pub live color_key = color_keys.entries(@painted, @scheme.mode, @lines.directions)
 
 pub fn change(design: Design) { @design = design }
 
