@@ -114,3 +114,11 @@
 .key li { display: flex; align-items: center; gap: 0.5rem; margin: 0; font-size: 0.875rem }
 .key input { flex: none; width: 2.5rem; height: 2.1rem; cursor: pointer }
 .key .amount { margin-inline-start: auto; color: var(--muted-foreground); white-space: nowrap }
+
+.twirl-view { display: block; grid-row: 2; width: 100%; height: 100%; cursor: grab; touch-action: pan-y; stroke-linecap: round }
+.twirl-view .away { visibility: hidden }
+.shade { fill: var(--night); stroke: #fff; stroke-opacity: 0.3; stroke-width: 0.3; stroke-linejoin: round }
+.shaft { stroke: #c99a5b; stroke-width: 2.4 }
+.grip { stroke: #8c3b22; stroke-width: 4.6 }
+.spike { stroke: var(--brass); stroke-width: 2 }
+.cord { stroke: var(--brass); stroke-width: 0.6 }

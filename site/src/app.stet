@@ -5,10 +5,13 @@ import ./colors_panel { ColorsPanel }
 import ./lines_panel { LinesPanel }
 import ./studio
 import ./top_view { TopView }
+import ./twirl_panel { TwirlPanel }
+import ./twirl_view { TwirlView }
 
 table Step | label: Str {
   lines    | "Lines"
   colors   | "Colors"
+  twirl    | "Twirl"
 }
 
 var step = Step.lines
@@ -20,8 +23,16 @@ view Page() {
       <p>"Slide the lines, and every crossing grows a diamond."</p>
     </header>
     <main class="stage dark">
-      <TopView/>
-      <p class="caption">{captions.summary(studio.lines, studio.canopy)}</p>
+      match @step {
+        :lines | :colors => {
+          <TopView/>
+          <p class="caption">{captions.summary(studio.lines, studio.canopy)}</p>
+        }
+        :twirl => {
+          <TwirlView/>
+          <p class="caption">"Drag the parasol sideways to give it a flick."</p>
+        }
+      }
       <div class="notice" role="status">
         if captions.nudge(studio.canopy.settled.nudges) is some(text) { <p>{text}</p> }
       </div>
@@ -45,6 +56,7 @@ view Controls() {
       match @step {
         :lines => <LinesPanel/>
         :colors => <ColorsPanel/>
+        :twirl => <TwirlPanel/>
       }
     </tabs.Panel>
   </aside>

@@ -5,6 +5,7 @@ import ./coloring { Ink, Mode, Scheme, Spacing }
 import ./design { Design }
 import ./families
 import ./palettes { Swatch }
+import ./slider { Slider }
 import ./studio
 
 table explanation(mode: Mode) -> Str {
@@ -56,18 +57,14 @@ view RibbonChoices() {
       }
     </div>
   </div>
-  <label class="slider">
-    <span>"Spacing"</span>
-    <input
-      type="range"
-      aria-label="Spacing"
-      min="1"
-      max="6"
-      value={studio.scheme.ribbon_spacing}
-      on.input={set_scheme(Scheme { ..studio.scheme, ribbon_spacing: value })}
-    />
-    <span class="reading">"1 in {studio.scheme.ribbon_spacing}"</span>
-  </label>
+  <Slider
+    label="Spacing"
+    at={studio.scheme.ribbon_spacing}
+    low={1}
+    high={6}
+    reading="1 in {studio.scheme.ribbon_spacing}"
+    on.slide={set_scheme(Scheme { ..studio.scheme, ribbon_spacing: value })}
+  />
 }
 
 view Swatches() {

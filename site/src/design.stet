@@ -1,6 +1,7 @@
 // All that someone chooses about a parasol. Everything else is worked out from this.
-import ./canopy { Percent, Radius, Ribs }
+import ./canopy { Percent, Radius }
 import ./coloring { Scheme }
+import ./frame { Frame }
 import ./grid { Directions }
 import ./palettes { Palette, Swatch }
 
@@ -39,7 +40,7 @@ pub fn Lines.with_directions(self, directions: Directions) -> Lines {
 pub data Design {
   lines: Lines = Lines.even(:five, 20),
   radius: Radius = 13,
-  ribs: Ribs = 10,
+  frame: Frame = Frame {},
   scheme: Scheme = Scheme {},
   palette: Palette = Swatch.carnival.palette(),
 }

@@ -5,6 +5,7 @@ import ./design { Design, Lines }
 import ./families
 import ./grid { Directions }
 import ./loom_view { Loom }
+import ./slider { Slider }
 import ./spotlight
 import ./studio
 
@@ -33,18 +34,14 @@ pub view LinesPanel() {
       <FamilySlider family={family} offset={offset}/>
     }
   </div>
-  <label class="slider">
-    <span>"Fineness"</span>
-    <input
-      type="range"
-      aria-label="Fineness"
-      min="6"
-      max="20"
-      value={studio.radius}
-      on.input={studio.change(Design { ..studio.design, radius: value })}
-    />
-    <span class="reading">"{studio.radius}"</span>
-  </label>
+  <Slider
+    label="Fineness"
+    at={studio.radius}
+    low={6}
+    high={20}
+    reading="{studio.radius}"
+    on.slide={studio.change(Design { ..studio.design, radius: value })}
+  />
 }
 
 view AllTogether() {

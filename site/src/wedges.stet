@@ -8,7 +8,7 @@ import ./polygon
 pub data Piece { tile: Size, ink: Ink, outline: List<Point> }
 
 // The wedges go clockwise, and the first is just to the right of the rib that points up.
-pub data Wedge { index: Size, pieces: List<Piece> }
+pub data Wedge { index: Size, tips: (Point, Point), pieces: List<Piece> }
 
 // The canopy before it's cut, with one piece for each tile.
 pub fn paint(canopy: Canopy, scheme: Scheme) -> List<Piece> {
@@ -38,19 +38,14 @@ pub fn cut(painted: [Piece], hem: [Point]) -> List<Wedge> {
     }
   }
 
-  List.filled_by(hem.size, index => Wedge {
-    index,
-    pieces: pieces_within(painted, triangle(hem, index)),
+  List.filled_by(hem.size, index => {
+    tips = (hem[index], hem[(index + 1) % hem.size])
+    Wedge { index, tips, pieces: pieces_within(painted, [Point {}, tips.0, tips.1]) }
   })
 }
 
 spec fn keeps_its_ink(painted: [Piece], piece: Piece) -> Bool {
   piece.tile < painted.size and piece.ink == painted[piece.tile].ink
-}
-
-// A wedge's corners: the hub, and then the tips of its two ribs.
-pub fn triangle(hem: [Point], index: Size) -> [Point; 3] {
-  [Point {}, hem[index], hem[(index + 1) % hem.size]]
 }
 
 fn pieces_within(painted: [Piece], corners: [Point]) -> List<Piece> {

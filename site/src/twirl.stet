@@ -1,0 +1,53 @@
+// How the parasol turns, and how it looks from one side. A rib is 1 long here.
+import math { pi }
+import ./frame { Frame }
+import ./point { Point, toward }
+
+// Its angle is in turns, and its speed in turns a second.
+pub data Spin { angle: F64 = 0.0, speed: F64 = 0.0 }
+
+const top_speed = 3.0
+
+// About how long a flick takes to die down.
+const settling_seconds = 0.6
+
+// The speed eases toward the one that's wanted, in the same way at any frame rate.
+pub fn Spin.after(self, seconds: F64, wanted: F64) -> Spin {
+  extra = @speed - wanted
+  left = (-seconds / settling_seconds).exp()
+  turned = wanted * seconds + extra * settling_seconds * (1.0 - left)
+  speed = if extra.abs() < 0.002 { wanted } else { wanted + extra * left }
+  Spin { angle: (@angle + turned).floor_mod(1.0), speed }
+}
+
+// A hand has turned it this far in this time. Averaging the speed smooths out a jerky pointer.
+pub fn Spin.pushed(self, turns: F64, seconds: F64) -> Spin {
+  speed = (turns / max(seconds, 0.004)).clamp(-top_speed, top_speed)
+  Spin { angle: (@angle + turns).floor_mod(1.0), speed: (@speed + speed) / 2.0 }
+}
+
+// `tilt` is how many degrees the parasol leans away from someone who's looking down on it.
+pub data Pose { frame: Frame, spin: Spin, tilt: F64 }
+
+// Where something is seen that's this far out along a rib, and this far below the hub.
+pub fn Pose.project(self, rib: F64, out: F64, below: F64) -> Point {
+  level = toward(@spin.angle + rib / F64(@frame.ribs)) * out
+  tilt = @tilt.to_radians()
+  Point { x: level.x, y: level.y * tilt.cos() + below * tilt.sin() }
+}
+
+pub fn Pose.tip(self, rib: Int) -> Point { @project(F64(rib), @frame.spread(), @frame.drop()) }
+
+// A tassel swings out as a pendulum on a turntable does, and trails a little behind its rib.
+pub fn Pose.tassel_end(self, rib: Int, length: F64) -> Point {
+  meters = F64(@frame.rib_length) / 100.0 * @frame.spread()
+  swing = ((2.0 * pi * @spin.speed).powi(2) * meters).atan2(9.81)
+  trailing = F64(rib) - @spin.speed * 0.005 * F64(@frame.ribs)
+  @project(trailing, @frame.spread() + length * swing.sin(), @frame.drop() + length * swing.cos())
+}
+
+// How dark a wedge is, from 0 to 1, in a light from the upper left.
+pub fn Pose.shade(self, wedge: Int) -> F64 {
+  facing = toward(@spin.angle + (F64(wedge) + 0.5) / F64(@frame.ribs))
+  (1.0 - facing.dot(toward(-0.15))) * 0.3 * @frame.drop()
+}

@@ -1,0 +1,62 @@
+// The controls for the twirl, and for the frame that the canopy goes on.
+import icons { Icon }
+import ./frame { Frame }
+import ./slider { Slider }
+import ./studio
+import ./turntable
+
+pub view TwirlPanel() {
+  <div class="choice">
+    <h2>"The twirl"</h2>
+    <button on.click={turntable.play_or_pause()}>
+      if turntable.is_playing {
+        <Icon name={icons.pause}/>"Pause"
+      } else {
+        <Icon name={icons.play}/>"Play"
+      }
+    </button>
+  </div>
+  <div class="sliders">
+    <Slider
+      label="Speed"
+      at={turntable.turns_a_minute}
+      low={1}
+      high={150}
+      reading="{turntable.turns_a_minute} rpm"
+      on.slide={turntable.set_pace(value)}
+    />
+    <Slider
+      label="Tilt"
+      at={turntable.tilt}
+      low={0}
+      high={55}
+      reading="{turntable.tilt}°"
+      on.slide={turntable.set_tilt(value)}
+    />
+  </div>
+  <h2>"The frame"</h2>
+  <FrameSliders/>
+}
+
+pub view FrameSliders() {
+  live frame = studio.frame
+
+  <div class="sliders">
+    <Slider
+      label="Ribs"
+      at={@frame.ribs}
+      low={5}
+      high={18}
+      reading="{@frame.ribs}"
+      on.slide={studio.set_frame(Frame { ..@frame, ribs: value })}
+    />
+    <Slider
+      label="Slope"
+      at={@frame.slope}
+      low={0}
+      high={35}
+      reading="{@frame.slope}°"
+      on.slide={studio.set_frame(Frame { ..@frame, slope: value })}
+    />
+  </div>
+}

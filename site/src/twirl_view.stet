@@ -1,0 +1,101 @@
+// The parasol in the round. Each wedge is flat, so it's drawn once and then only stretched.
+import ./coloring { Ink }
+import ./frame { Stretch }
+import ./patchwork { Patchwork }
+import ./paths
+import ./point { Point }
+import ./studio
+import ./turntable
+import ./twirl { Pose }
+import ./wedges { Wedge }
+
+// A rib's length in the picture.
+const size = 100.0
+
+live pose = Pose { frame: studio.frame, spin: turntable.spin, tilt: F64(turntable.tilt) }
+
+// It's raised as it leans, to make room for the handle.
+live lift = -60.0 * F64(turntable.tilt).to_radians().sin()
+
+pub view TwirlView() {
+  task start { turntable.forget_grip() }
+
+  task keep_turning {
+    run while turntable.is_moving
+
+    var last_frame = await Window.next_frame()
+    loop {
+      now = await Window.next_frame()
+
+      // A hidden tab gets no frames, so a long gap counts as a short one.
+      turntable.advance(min(now - last_frame, 100.0) / 1000.0)
+      last_frame = now
+    }
+  }
+
+  <svg
+    class="twirl-view"
+    viewBox="-112 -112 224 224"
+    role="img"
+    aria-label="The parasol, twirling"
+    on.pointerdown={turntable.grab(event)}
+    on.pointermove={turntable.push(event)}
+    on.pointerup={turntable.let_go(event)}
+    on.pointercancel={turntable.let_go(event)}
+  >
+    <g transform="rotate({-0.3 * F64(turntable.tilt)}) translate(0 {@lift})">
+      <Handle/>
+      for rib in 0..studio.frame.ribs { <Tassel rib={rib}/> }
+      for wedge in studio.wedges key wedge.index { <Panel wedge={wedge}/> }
+      <Ferrule/>
+    </g>
+  </svg>
+}
+
+// How far down the picture a point on the shaft is.
+fn down_shaft(ribs: F64) -> F64 { ribs * size * F64(turntable.tilt).to_radians().sin() }
+
+view Handle() {
+  <path class="shaft" d="M0 0V{down_shaft(1.9)}"/>
+  <path class="grip" d="M0 {down_shaft(1.7)}V{down_shaft(2.02)}"/>
+  <circle class="brass" cy={down_shaft(2.05)} r="3.2"/>
+}
+
+view Ferrule() {
+  <circle class="brass" r="2.6"/>
+  <path class="spike" d="M0 0V{down_shaft(-0.13)}"/>
+}
+
+view Tassel(rib: Int) {
+  tip = @pose.tip(rib) * size
+  knot = @pose.tassel_end(rib, 0.06) * size
+  end = @pose.tassel_end(rib, 0.15) * size
+  flare = Point { x: knot.y - end.y, y: end.x - knot.x } * 0.3
+
+  <g class="tassel">
+    <path class="cord" d={paths.segments([(tip, knot)])}/>
+    <path
+      fill={studio.palette.color(Ink.all[rib % 2])}
+      d={paths.closed([knot, end + flare, end - flare])}
+    />
+    <circle class="brass" cx={knot.x} cy={knot.y} r="1.3"/>
+  </g>
+}
+
+view Panel(wedge: Wedge) {
+  live tips = (@pose.tip(wedge.index) * size, @pose.tip(wedge.index + 1) * size)
+  live stretch = Stretch.taking(wedge.tips, to: @tips)
+
+  // A wedge that faces away is hidden behind the others.
+  <g class="panel-of-cloth" data-wedge={wedge.index + 1} class.away={@tips.0.cross(@tips.1) <= 0.0}>
+    <g transform="matrix({@stretch.across.x} {@stretch.across.y} {@stretch.down.x} {@stretch.down.y} 0 0)">
+      <Patchwork pieces={wedge.pieces} palette={studio.palette}/>
+    </g>
+    <path
+      class="shade"
+      fill-opacity={@pose.shade(wedge.index)}
+      d={paths.closed([Point {}, @tips.0, @tips.1])}
+    />
+    <path class="hem" d={paths.segments([@tips])}/>
+  </g>
+}
