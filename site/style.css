@@ -122,3 +122,4 @@
 .grip { stroke: #8c3b22; stroke-width: 4.6 }
 .spike { stroke: var(--brass); stroke-width: 2 }
 .cord { stroke: var(--brass); stroke-width: 0.6 }
+.rings { display: grid; grid-template-columns: 10rem 1fr; align-items: center; gap: 1rem; margin-inline: 0 }

@@ -1,4 +1,5 @@
 // The design that's open, and what follows from it.
+import ./blur
 import ./canopy as canopies
 import ./color_key as color_keys
 import ./design { Design, Lines }
@@ -19,6 +20,7 @@ pub live canopy = canopies.grow(@lines.directions, @lines.offsets, @radius, @rib
 pub live painted = paint(@canopy, @scheme)
 pub live wedges = cut(@painted, @canopy.hem)
 pub live color_key = color_keys.entries(@painted, @scheme.mode, @lines.directions)
+pub live rings = blur.rings(@painted, @palette, @canopy.radius, count: 2 * @radius)
 
 pub fn change(design: Design) { @design = design }
 

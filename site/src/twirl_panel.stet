@@ -34,8 +34,22 @@ pub view TwirlPanel() {
       on.slide={turntable.set_tilt(value)}
     />
   </div>
+  <Rings/>
   <h2>"The frame"</h2>
   <FrameSliders/>
+}
+
+view Rings() {
+  <figure class="rings">
+    <svg viewBox="-1 -1 2 2" role="img" aria-label="The rings of color">
+      for i, color in reverse studio.rings key i {
+        <circle r={F64(i + 1) / F64(studio.rings.size)} fill={color}/>
+      }
+    </svg>
+    <figcaption class="hint">
+      "Spun fast, your pattern melts into these rings. Turn up the speed to watch it happen."
+    </figcaption>
+  </figure>
 }
 
 pub view FrameSliders() {

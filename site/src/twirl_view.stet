@@ -1,4 +1,5 @@
 // The parasol in the round. Each wedge is flat, so it's drawn once and then only stretched.
+import ./blur
 import ./coloring { Ink }
 import ./frame { Stretch }
 import ./patchwork { Patchwork }
@@ -16,6 +17,8 @@ live pose = Pose { frame: studio.frame, spin: turntable.spin, tilt: F64(turntabl
 
 // It's raised as it leans, to make room for the handle.
 live lift = -60.0 * F64(turntable.tilt).to_radians().sin()
+
+live blurring = blur.strength(turntable.spin.speed)
 
 pub view TwirlView() {
   task start { turntable.forget_grip() }
@@ -47,6 +50,7 @@ pub view TwirlView() {
       <Handle/>
       for rib in 0..studio.frame.ribs { <Tassel rib={rib}/> }
       for wedge in studio.wedges key wedge.index { <Panel wedge={wedge}/> }
+      if @blurring > 0.0 { <Blur/> }
       <Ferrule/>
     </g>
   </svg>
@@ -97,5 +101,23 @@ view Panel(wedge: Wedge) {
       d={paths.closed([Point {}, @tips.0, @tips.1])}
     />
     <path class="hem" d={paths.segments([@tips])}/>
+  </g>
+}
+
+// The rings are discs on the cone that the ribs sweep out, with the widest at the bottom.
+view Blur() {
+  live squash = F64(turntable.tilt).to_radians().cos()
+
+  <g class="blur" opacity={@blurring}>
+    for i, color in reverse studio.rings key i {
+      along = F64(i + 1) / F64(studio.rings.size)
+      radius = along * studio.frame.spread() * size
+      <ellipse
+        cy={down_shaft(along * studio.frame.drop())}
+        rx={radius}
+        ry={radius * @squash}
+        fill={color}
+      />
+    }
   </g>
 }

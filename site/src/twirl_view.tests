@@ -86,3 +86,14 @@ fn stretch_of(tab: BrowserTab, selector: Str) -> Stretch {
   [a, b, c, d, ..] = matrix.words().list().filter_map(it => it.to_float()) else panic("no matrix")
   Stretch { across: Point { x: a, y: b }, down: Point { x: c, y: d } }
 }
+
+test "at speed it melts into rings, and the star at the hub keeps its color" {
+  tab = open_twirl()
+  wait(3s)
+  expect tab.count(css(".blur ellipse")) == 0
+  tab.type("Speed", "150")
+  wait(3s)
+  expect tab.count(css(".blur ellipse")) == 26
+  expect tab.attribute(css(".blur ellipse:last-of-type"), "fill") == "#ffc327ff"
+  expect tab.attribute(css(".rings circle:last-of-type"), "fill") == "#ffc327ff"
+}
