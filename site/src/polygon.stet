@@ -15,10 +15,16 @@ pub fn area(corners: [Point]) -> F64 {
   doubled / 2.0
 }
 
+// The point that it would balance on.
 pub fn middle(corners: [Point]) -> Point {
-  var total = Point {}
-  for corner in corners { total += corner }
-  total / F64(corners.size)
+  var total = Point {}, weight = 0.0
+  for i in 2..corners.size {
+    slice = (corners[i - 1] - corners[0]).cross(corners[i] - corners[0])
+    total += (corners[0] + corners[i - 1] + corners[i]) * slice
+    weight += slice
+  }
+
+  if weight > 0.0 { total / (3.0 * weight) } else { corners[0] }
 }
 
 pub fn contains(corners: [Point], point: Point) -> Bool {
