@@ -27,6 +27,17 @@ pub fn middle(corners: [Point]) -> Point {
   if weight > 0.0 { total / (3.0 * weight) } else { corners[0] }
 }
 
+// The top left and the bottom right of the box round it.
+pub fn bounds(corners: [Point]) -> (Point, Point) {
+  var low = corners[0], high = corners[0]
+  for corner in corners {
+    low = Point { x: min(low.x, corner.x), y: min(low.y, corner.y) }
+    high = Point { x: max(high.x, corner.x), y: max(high.y, corner.y) }
+  }
+
+  (low, high)
+}
+
 pub fn contains(corners: [Point], point: Point) -> Bool {
   for i, from in corners {
     if depth(point, from, corners[(i + 1) % corners.size]) < 0.0 { return false }
