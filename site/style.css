@@ -35,7 +35,7 @@
 .brass { fill: var(--brass); stroke: #8a6420; stroke-width: 0.3 }
 
 /* The parasol is round, so the stage's words go in its corners. */
-.stage { position: relative }
+.stage { position: relative; overflow: hidden }
 .caption { grid-row: 3; margin: 0; padding: 0 1rem 0.75rem; text-align: center; font-size: 0.875rem }
 .notice { position: absolute; inset: 0.75rem auto auto 0.75rem; max-width: 15rem; pointer-events: none }
 
@@ -115,7 +115,7 @@
 .key input { flex: none; width: 2.5rem; height: 2.1rem; cursor: pointer }
 .key .amount { margin-inline-start: auto; color: var(--muted-foreground); white-space: nowrap }
 
-.twirl-view { display: block; grid-row: 2; width: 100%; height: 100%; cursor: grab; touch-action: pan-y; stroke-linecap: round }
+.twirl-view { display: block; grid-row: 2; width: 100%; height: 100%; cursor: grab; touch-action: pan-y; overflow: visible; stroke-linecap: round }
 .twirl-view .away { visibility: hidden }
 .shade { fill: var(--night); stroke: #fff; stroke-opacity: 0.3; stroke-width: 0.3; stroke-linejoin: round }
 .shaft { stroke: #c99a5b; stroke-width: 2.4 }
@@ -123,3 +123,30 @@
 .spike { stroke: var(--brass); stroke-width: 2 }
 .cord { stroke: var(--brass); stroke-width: 0.6 }
 .rings { display: grid; grid-template-columns: 10rem 1fr; align-items: center; gap: 1rem; margin-inline: 0 }
+
+.cutting-table { grid-row: 2; display: grid; grid-template: minmax(0, 1fr) / 6fr 5fr; gap: 1rem; padding: 1.5rem }
+.wedge-map { width: 100%; height: 100% }
+.wedge-map [role="button"] { cursor: pointer; outline: none }
+.edge { fill: none; stroke: var(--night); stroke-width: 0.4; stroke-linejoin: round }
+.wedge-map .alike .edge { stroke: #fff; stroke-width: 0.7 }
+.wedge-map [aria-pressed="true"] .edge, .wedge-map :hover > g > .edge { stroke: #fff; stroke-width: 2.2 }
+.wedge-map :focus-visible .edge { stroke: var(--brass); stroke-width: 3.5 }
+.wedge-number { fill: currentColor; font-size: 9px; font-weight: 700; text-anchor: middle; dominant-baseline: central }
+.template { display: flex; flex-direction: column; justify-content: center; gap: 0.5rem; min-width: 0; margin: 0 }
+.template svg { width: 100%; min-height: 0 }
+.template figcaption { color: inherit; font-weight: 600; text-align: center }
+.paper { fill: #fff }
+.join { fill: none; stroke: #a99fb8; vector-effect: non-scaling-stroke }
+.sheet-name { fill: #554b63; stroke: #fff; stroke-width: 4; stroke-linejoin: round; paint-order: stroke; font-size: 13px }
+.tracing .patchwork { stroke: #000; stroke-width: 0.35 }
+.tracing.pale .patchwork { fill-opacity: 0.2 }
+.tracing text { fill: #000; text-anchor: middle; dominant-baseline: central }
+.stitching, .cutting { fill: none; stroke: #000; stroke-width: 0.7; stroke-linejoin: round }
+.cutting { stroke-dasharray: 4 2.5 }
+.segmented.wide { display: flex; width: 100% }
+.segmented.wide button { flex: 1 }
+.slider input[inputmode] { height: 2.1rem; text-align: end }
+.measurements { display: grid; grid-template-columns: repeat(3, 1fr); gap: 0.5rem }
+.measurements div { display: block; padding: 0.5rem 0.65rem; border-radius: var(--radius); background: var(--muted) }
+.measurements dt { color: var(--muted-foreground); font-size: 0.75rem }
+.measurements dd { margin: 0; font-weight: 600; font-variant-numeric: tabular-nums }

@@ -3,15 +3,20 @@ import widgets/tabs
 import ./captions
 import ./colors_panel { ColorsPanel }
 import ./lines_panel { LinesPanel }
+import ./print_panel { PrintPanel }
 import ./studio
+import ./template_view { TemplatePreview }
 import ./top_view { TopView }
 import ./twirl_panel { TwirlPanel }
 import ./twirl_view { TwirlView }
+import ./wedge_map { WedgeMap }
+import ./workroom
 
 table Step | label: Str {
   lines    | "Lines"
   colors   | "Colors"
   twirl    | "Twirl"
+  print    | "Print"
 }
 
 var step = Step.lines
@@ -31,6 +36,15 @@ view Page() {
         :twirl => {
           <TwirlView/>
           <p class="caption">"Drag the parasol sideways to give it a flick."</p>
+        }
+        :print => {
+          <div class="cutting-table">
+            <WedgeMap/>
+            if workroom.chosen_template is some(template) { <TemplatePreview template={template}/> }
+          </div>
+          <p class="caption">
+            "Pick a wedge to see its template. Stitch on the solid line, and cut on the dashed one."
+          </p>
         }
       }
       <div class="notice" role="status">
@@ -57,6 +71,7 @@ view Controls() {
         :lines => <LinesPanel/>
         :colors => <ColorsPanel/>
         :twirl => <TwirlPanel/>
+        :print => <PrintPanel/>
       }
     </tabs.Panel>
   </aside>

@@ -25,22 +25,35 @@ fn is_penrose(lines: Lines, nudges: [Int]) -> Bool {
 
 // What to say about the nudges, or none if there weren't any.
 pub fn nudge(nudges: [Int]) -> Text? {
-  var nudged = List<Text>()
+  var nudged = List<Size>()
   for family, steps in nudges {
-    if steps > 0 { nudged.push("{family + 1}") }
+    if steps > 0 { nudged.push(family) }
   }
 
-  last = try nudged.last()
+  if nudged.is_empty() { return none }
   who = if nudged.size == nudges.size {
     "all {nudges.size} families"
   } else {
-    "families {nudged[..nudged.size - 1].join(", ")} and {last}"
+    "families {numbered(nudged)}"
   }
 
   most = nudges.max() else 0
   amount = if most == 1 { percent(most) } else { "up to {percent(most)}" }
   "Three lines met at a point, so {who} were nudged by {amount} of a gap."
 }
+
+pub fn wedges(indexes: [Size]) -> Text {
+  "{if indexes.size == 1 { "Wedge" } else { "Wedges" }} {numbered(indexes)}"
+}
+
+// Lists some indexes as people count them, as in "1, 3 and 5".
+fn numbered(indexes: [Size]) -> Text {
+  var numbers = indexes.map(index => "{index + 1}")
+  last = numbers.pop() else return ""
+  if numbers.is_empty() { last } else { "{numbers.join(", ")} and {last}" }
+}
+
+pub fn centimeters(millimeters: F64) -> Text { "{(millimeters / 10.0).to_fixed(1)} cm" }
 
 pub fn percent(steps: Int) -> Text { "{(F64(steps) * 100.0 / F64(gap)).to_fixed(2)}%" }
 

@@ -4,6 +4,7 @@ import ./coloring { Scheme }
 import ./frame { Frame }
 import ./grid { Directions }
 import ./palettes { Palette, Swatch }
+import ./templates { Allowance }
 
 pub data Lines { directions: Directions, offsets: List<Percent> }
   where offsets.size == directions.count
@@ -41,6 +42,7 @@ pub data Design {
   lines: Lines = Lines.even(:five, 20),
   radius: Radius = 13,
   frame: Frame = Frame {},
+  allowance: Allowance = 10,
   scheme: Scheme = Scheme {},
   palette: Palette = Swatch.carnival.palette(),
 }

@@ -1,5 +1,5 @@
 // Reads the page's drawings back, for the page tests.
-import test_tabs { BrowserTab, css }
+import test_tabs { BrowserTab, css, open_tab }
 import ./point { Point }
 
 // The polygons or segments in a path such as "M0 0L1 0L0 1Z".
@@ -31,4 +31,15 @@ pub fn all_tiles(tab: BrowserTab) -> List<List<Point>> {
 
 pub fn at_hub(tiles: [List<Point>]) -> Int {
   tiles.count(tile => tile.any(corner => corner.length() < 0.01))
+}
+
+pub fn open_print() -> BrowserTab {
+  tab = open_tab("/")
+  tab.click("Print")
+  tab
+}
+
+pub fn set_rib_length(tab: BrowserTab, typed: Str) {
+  tab.type("Rib length", typed)
+  tab.press("enter")
 }

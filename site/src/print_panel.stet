@@ -1,0 +1,53 @@
+// The controls for making the real thing.
+import ./captions { centimeters }
+import ./design { Design }
+import ./frame { Frame }
+import ./slider { Slider }
+import ./studio
+import ./twirl_panel { FrameSliders }
+import ./workroom { Finish }
+
+pub view PrintPanel() {
+  <h2>"Your frame"</h2>
+  <label class="slider">
+    <span>"Rib length"</span>
+    <input
+      inputmode="numeric"
+      aria-label="Rib length"
+      value={studio.frame.rib_length}
+      on.change={studio.set_frame(Frame { ..studio.frame, rib_length: value })}
+    />
+    <span class="reading">"cm"</span>
+  </label>
+  <FrameSliders/>
+  <Measurements/>
+  <p class="hint">
+    "Open your frame and measure from one rib's tip to the next. Then change the slope until that matches."
+  </p>
+  <h2>"The templates"</h2>
+  <Slider
+    label="Allowance"
+    at={studio.design.allowance}
+    low={0}
+    high={25}
+    reading="{studio.design.allowance} mm"
+    on.slide={studio.change(Design { ..studio.design, allowance: value })}
+  />
+  <div class="segmented wide" role="group" aria-label="Finish">
+    for finish in Finish.all {
+      <button aria-pressed={finish == workroom.finish} on.click={workroom.set_finish(finish)}>
+        {finish.label}
+      </button>
+    }
+  </div>
+}
+
+view Measurements() {
+  live across = 20.0 * F64(studio.frame.rib_length) * studio.frame.spread()
+
+  <dl class="measurements">
+    <div><dt>"Tip to tip"</dt><dd>{centimeters(2.0 * workroom.gore.half_hem)}</dd></div>
+    <div><dt>"Hub to hem"</dt><dd>{centimeters(workroom.gore.height)}</dd></div>
+    <div><dt>"Width, open"</dt><dd>{centimeters(@across)}</dd></div>
+  </dl>
+}

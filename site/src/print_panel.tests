@@ -1,0 +1,78 @@
+import test_tabs { BrowserTab, css }
+import ./helpers { drawn, open_print, set_rib_length }
+import ./point { Point }
+import ./polygon
+
+with test_tabs
+
+fn measurements(tab: BrowserTab) -> List<Text> { tab.texts(css(".measurements dd")) }
+fn title(tab: BrowserTab) -> List<Text> { tab.texts(css(".template figcaption")) }
+
+test "the measurements and the template follow the frame" {
+  tab = open_print()
+  set_rib_length(tab, "50")
+  tab.type("Ribs", "6")
+  tab.type("Slope", "30")
+  tab.type("Allowance", "15")
+
+  // The tips are 50 cos 30° from the shaft, and in a hexagon that's also their distance apart.
+  expect measurements(tab) == ["43.3 cm", "45.1 cm", "86.6 cm"]
+  stitching = drawn(tab, ".template .stitching")[0]
+  expect stitching
+    == [Point {}, Point { x: 216.506, y: 450.694 }, Point { x: -216.506, y: 450.694 }]
+  expect drawn(tab, ".template .cutting")[0].map(it => it.y) == [-15.0, 465.694, 465.694, -15.0]
+}
+
+test "a rib length that can't be used changes nothing" {
+  tab = open_print()
+  set_rib_length(tab, each("", "0", "9", "121", "4x", "-42"))
+  expect measurements(tab) == ["24.4 cm", "40.2 cm", "78.9 cm"]
+}
+
+test "picking a wedge shows its template, and names the wedges that share it" {
+  tab = open_print()
+  expect title(tab) == ["Wedges 1, 3, 5, 7 and 9"]
+  first = drawn(tab, ".template [data-ink=A]")
+  tab.press_in("Wedge 4", "enter")
+  expect title(tab) == ["Wedges 2, 4, 6, 8 and 10"] and tab.count(css(".alike")) == 5
+  expect drawn(tab, ".template [data-ink=A]") != first
+}
+
+test "a template has the colors of its wedge on the map" {
+  tab = open_print()
+  tab.type("Ribs", "8")
+  tab.press_in("Wedge 3", "space")
+  expect title(tab) == ["Wedge 3"]
+  expect shares(tab, ".template") == shares(tab, "[aria-label='Wedge 3']")
+  expect shares(tab, ".template") != shares(tab, "[aria-label='Wedge 2']")
+}
+
+// What percent of a drawing each ink covers.
+fn shares(tab: BrowserTab, selector: Str) -> List<Text> {
+  areas = ["A", "B", "C", "E"].map(
+    letter => drawn(tab, "{selector} [data-ink={letter}]").sum(it => polygon.area(it))
+  )
+  areas.map(area => (100.0 * area / areas.sum()).to_fixed(0))
+}
+
+test "when the picked wedge goes with its rib, the first is shown" {
+  tab = open_print()
+  tab.press_in("Wedge 10", "enter")
+  tab.type("Ribs", "6")
+  expect title(tab) == ["Wedge 1"]
+}
+
+test "on a pale template, each letter is inside a piece of that ink" {
+  tab = open_print()
+  expect tab.count(css(".template .tracing text")) == 0
+  tab.click("Pale, lettered")
+  letters = tab.texts(css(".template .tracing text"))
+  expect letters.size > 60
+  for i, letter in letters {
+    label = css(".template .tracing text:nth-of-type({i + 1})")
+    [x, y] =
+      ["x", "y"].filter_map(name => tab.attribute(label, name)?.to_float()) else panic("no place")
+    expect drawn(tab, ".template [data-ink={letter}]")
+      .any(it => polygon.contains(it, Point { x, y }))
+  }
+}

@@ -1,0 +1,63 @@
+// A wedge laid flat, as it's printed. The drawing's units are millimeters.
+import ./captions
+import ./patchwork { Patchwork }
+import ./paths
+import ./polygon
+import ./sheets
+import ./studio
+import ./templates { Template }
+import ./wedges { Piece }
+import ./workroom
+
+pub view Tracing(pieces: [Piece]) {
+  <g class="tracing" class.pale={workroom.finish == :pale}>
+    <Patchwork pieces={pieces} palette={studio.palette}/>
+    if workroom.finish == :pale {
+      for piece in pieces key piece.tile { <Letter piece={piece}/> }
+    }
+    <path class="stitching" d={paths.closed(workroom.gore.stitching_line())}/>
+    <path class="cutting" d={paths.closed(workroom.cutting_line)}/>
+  </g>
+}
+
+view Letter(piece: Piece) {
+  size = min(polygon.area(piece.outline).sqrt() * 0.4, 6.0)
+
+  // A scrap that's too small for a letter still has its tint.
+  if size < 1.2 { return }
+
+  at = polygon.middle(piece.outline)
+
+  <text x={at.x} y={at.y} font-size={size}>{piece.ink.letter}</text>
+}
+
+// The template on all of its sheets, taped together.
+pub view TemplatePreview(template: Template) {
+  (low, high) = polygon.bounds(workroom.sheets.flat_map(sheet => sheet.window()))
+
+  <figure class="template">
+    <svg
+      viewBox="{low.x} {low.y} {high.x - low.x} {high.y - low.y}"
+      role="img"
+      aria-label="The wedge, laid flat"
+    >
+      for sheet in workroom.sheets key sheet.name() {
+        <rect
+          class="paper"
+          x={sheet.corner.x}
+          y={sheet.corner.y}
+          width={sheets.width}
+          height={sheets.height}
+        />
+      }
+      <Tracing pieces={template.pieces}/>
+      for sheet in workroom.sheets key sheet.name() {
+        <path class="join" d={paths.closed(sheet.window())}/>
+        <text class="sheet-name" x={sheet.corner.x + 6.0} y={sheet.corner.y + 16.0}>
+          {sheet.name()}
+        </text>
+      }
+    </svg>
+    <figcaption>{captions.wedges(template.wedges)}</figcaption>
+  </figure>
+}

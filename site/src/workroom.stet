@@ -1,0 +1,24 @@
+// The templates for the open design, and how they're to be printed.
+import ./sheets { covering }
+import ./studio
+import ./templates { Gore, templates_for }
+
+pub table Finish | label: Str {
+  bright         | "Full color"
+  pale           | "Pale, lettered"
+}
+
+pub var finish = Finish.bright
+var picked: Size = 0
+
+pub live gore = Gore(studio.frame)
+pub live cutting_line = @gore.cutting_line(studio.design.allowance)
+pub live sheets = covering(@cutting_line)
+pub live templates = templates_for(studio.wedges, @gore)
+
+// The wedge that's being looked at. The one that was picked may have gone with its rib.
+pub live chosen: Size = if @picked < studio.frame.ribs { @picked } else { 0 }
+pub live chosen_template = @templates.first_where(it => it.wedges.has(@chosen))
+
+pub fn choose(wedge: Size) { @picked = wedge }
+pub fn set_finish(finish: Finish) { @finish = finish }
