@@ -4,6 +4,7 @@ import ./captions
 import ./colors_panel { ColorsPanel }
 import ./lines_panel { LinesPanel }
 import ./print_panel { PrintPanel }
+import ./printout { Printout }
 import ./studio
 import ./template_view { TemplatePreview }
 import ./top_view { TopView }
@@ -20,6 +21,18 @@ table Step | label: Str {
 }
 
 var step = Step.lines
+
+// The printout is large, so it's only drawn when it may be wanted.
+var is_printing = false
+
+task hear_printing {
+  loop {
+    await Window.wait_for(["beforeprint"])
+    @is_printing = true
+    await Window.wait_for(["afterprint"])
+    @is_printing = false
+  }
+}
 
 view Page() {
   <div class="studio">
@@ -53,6 +66,7 @@ view Page() {
     </main>
     <Controls/>
   </div>
+  if @step == :print or @is_printing { <Printout/> }
 }
 
 view Controls() {

@@ -1,7 +1,6 @@
 // A parasol that spins fast melts into rings, each the average of the colors at that distance.
 import colors { Color }
 import ./palettes { Palette }
-import ./point { Point }
 import ./polygon
 import ./wedges { Piece }
 

@@ -1,4 +1,5 @@
 import ./coloring { Ink }
+import ./point { Point }
 
 const black = colors.rgb(0, 0, 0)
 const white = colors.rgb(255, 255, 255)

@@ -1,4 +1,5 @@
 // The controls for making the real thing.
+import icons { Icon }
 import ./captions { centimeters }
 import ./design { Design }
 import ./frame { Frame }
@@ -40,6 +41,29 @@ pub view PrintPanel() {
       </button>
     }
   </div>
+  <Printing/>
+}
+
+view Printing() {
+  live templates = workroom.to_print.size
+  live pages = @templates * workroom.sheets.size + 1
+
+  <div class="segmented wide" role="group" aria-label="What to print">
+    <button aria-pressed={workroom.prints_all} on.click={workroom.set_prints_all(true)}>
+      "Every wedge"
+    </button>
+    <button aria-pressed={not workroom.prints_all} on.click={workroom.set_prints_all(false)}>
+      "Just wedge {workroom.chosen + 1}"
+    </button>
+  </div>
+  <p class="hint paper-needed">
+    "{@templates.with_noun("template", "templates")} of {workroom.sheets.size.with_noun("sheet", "sheets")}, and a guide."
+    if workroom.templates.size < studio.frame.ribs { " Wedges that are alike share a template." }
+    " Print at 100%, on A4 or Letter."
+  </p>
+  <button class="primary" on.click={Window.print()}>
+    <Icon name={icons.printer}/>"Print {@pages} pages"
+  </button>
 }
 
 view Measurements() {

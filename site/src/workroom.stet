@@ -9,6 +9,7 @@ pub table Finish | label: Str {
 }
 
 pub var finish = Finish.bright
+pub var prints_all = true
 var picked: Size = 0
 
 pub live gore = Gore(studio.frame)
@@ -19,6 +20,8 @@ pub live templates = templates_for(studio.wedges, @gore)
 // The wedge that's being looked at. The one that was picked may have gone with its rib.
 pub live chosen: Size = if @picked < studio.frame.ribs { @picked } else { 0 }
 pub live chosen_template = @templates.first_where(it => it.wedges.has(@chosen))
+pub live to_print = @templates.filter(it => @prints_all or it.wedges.has(@chosen))
 
 pub fn choose(wedge: Size) { @picked = wedge }
 pub fn set_finish(finish: Finish) { @finish = finish }
+pub fn set_prints_all(prints_all: Bool) { @prints_all = prints_all }
