@@ -158,7 +158,7 @@
 @media print {
   :root, body { background: #fff }
   .studio { display: none }
-  .printout { display: block; width: 186mm; margin: 0 auto; color: #000; print-color-adjust: exact }
+  .printout { display: block; width: 186mm; margin: 0 auto; color: #000; background: none; print-color-adjust: exact }
 }
 
 .guide h1 { margin: 0; font-size: 20pt }

@@ -72,6 +72,12 @@ pub fn Grid.new(directions: Directions, offsets: [Int], reach: F64) -> Grid {
 // How far a line is from the hub, along its family's normal.
 pub fn Grid.place(self, line: Line) -> Int { line.number * gap + @families[line.family].offset }
 
+// The way that a family slides, with a length of 1.
+pub fn Grid.direction(self, family: Size) -> Point {
+  normal = @families[family].normal
+  Point { x: F64(normal.x), y: F64(normal.y) } / F64(unit)
+}
+
 // The lines are numbered from -span to span, which takes in all that come within reach.
 pub fn Grid.span(self) -> Int { @reach.to_int_clamped(0, 1000) + 2 }
 
@@ -168,8 +174,16 @@ spec fn is_clockwise(a: Arrow, b: Arrow) -> Bool { a.x * b.y > a.y * b.x }
 pub fn Grid.has_crossing(self, crossing: Crossing) -> Bool {
   @has_line(crossing.first)
     and @has_line(crossing.second)
+    and @is_within_reach(crossing)
     and turn(@families[crossing.first.family].normal, @families[crossing.second.family].normal) > 0
-    and @spot(crossing).point().length() <= @reach
+}
+
+// This is the law of cosines. Floats are far quicker here, and they only decide how much of the
+// pattern is grown past the hem.
+fn Grid.is_within_reach(self, crossing: Crossing) -> Bool {
+  (a, b) = (F64(@place(crossing.first)) / F64(gap), F64(@place(crossing.second)) / F64(gap))
+  cosine = @direction(crossing.first.family).dot(@direction(crossing.second.family))
+  a * a + b * b - 2.0 * a * b * cosine <= @reach * @reach * (1.0 - cosine * cosine)
 }
 
 pub fn Grid.crossings(self) -> List<Crossing> {

@@ -1,17 +1,12 @@
 // The lines as they're drawn and dragged. Distances are in gaps.
-import ./grid { Grid, Line, gap, unit }
+import ./grid { Grid, Line, gap }
 import ./point { Point }
-
-pub fn normal(grid: Grid, family: Size) -> Point {
-  arrow = grid.families[family].normal
-  Point { x: F64(arrow.x), y: F64(arrow.y) } / F64(unit)
-}
 
 // The ends of the part of a line that's within `radius` of the hub, if any is.
 pub fn chord(grid: Grid, line: Line, radius: F64) -> (Point, Point)? {
   place = F64(grid.place(line)) / F64(gap)
   if place.abs() >= radius { return none }
-  across = normal(grid, line.family)
+  across = grid.direction(line.family)
   half = Point { x: -across.y, y: across.x } * (radius * radius - place * place).sqrt()
   (across * place - half, across * place + half)
 }
@@ -24,7 +19,7 @@ pub fn chords(grid: Grid, family: Size, radius: F64) -> List<(Point, Point)> {
 pub fn family_at(grid: Grid, point: Point, rim: F64) -> Size {
   families = List.filled_by(grid.families.size, family => family)
   nearest = families.min_by(family => {
-    height = normal(grid, family).dot(point)
+    height = grid.direction(family).dot(point)
     past = height - F64(grid.families[family].offset) / F64(gap)
     if point.length() > rim { -height } else { (past - past.round()).abs() }
   })

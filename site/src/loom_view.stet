@@ -31,7 +31,7 @@ pub view Loom() {
     from = point_of(event)
     family = loom.family_at(@grid, from, @gaps_shown)
     offset = studio.lines.offsets[family]
-    @drag = Drag { pointer: event.id, family, normal: loom.normal(@grid, family), from, offset }
+    @drag = Drag { pointer: event.id, family, normal: @grid.direction(family), from, offset }
     spotlight.light_family(family)
   }
 
@@ -73,7 +73,7 @@ view Threads(family: Size) {
   if family >= @grid.families.size { return }
 
   color = families.color(family, @grid.families.size)
-  handle = loom.normal(@grid, family) * (rim + 12.0)
+  handle = @grid.direction(family) * (rim + 12.0)
   chords = loom.chords(@grid, family, @gaps_shown)
 
   <g class="threads" class.lit={spotlight.family == family} data-family={family + 1}>

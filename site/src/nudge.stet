@@ -35,12 +35,13 @@ fn has_line_through(family: Family, spot: Spot) -> Bool {
   require spot.scale > 0
   claim result == any number: Int { passes_through(family, number, spot) }
 
-  ahead = family.line_ahead(spot)
-  to_next = (ahead * gap + family.offset) * spot.scale - family.height(spot)
-  to_last = gap * spot.scale - to_next
+  stride = spot.scale * gap
+  to_line_zero = spot.scale * family.offset - family.height(spot)
+  ahead = -Int(to_line_zero.floor_div(stride))
+  to_next = to_line_zero + stride * ahead
   prove passes_through(family, ahead, spot) == (to_next * closeness <= spot.scale)
-  prove passes_through(family, ahead - 1, spot) == (to_last * closeness <= spot.scale)
-  min(to_next, to_last) * closeness <= spot.scale
+  prove passes_through(family, ahead - 1, spot) == ((stride - to_next) * closeness <= spot.scale)
+  min(to_next, stride - to_next) * closeness <= spot.scale
 }
 
 fn is_meeting(grid: Grid, crossing: Crossing) -> Bool {
