@@ -39,6 +39,8 @@
 .caption { grid-row: 3; margin: 0; padding: 0 1rem 0.75rem; text-align: center; font-size: 0.875rem }
 .notice { position: absolute; inset: 0.75rem auto auto 0.75rem; max-width: 15rem; pointer-events: none }
 
+.toolbar { position: absolute; inset: 0.75rem 0.75rem auto auto; z-index: 1; display: flex; gap: 0.25rem }
+
 .notice p {
   margin: 0;
   padding: 0.5rem 0.75rem;

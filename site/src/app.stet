@@ -1,4 +1,5 @@
 // The page: a stage with the parasol on it, and the controls beside that.
+import widgets/shortcuts
 import widgets/tabs
 import ./captions
 import ./colors_panel { ColorsPanel }
@@ -7,6 +8,7 @@ import ./print_panel { PrintPanel }
 import ./printout { Printout }
 import ./studio
 import ./template_view { TemplatePreview }
+import ./toolbar { Toolbar }
 import ./top_view { TopView }
 import ./twirl_panel { TwirlPanel }
 import ./twirl_view { TwirlView }
@@ -34,43 +36,69 @@ task hear_printing {
   }
 }
 
+type Shortcut = undo | redo
+
+const commands = [
+  shortcuts.Command { id: Shortcut.undo, label: "Undo", keys: "mod+z" },
+  shortcuts.Command { id: Shortcut.redo, label: "Redo", keys: "mod+shift+z" },
+  shortcuts.Command { id: Shortcut.redo, label: "Redo", keys: "mod+y" },
+]
+
+var listener = shortcuts.Listener()
+
+fn press(key: KeyEvent) {
+  match @listener.press(key, commands) {
+    some(:undo) => studio.undo()
+    some(:redo) => studio.redo()
+    none => {}
+  }
+}
+
 view Page() {
-  <div class="studio">
-    <header class="masthead">
-      <h1>"The Never-Repeating Parasol"</h1>
-      <p>"Slide the lines, and every crossing grows a diamond."</p>
-    </header>
-    <main class="stage dark">
-      match @step {
-        :lines | :colors => {
-          <TopView/>
-          <p class="caption">{captions.summary(studio.lines, studio.canopy)}</p>
-        }
-        :twirl => {
-          <TwirlView/>
-          <p class="caption">"Drag the parasol sideways to give it a flick."</p>
-        }
-        :print => {
-          <div class="cutting-table">
-            <WedgeMap/>
-            if workroom.chosen_template is some(template) { <TemplatePreview template={template}/> }
-          </div>
-          <p class="caption">
-            "Pick a wedge to see its template. Stitch on the solid line, and cut on the dashed one."
-          </p>
-        }
-      }
-      <div class="notice" role="status">
-        if captions.nudge(studio.canopy.settled.nudges) is some(text) { <p>{text}</p> }
-      </div>
-    </main>
-    <Controls/>
+  <div on.keydown={press(event)}>
+    <div class="studio">
+      <header class="masthead">
+        <h1>"The Never-Repeating Parasol"</h1>
+        <p>"Slide the lines, and every crossing grows a diamond."</p>
+      </header>
+      <Stage/>
+      <Controls/>
+    </div>
+    if @step == :print or @is_printing { <Printout/> }
   </div>
-  if @step == :print or @is_printing { <Printout/> }
+}
+
+view Stage() {
+  <main class="stage dark">
+    <Toolbar/>
+    match @step {
+      :lines | :colors => {
+        <TopView/>
+        <p class="caption">{captions.summary(studio.lines, studio.canopy)}</p>
+      }
+      :twirl => {
+        <TwirlView/>
+        <p class="caption">"Drag the parasol sideways to give it a flick."</p>
+      }
+      :print => {
+        <div class="cutting-table">
+          <WedgeMap/>
+          if workroom.chosen_template is some(template) { <TemplatePreview template={template}/> }
+        </div>
+        <p class="caption">
+          "Pick a wedge to see its template. Stitch on the solid line, and cut on the dashed one."
+        </p>
+      }
+    }
+    <div class="notice" role="status">
+      if captions.nudge(studio.canopy.settled.nudges) is some(text) { <p>{text}</p> }
+    </div>
+  </main>
 }
 
 view Controls() {
-  <aside class="controls" aria-label="Controls">
+  // Each slider and color field sends a change when it's let go.
+  <aside class="controls" aria-label="Controls" on.change={studio.end_gesture()}>
     <tabs.Tabs
       id="steps"
       aria-label="Steps"

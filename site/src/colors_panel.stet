@@ -16,6 +16,10 @@ table explanation(mode: Mode) -> Str {
 
 fn set_scheme(scheme: Scheme) { studio.change(Design { ..studio.design, scheme }) }
 
+fn adjust_spacing(ribbon_spacing: Spacing) {
+  studio.adjust(Design { ..studio.design, scheme: Scheme { ..studio.scheme, ribbon_spacing } })
+}
+
 pub view ColorsPanel() {
   <div class="choice">
     <h2 id="color-by">"Color by"</h2>
@@ -63,7 +67,7 @@ view RibbonChoices() {
     low={1}
     high={6}
     reading="1 in {studio.scheme.ribbon_spacing}"
-    on.slide={set_scheme(Scheme { ..studio.scheme, ribbon_spacing: value })}
+    on.slide={adjust_spacing(value)}
   />
 }
 
@@ -89,7 +93,7 @@ view Swatches() {
 view KeyRow(entry: Entry) {
   fn pick(hex: Str) {
     color = colors.parse(hex) else return
-    studio.change(Design { ..studio.design, palette: studio.palette.with_color(entry.ink, color) })
+    studio.adjust(Design { ..studio.design, palette: studio.palette.with_color(entry.ink, color) })
   }
 
   <li>

@@ -1,4 +1,5 @@
 // All that someone chooses about a parasol. Everything else is worked out from this.
+import json { Json }
 import ./canopy { Percent, Radius }
 import ./coloring { Scheme }
 import ./frame { Frame }
@@ -46,3 +47,5 @@ pub data Design {
   scheme: Scheme = Scheme {},
   palette: Palette = Swatch.carnival.palette(),
 }
+
+pub Design is Json

@@ -17,7 +17,10 @@ pub view LinesPanel() {
         <button
           aria-label="{directions.count} directions"
           aria-pressed={directions == studio.lines.directions}
-          on.click={studio.set_lines(studio.lines.with_directions(directions))}
+          on.click={studio.change(Design {
+            ..studio.design,
+            lines: studio.lines.with_directions(directions),
+          })}
         >
           "{directions.count}"
         </button>
@@ -40,7 +43,7 @@ pub view LinesPanel() {
     low={6}
     high={20}
     reading="{studio.radius}"
-    on.slide={studio.change(Design { ..studio.design, radius: value })}
+    on.slide={studio.adjust(Design { ..studio.design, radius: value })}
   />
 }
 
@@ -56,7 +59,7 @@ view AllTogether() {
       min="0"
       max="99"
       value={@shown}
-      on.input={studio.set_lines(Lines.even(studio.lines.directions, value))}
+      on.input={studio.adjust_lines(Lines.even(studio.lines.directions, value))}
     />
     <span class="reading">
       if @common is some(offset) { "{offset}%" } else { "mixed" }
@@ -81,7 +84,7 @@ view FamilySlider(family: Size, offset: Percent) {
       min="0"
       max="99"
       value={offset}
-      on.input={studio.set_lines(studio.lines.slid(family, to: value))}
+      on.input={studio.adjust_lines(studio.lines.slid(family, to: value))}
     />
     <span class="reading" class.nudged={@nudge > 0}>
       if @nudge > 0 {

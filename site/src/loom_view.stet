@@ -38,7 +38,7 @@ pub view Loom() {
   fn follow(event: PointerEvent) {
     if @drag is some(drag) {
       if drag.pointer != event.id { return }
-      studio.set_lines(studio.lines.slid(drag.family, to: drag.offset_at(point_of(event))))
+      studio.adjust_lines(studio.lines.slid(drag.family, to: drag.offset_at(point_of(event))))
     } else {
       spotlight.light_family(loom.family_at(@grid, point_of(event), @gaps_shown))
     }
@@ -47,6 +47,7 @@ pub view Loom() {
   fn let_go(event: PointerEvent) {
     if @drag?.pointer != event.id { return }
     @drag = none
+    studio.end_gesture()
     spotlight.light_family(none)
   }
 

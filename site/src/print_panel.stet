@@ -16,7 +16,10 @@ pub view PrintPanel() {
       inputmode="numeric"
       aria-label="Rib length"
       value={studio.frame.rib_length}
-      on.change={studio.set_frame(Frame { ..studio.frame, rib_length: value })}
+      on.change={studio.change(Design {
+        ..studio.design,
+        frame: Frame { ..studio.frame, rib_length: value },
+      })}
     />
     <span class="reading">"cm"</span>
   </label>
@@ -32,7 +35,7 @@ pub view PrintPanel() {
     low={0}
     high={25}
     reading="{studio.design.allowance} mm"
-    on.slide={studio.change(Design { ..studio.design, allowance: value })}
+    on.slide={studio.adjust(Design { ..studio.design, allowance: value })}
   />
   <div class="segmented wide" role="group" aria-label="Finish">
     for finish in Finish.all {

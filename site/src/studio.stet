@@ -1,4 +1,6 @@
 // The design that's open, and what follows from it.
+import storage
+import extra/undo { History }
 import ./blur
 import ./canopy as canopies
 import ./color_key as color_keys
@@ -6,7 +8,17 @@ import ./design { Design, Lines }
 import ./frame { Frame }
 import ./wedges { cut, paint }
 
-pub var design = Design {}
+live saved = storage.slot("design", Design {}, on.outside_change: follow_other_tab())
+
+pub var design = @saved.value
+var history = History<Design>.new(max_steps: 200)
+
+// The design as it was when the drag that's going on began.
+var before_gesture: Design? = none
+
+live is_mid_step = @before_gesture is some(before) and before != @design
+pub live can_undo = @history.can_undo() or @is_mid_step
+pub live can_redo = @history.can_redo() and not @is_mid_step
 
 // Each part has a live value of its own, so that a new color doesn't regrow the tiles.
 pub live lines = @design.lines
@@ -22,7 +34,44 @@ pub live wedges = cut(@painted, @canopy.hem)
 pub live color_key = color_keys.entries(@painted, @scheme.mode, @lines.directions)
 pub live rings = blur.rings(@painted, @palette, @canopy.radius, count: 2 * @radius)
 
-pub fn change(design: Design) { @design = design }
+// Shows one moment of a drag. The whole drag is one step for Undo, once `end_gesture` is called.
+pub fn adjust(design: Design) {
+  if @before_gesture is none { @before_gesture = @design }
+  @design = design
+}
 
-pub fn set_lines(lines: Lines) { change(Design { ..@design, lines }) }
-pub fn set_frame(frame: Frame) { change(Design { ..@design, frame }) }
+pub fn adjust_lines(lines: Lines) { adjust(Design { ..@design, lines }) }
+pub fn adjust_frame(frame: Frame) { adjust(Design { ..@design, frame }) }
+
+pub fn end_gesture() {
+  before = @before_gesture.take() else return
+  if before == @design { return }
+  @history.record(before)
+  save()
+}
+
+// Makes a change that's a step by itself.
+pub fn change(design: Design) {
+  end_gesture()
+  adjust(design)
+  end_gesture()
+}
+
+pub fn undo() {
+  end_gesture()
+  if @history.undo(edit @design) { save() }
+}
+
+pub fn redo() {
+  end_gesture()
+  if @history.redo(edit @design) { save() }
+}
+
+fn save() { @saved.set(@design) }
+
+// The history is dropped, or Undo would erase the other tab's work.
+fn follow_other_tab() {
+  @design = @saved.value
+  @before_gesture = none
+  @history.clear()
+}

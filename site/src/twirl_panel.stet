@@ -62,7 +62,7 @@ pub view FrameSliders() {
       low={5}
       high={18}
       reading="{@frame.ribs}"
-      on.slide={studio.set_frame(Frame { ..@frame, ribs: value })}
+      on.slide={studio.adjust_frame(Frame { ..@frame, ribs: value })}
     />
     <Slider
       label="Slope"
@@ -70,7 +70,7 @@ pub view FrameSliders() {
       low={0}
       high={35}
       reading="{@frame.slope}°"
-      on.slide={studio.set_frame(Frame { ..@frame, slope: value })}
+      on.slide={studio.adjust_frame(Frame { ..@frame, slope: value })}
     />
   </div>
 }

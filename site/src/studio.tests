@@ -1,0 +1,84 @@
+import test_tabs { BrowserTab, css, open_blank_tab, open_tab }
+import ./helpers { all_tiles }
+
+with test_tabs
+
+fn readings(tab: BrowserTab) -> List<Text> { tab.texts(css(".family .reading")) }
+
+test "Undo and Redo go through the changes one at a time" {
+  tab = open_tab("/")
+  expect tab.is_disabled("Undo") and tab.is_disabled("Redo")
+  at_first = all_tiles(tab)
+  tab.type("Family 1", "33")
+  tab.type("Family 2", "44")
+  tab.click("7 directions")
+  tab.click("Undo")
+  expect readings(tab) == ["33%", "44%", "20%", "20%", "20%"]
+  tab.press("ctrl+z")
+  expect readings(tab) == ["33%", "20%", "20%", "20%", "20%"]
+  tab.press("ctrl+z")
+  expect all_tiles(tab) == at_first and tab.is_disabled("Undo")
+  tab.press("ctrl+shift+z")
+  tab.click("Redo")
+  expect readings(tab) == ["33%", "44%", "20%", "20%", "20%"]
+  tab.type("Family 3", "55")
+  expect tab.is_disabled("Redo")
+}
+
+test "a choice that's made twice is one step" {
+  tab = open_tab("/")
+  tab.click("9 directions")
+  tab.click("9 directions")
+  tab.click("Undo")
+  expect readings(tab).size == 5 and tab.is_disabled("Undo")
+}
+
+test "a whole drag is one step, and is saved when it ends" {
+  tab = open_tab("/")
+  tab.point_at(css(".loom"), 0.0, -112.0)
+  tab.pointer_down()
+  for y in [-110.0, -108.0, -107.45] { tab.point_at(css(".loom"), 0.0, y) }
+  tab.pointer_up()
+  expect readings(open_tab("/")) == ["10%", "20%", "20%", "20%", "20%"]
+  tab.click("Undo")
+  expect readings(tab) == List.filled(5, "20%") and tab.is_disabled("Undo")
+}
+
+test "every part of the design is there after a reload" {
+  tab = open_tab("/")
+  tab.click("7 directions")
+  tab.type("Family 7", "61")
+  tab.type("Fineness", "9")
+  tab.click("Print")
+  tab.type("Ribs", "14")
+  tab.type("Allowance", "6")
+  tab.click("Colors")
+  tab.click("Ribbon")
+  tab.type("Spacing", "2")
+  tab.type("Color A", "#123456")
+  tiles = all_tiles(tab)
+
+  tab.reload()
+  expect all_tiles(tab) == tiles
+  expect tab.attribute(css(".top-view [data-ink=A]"), "fill") == "#123456ff"
+  tab.click("Print")
+  expect tab.value("Allowance") == "6"
+}
+
+test "a second tab follows the first, and can't undo its work" {
+  (first, second) = (open_tab("/"), open_tab("/"))
+  second.type("Family 1", "33")
+  first.type("Family 2", "44")
+  expect readings(second) == ["33%", "44%", "20%", "20%", "20%"] and second.is_disabled("Undo")
+}
+
+test "a saved design that makes no sense gives way to the usual one" {
+  tab = open_blank_tab()
+  tab.store(
+    :local,
+    "design",
+    each("nonsense", `{"lines":{"directions":"nine","offsets":[1]}}`, `{"radius":9000}`),
+  )
+  tab.visit("/")
+  expect readings(tab) == List.filled(5, "20%") and tab.value("Fineness") == "13"
+}
