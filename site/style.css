@@ -159,7 +159,7 @@
 
 @media print {
   :root, body { background: #fff }
-  .studio { display: none }
+  .studio, .toasts { display: none }
   .printout { display: block; width: 186mm; margin: 0 auto; color: #000; background: none; print-color-adjust: exact }
 }
 

@@ -1,6 +1,7 @@
 // The page: a stage with the parasol on it, and the controls beside that.
 import widgets/shortcuts
 import widgets/tabs
+import widgets/toasts
 import ./captions
 import ./colors_panel { ColorsPanel }
 import ./lines_panel { LinesPanel }
@@ -65,6 +66,7 @@ view Page() {
       <Controls/>
     </div>
     if @step == :print or @is_printing { <Printout/> }
+    <toasts.ToastList/>
   </div>
 }
 

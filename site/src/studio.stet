@@ -57,6 +57,15 @@ pub fn change(design: Design) {
   end_gesture()
 }
 
+// Opens someone else's design, which only replaces the saved one once it's changed. Returns false
+// if it was open already.
+pub fn look_at(design: Design) -> Bool {
+  if design == @design { return false }
+  @history.record(@design)
+  @design = design
+  true
+}
+
 pub fn undo() {
   end_gesture()
   if @history.undo(edit @design) { save() }

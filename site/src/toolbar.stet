@@ -1,5 +1,6 @@
 // The buttons in the stage's corner, which work on the whole design.
 import icons { Icon }
+import ./sharing
 import ./studio
 
 pub view Toolbar() {
@@ -21,6 +22,14 @@ pub view Toolbar() {
       on.click={studio.redo()}
     >
       <Icon name={icons.redo_2}/>
+    </button>
+    <button
+      class="ghost icon"
+      aria-label="Copy a link"
+      title="Copy a link"
+      on.click={sharing.copy_link()}
+    >
+      <Icon name={icons.link}/>
     </button>
   </div>
 }
