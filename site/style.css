@@ -148,6 +148,7 @@
 .segmented.wide { display: flex; width: 100% }
 .segmented.wide button { flex: 1 }
 .slider input[inputmode] { height: 2.1rem; text-align: end }
+.actions { display: grid; grid-template-columns: 1fr 1fr; gap: 0.5rem }
 .measurements { display: grid; grid-template-columns: repeat(3, 1fr); gap: 0.5rem }
 .measurements div { display: block; padding: 0.5rem 0.65rem; border-radius: var(--radius); background: var(--muted) }
 .measurements dt { color: var(--muted-foreground); font-size: 0.75rem }

@@ -64,9 +64,12 @@ view Printing() {
     if workroom.templates.size < studio.frame.ribs { " Wedges that are alike share a template." }
     " Print at 100%, on A4 or Letter."
   </p>
-  <button class="primary" on.click={Window.print()}>
-    <Icon name={icons.printer}/>"Print {@pages} pages"
-  </button>
+  <div class="actions">
+    <button class="primary" on.click={Window.print()}>
+      <Icon name={icons.printer}/>"Print {@pages} pages"
+    </button>
+    <button on.click={workroom.download()}><Icon name={icons.download}/>"Download SVG"</button>
+  </div>
 }
 
 view Measurements() {

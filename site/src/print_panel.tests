@@ -76,3 +76,18 @@ test "on a pale template, each letter is inside a piece of that ink" {
       .any(it => polygon.contains(it, Point { x, y }))
   }
 }
+
+test "the SVG file has the templates that are shown, at their real size" {
+  tab = open_print()
+  tab.type("Allowance", "0")
+  tab.click("Download SVG")
+  [download] = tab.downloads() else panic("there should be one download")
+  file = download.text()
+  expect download.name == "parasol-wedges.svg"
+
+  // Two wedges of 243.9 by 401.9, each with 15 all round it.
+  expect file.contains(`width="547.8mm" height="431.9mm" viewBox="0 0 547.8 431.9"`)
+  expect file.contains("Wedges 1, 3, 5, 7 and 9") and file.contains("Wedges 2, 4, 6, 8 and 10")
+  pink = tab.attribute(css(".template [data-ink=B]"), "d") else panic("there's no pink")
+  expect file.replace("'", "\"").contains("fill=\"#ff3d7f\" d=\"{pink}\"")
+}

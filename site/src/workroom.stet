@@ -1,6 +1,8 @@
 // The templates for the open design, and how they're to be printed.
+import browser
 import ./sheets { covering }
 import ./studio
+import ./svg_file
 import ./templates { Gore, templates_for }
 
 pub table Finish | label: Str {
@@ -25,3 +27,8 @@ pub live to_print = @templates.filter(it => @prints_all or it.wedges.has(@chosen
 pub fn choose(wedge: Size) { @picked = wedge }
 pub fn set_finish(finish: Finish) { @finish = finish }
 pub fn set_prints_all(prints_all: Bool) { @prints_all = prints_all }
+
+pub fn download() {
+  text = svg_file.of(@to_print, @gore.stitching_line(), @cutting_line, studio.palette)
+  Files.download(File([text], "parasol-wedges.svg"))
+}

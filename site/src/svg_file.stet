@@ -1,0 +1,49 @@
+// The templates as one SVG file at their real size, for a projector, a plotter or a print shop.
+import markup
+import ./captions
+import ./coloring { Ink }
+import ./palettes { Palette }
+import ./paths
+import ./point { Point }
+import ./polygon
+import ./templates { Template }
+
+// In millimeters, as the whole file is.
+const margin = 15.0
+
+// The templates go side by side, each with its wedges' numbers under it.
+pub fn of(templates: [Template], stitching: [Point], cutting: [Point], palette: Palette) -> Text {
+  (low, high) = polygon.bounds(cutting)
+  step = high.x - low.x + 2.0 * margin
+  var groups = List<Html>()
+  for i, template in templates {
+    groups.push("""
+      <g transform="translate({F64(i) * step + margin - low.x} {margin - low.y})">
+      {patches(template, palette)}
+      <path class="stitching" fill="none" stroke-width="0.7" d="{paths.closed(stitching)}"/>
+      <path class="cutting" fill="none" stroke-width="0.7" stroke-dasharray="4 2.5" d="{paths.closed(cutting)}"/>
+      <text y="{high.y + 8.0}" stroke="none" font-size="4" text-anchor="middle">{captions.wedges(template.wedges)}</text>
+      </g>
+      """)
+  }
+
+  width = (step * F64(templates.size)).to_fixed(1)
+  height = (high.y - low.y + 2.0 * margin).to_fixed(1)
+  file: Html = """
+    <svg xmlns="http://www.w3.org/2000/svg" width="{width}mm" height="{height}mm" viewBox="0 0 {width} {height}"
+      stroke="black" stroke-width="0.35" stroke-linejoin="round" font-family="sans-serif">
+    {groups}
+    </svg>
+    """
+  file.xml()
+}
+
+fn patches(template: Template, palette: Palette) -> List<Html> {
+  var layers = List<Html>()
+  for ink in Ink.all {
+    path = paths.of_ink(template.pieces, ink)
+    if not path.is_empty() { layers.push("<path fill='{palette.hex(ink)}' d='{path}'/>") }
+  }
+
+  layers
+}
