@@ -54,8 +54,14 @@
 .controls { grid-area: controls; display: grid; grid-template-rows: auto minmax(0, 1fr) }
 .panel { display: flex; flex-direction: column; gap: 0.9rem; padding: 1rem 1.25rem; overflow-y: auto }
 .panel h2 { margin: 0; font: 600 0.875rem var(--font-sans); letter-spacing: 0 }
-.choice { display: flex; align-items: center; justify-content: space-between; gap: 1rem }
-.choice .segmented button { min-width: 3.5rem }
+.choice { display: flex; align-items: center; justify-content: space-between; gap: 0.5rem }
+.choice .segmented button { min-width: 2.4rem }
+.starters { display: grid; grid-template-columns: repeat(6, minmax(0, 1fr)); gap: 0.5rem }
+.starters button { display: grid; grid-template-columns: 1fr; gap: 0.2rem; font-size: 0.75rem; text-align: center }
+.starters svg { width: 100%; height: auto; border-radius: 50%; transition: rotate 0.8s }
+.starters button:hover svg { rotate: 72deg }
+.starters [aria-pressed="true"] { font-weight: 700 }
+.starters [aria-pressed="true"] svg { outline: 2px solid var(--primary); outline-offset: 1px }
 .sliders { display: grid; gap: 0.15rem }
 
 .slider {

@@ -7,9 +7,11 @@ import ./grid { Directions }
 import ./loom_view { Loom }
 import ./slider { Slider }
 import ./spotlight
+import ./starters_view { Starters, Surprise }
 import ./studio
 
 pub view LinesPanel() {
+  <Starters/>
   <div class="choice">
     <h2 id="directions">"Directions"</h2>
     <div class="segmented" role="group" aria-labelledby="directions">
@@ -26,6 +28,7 @@ pub view LinesPanel() {
         </button>
       }
     </div>
+    <Surprise/>
   </div>
   <figure class="loom-figure">
     <Loom/>
@@ -75,7 +78,6 @@ view FamilySlider(family: Size, offset: Percent) {
     class="slider family"
     on.pointerenter={spotlight.light_family(family)}
     on.pointerleave={spotlight.light_family(none)}
-    style.--primary={families.color(family, @count)}
   >
     <span>"Family " <families.Badge family={family} count={@count}/></span>
     <input

@@ -18,11 +18,11 @@ pub fn Palette.with_color(self, ink: Ink, color: Color) -> Palette {
 
 pub table Swatch | label: Str  | hex: Str {
   carnival       | "Carnival"  | "#ffc327 #ff3d7f #16c2c0 #ff7a2f #4a24ad"
-  peacock        | "Peacock"   | "#19c9b1 #f7c948 #2a6df4 #b6f05a #0d2f5e"
+  peacock        | "Peacock"   | "#19c9b1 #f7c948 #b6f05a #2a5fe8 #0d2f5e"
   sherbet        | "Sherbet"   | "#ff6f9c #ffc94d #5fd3bc #a98bff #fff3e0"
-  lantern        | "Lantern"   | "#ffd166 #ff8a3d #fff1d0 #ff5d8f #b3122e"
-  porcelain      | "Porcelain" | "#1746b5 #79b4f5 #f0a92e #0c2266 #f7f9ff"
-  neon           | "Neon"      | "#ff2fb3 #22e6ff #d4ff3a #9d5cff #17122b"
+  lantern        | "Lantern"   | "#fff1d0 #ffb02e #e8304a #ff8fa8 #7d0f2b"
+  porcelain      | "Porcelain" | "#8cc2fa #f0a92e #3f83e8 #1740b0 #f7f9ff"
+  neon           | "Neon"      | "#ff2fb3 #22e6ff #d4ff3a #9d5cff #2f2459"
 }
 
 pub fn Swatch.palette(self) -> Palette {

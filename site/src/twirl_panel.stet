@@ -54,6 +54,7 @@ view Rings() {
 
 pub view FrameSliders() {
   live frame = studio.frame
+  live count = studio.lines.directions.count
 
   <div class="sliders">
     <Slider
@@ -73,4 +74,9 @@ pub view FrameSliders() {
       on.slide={studio.adjust_frame(Frame { ..@frame, slope: value })}
     />
   </div>
+  if @frame.ribs % @count != 0 {
+    <p class="hint">
+      "With {@count} or {2 * @count} ribs, the frame would share the symmetry of {@count} directions."
+    </p>
+  }
 }
