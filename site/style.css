@@ -28,7 +28,8 @@
   background: radial-gradient(circle at 50% 45%, #46296b, var(--night) 75%);
 }
 
-.top-view { display: block; grid-row: 2; width: 100%; height: 100% }
+.zoomer { grid-row: 2; min-height: 0 }
+.top-view { display: block; width: 100%; height: 100% }
 .patchwork { stroke: var(--night); stroke-width: 0.045; stroke-linejoin: round }
 .ribs { fill: none; stroke: #fff; stroke-opacity: 0.4; stroke-width: 0.25 }
 .hem { fill: none; stroke: var(--brass); stroke-width: 1; stroke-linejoin: round }
@@ -101,6 +102,8 @@
 .threads.lit circle { stroke: var(--foreground); stroke-width: 2 }
 .crossings { stroke: #fff; stroke-width: 3.6; stroke-linecap: round }
 .meetings { stroke: #ffb020; stroke-width: 12; stroke-linecap: round }
+.lit-crossing { stroke: #fff; stroke-width: 11; stroke-linecap: round }
+.lit-tile { fill: #fff; fill-opacity: 0.45; stroke: #fff; stroke-width: 0.9; stroke-linejoin: round }
 .overlay { fill: none; stroke-linecap: round; pointer-events: none }
 .overlay .casing { stroke: var(--night); stroke-width: 1.7 }
 .overlay .thread { stroke-width: 0.8 }

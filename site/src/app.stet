@@ -7,6 +7,7 @@ import ./colors_panel { ColorsPanel }
 import ./lines_panel { LinesPanel }
 import ./print_panel { PrintPanel }
 import ./printout { Printout }
+import ./spotlight
 import ./studio
 import ./template_view { TemplatePreview }
 import ./toolbar { Toolbar }
@@ -24,6 +25,13 @@ table Step | label: Str {
 }
 
 var step = Step.lines
+
+// What was being pointed at goes away without hearing the pointer leave.
+fn go_to(step: Step) {
+  @step = step
+  spotlight.light_family(none)
+  spotlight.point_at(none)
+}
 
 // The printout is large, so it's only drawn when it may be wanted.
 var is_printing = false
@@ -76,7 +84,12 @@ view Stage() {
     match @step {
       :lines | :colors => {
         <TopView/>
-        <p class="caption">{captions.summary(studio.lines, studio.canopy)}</p>
+        <p class="caption">
+          match spotlight.tile {
+            some(tile) => "{captions.tile(studio.lines.directions, tile)}"
+            none => "{captions.summary(studio.lines, studio.canopy)}"
+          }
+        </p>
       }
       :twirl => {
         <TwirlView/>
@@ -106,7 +119,7 @@ view Controls() {
       aria-label="Steps"
       items={Step.all}
       selected={@step}
-      on.select={@step = value}
+      on.select={go_to(value)}
     >
       view label(step) { {step.label} }
     </tabs.Tabs>

@@ -1,7 +1,8 @@
 // The sentences that the page says about a pattern.
-import ./canopy { Canopy }
+import ./canopy { Canopy, Tile }
 import ./design { Lines }
-import ./grid { gap }
+import ./grid { Directions, gap }
+import ./shapes
 
 pub fn summary(lines: Lines, canopy: Canopy) -> Text {
   var parts: List<Text> = ["{canopy.tiles.size.with_commas()} diamonds"]
@@ -21,6 +22,13 @@ fn symmetry(lines: Lines, nudges: [Int]) -> Int? {
 // De Bruijn showed that five families obey Penrose's rules if their offsets add up to whole gaps.
 fn is_penrose(lines: Lines, nudges: [Int]) -> Bool {
   lines.directions == :five and lines.offsets.sum() % 100 == 0 and nudges.all(it => it == 0)
+}
+
+pub fn tile(directions: Directions, tile: Tile) -> Text {
+  families = numbered([tile.crossing.first.family, tile.crossing.second.family].sorted())
+  angle = shapes.degrees(directions, tile.sharp_angle).to_fixed(0)
+  star = if tile.star_points == 0 { "" } else { ", in a star with {tile.star_points} points" }
+  "Families {families} cross to make this {angle}° diamond{star}."
 }
 
 // What to say about the nudges, or none if there weren't any.

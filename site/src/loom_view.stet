@@ -90,6 +90,7 @@ view Crossings() {
 
   <path class="meetings" d={dots(@meetings)}/>
   <path class="crossings" d={dots(@origins)}/>
+  if spotlight.tile is some(tile) { <path class="lit-crossing" d={dots([tile.origin])}/> }
 }
 
 // A segment of no length is drawn as a dot, by its round ends.

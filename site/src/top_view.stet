@@ -1,6 +1,8 @@
-// The canopy from above.
+// The canopy from above, with the lines behind whatever is being pointed at.
+import extra/zoomable { Zoomable }
 import ./canopy { magnification }
 import ./families
+import ./grid { Line }
 import ./loom
 import ./patchwork { Patchwork }
 import ./paths
@@ -11,21 +13,36 @@ import ./studio
 // The picture runs this far each way from the hub, and the ribs are 100 long.
 const extent = 106.0
 
-pub view TopView() {
-  live scale = 100.0 / studio.canopy.radius
+live scale = 100.0 / studio.canopy.radius
 
-  <svg
-    class="top-view"
-    viewBox="{-extent} {-extent} {2.0 * extent} {2.0 * extent}"
-    role="img"
-    aria-label="The canopy from above"
-  >
-    <g transform="scale({@scale})">
-      <Patchwork pieces={studio.painted} palette={studio.palette}/>
-    </g>
-    <Frame tips={studio.canopy.hem.map(tip => tip * @scale)}/>
-    if spotlight.family is some(family) { <LitFamily family={family}/> }
-  </svg>
+pub view TopView() {
+  <Zoomable label="The canopy" class="zoomer" fills={true} most={6.0}>
+    <svg
+      class="top-view"
+      viewBox="{-extent} {-extent} {2.0 * extent} {2.0 * extent}"
+      role="img"
+      aria-label="The canopy from above"
+      on.pointermove={spotlight.point_at(place_of(event))}
+      on.pointerleave={spotlight.point_at(none)}
+    >
+      <g transform="scale({@scale})">
+        <Patchwork pieces={studio.painted} palette={studio.palette}/>
+      </g>
+      <Frame tips={studio.canopy.hem.map(tip => tip * @scale)}/>
+      if spotlight.family is some(family) {
+        <Overlay lines={studio.canopy.settled.grid.lines().filter(line => line.family == family)}/>
+      } else if spotlight.tile is some(tile) {
+        <Overlay lines={[tile.crossing.first, tile.crossing.second]}/>
+        <path class="lit-tile" d={paths.closed(tile.outline.map(corner => corner * @scale))}/>
+      }
+    </svg>
+  </Zoomable>
+}
+
+// The picture is square, and is in the middle of its element.
+fn place_of(event: PointerEvent) -> Point {
+  from_middle = Point { x: event.x - event.width / 2.0, y: event.y - event.height / 2.0 }
+  from_middle * (2.0 * extent / min(event.width, event.height) / @scale)
 }
 
 view Frame(tips: [Point]) {
@@ -36,16 +53,19 @@ view Frame(tips: [Point]) {
 }
 
 // The lines are laid over the canopy, where each runs along the ribbon that it makes.
-view LitFamily(family: Size) {
-  grid = studio.canopy.settled.grid
-
-  if family >= grid.families.size { return }
-
-  gaps = studio.canopy.radius / magnification(studio.lines.directions)
-  path = paths.segments(loom.chords(grid, family, gaps), 100.0 / gaps)
+view Overlay(lines: [Line]) {
+  live grid = studio.canopy.settled.grid
+  live gaps = studio.canopy.radius / magnification(studio.lines.directions)
 
   <g class="overlay">
-    <path class="casing" d={path}/>
-    <path class="thread" stroke={families.color(family, grid.families.size)} d={path}/>
+    for family in 0..@grid.families.size {
+      chords = lines
+        .filter(line => line.family == family)
+        .filter_map(line => loom.chord(@grid, line, @gaps))
+      if chords.is_empty() { continue }
+      path = paths.segments(chords, 100.0 / @gaps)
+      <path class="casing" d={path}/>
+      <path class="thread" stroke={families.color(family, @grid.families.size)} d={path}/>
+    }
   </g>
 }
