@@ -40,7 +40,7 @@
 .caption { grid-row: 3; margin: 0; padding: 0 1rem 0.75rem; text-align: center; font-size: 0.875rem }
 .notice { position: absolute; inset: 0.75rem auto auto 0.75rem; max-width: 15rem; pointer-events: none }
 
-.toolbar { position: absolute; inset: 0.75rem 0.75rem auto auto; z-index: 1; display: flex; gap: 0.25rem }
+.toolbar { position: absolute; inset: 0.75rem 0.75rem auto auto; z-index: 1; display: flex; gap: 0.25rem; border-radius: var(--radius); background: #1a1030c0 }
 
 .notice p {
   margin: 0;
@@ -135,7 +135,7 @@
 .cord { stroke: var(--brass); stroke-width: 0.6 }
 .rings { display: grid; grid-template-columns: 10rem 1fr; align-items: center; gap: 1rem; margin-inline: 0 }
 
-.cutting-table { grid-row: 2; display: grid; grid-template: minmax(0, 1fr) / 6fr 5fr; gap: 1rem; padding: 1.5rem }
+.cutting-table { grid-row: 2; display: grid; grid-template: minmax(0, 1fr) / 6fr 5fr; gap: 1rem; padding: 3.25rem 1.5rem 1rem }
 .wedge-map { width: 100%; height: 100% }
 .wedge-map [role="button"] { cursor: pointer; outline: none }
 .edge { fill: none; stroke: var(--night); stroke-width: 0.4; stroke-linejoin: round }
@@ -162,6 +162,25 @@
 .measurements div { display: block; padding: 0.5rem 0.65rem; border-radius: var(--radius); background: var(--muted) }
 .measurements dt { color: var(--muted-foreground); font-size: 0.75rem }
 .measurements dd { margin: 0; font-weight: 600; font-variant-numeric: tabular-nums }
+
+/* On a phone the parasol stays in sight, above the controls. */
+@media screen and (max-width: 52rem) and (orientation: portrait) {
+  .studio { grid-template: "masthead" auto "stage" 44dvh "controls" minmax(0, 1fr) / minmax(0, 1fr) }
+  .masthead { padding: 0.5rem 1rem }
+  .masthead h1 { font-size: 1.2rem }
+  .masthead p { display: none }
+  .caption { display: grid; place-items: center; height: 2.25rem; padding: 0 0.5rem; font-size: 0.75rem; line-height: 1.2 }
+  .toolbar { inset: 0.15rem 0.15rem auto auto; flex-direction: column; gap: 0 }
+  .stage .zoomable-buttons { inset: 0.15rem auto auto 0.15rem; flex-direction: column }
+  .notice { inset: auto 0 0; max-width: none }
+  .notice p { padding: 0.15rem 0.5rem; min-height: 2.25rem; border-radius: 0; font-size: 0.75rem; text-align: center }
+  .cutting-table { gap: 0.25rem; padding: 0.5rem 2.75rem 0 0.25rem }
+  .template figcaption { font-size: 0.75rem }
+  .panel { padding-inline: 1rem }
+  .loom-figure { grid-template-columns: minmax(0, 13rem) minmax(5rem, 1fr) }
+  .choice { flex-wrap: wrap }
+  .slider input { height: 2.25rem }
+}
 
 /* On paper. These sizes fit within the margins of both A4 and US Letter. */
 @page { size: portrait; margin: 10mm }

@@ -123,7 +123,7 @@ view Controls() {
     >
       view label(step) { {step.label} }
     </tabs.Tabs>
-    <tabs.Panel id="steps" class="panel">
+    <tabs.Panel id="steps" class="panel" key={@step}>
       match @step {
         :lines => <LinesPanel/>
         :colors => <ColorsPanel/>

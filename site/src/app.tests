@@ -12,3 +12,24 @@ test "the page opens on a whole canopy, with a five-pointed star at its hub" {
   expect at_hub(all_tiles(tab)) == 5 and at_hub(tiles_of(tab, "A")) == 5
   expect tab.attribute(css(".top-view [data-ink=A]"), "fill") == "#ffc327ff"
 }
+
+test "each step fits a phone, with the parasol in sight above the controls" {
+  tab = open_tab("/")
+  tab.resize(360, 740)
+  tab.click("9 directions")
+  for step in ["Lines", "Colors", "Twirl", "Print"] {
+    tab.click(step)
+    if step == "Colors" { tab.click("Ribbon") }
+    expect not tab.overflows_horizontally(css("html"))
+      and not tab.overflows_horizontally(css(".panel"))
+    stage = tab.bounding_box(css(".stage"))
+    expect stage.height > 300.0 and not stage.overlaps(tab.bounding_box(css(".controls")))
+  }
+}
+
+test "nothing that's clicked or typed at random breaks the page" {
+  set_time_limit(120s)
+  tab = open_tab("/")
+  tab.set_frame_rate(4)
+  tab.run_random_steps(80)
+}

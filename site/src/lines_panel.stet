@@ -32,7 +32,10 @@ pub view LinesPanel() {
   </div>
   <figure class="loom-figure">
     <Loom/>
-    <figcaption>"Drag a line to slide its family. Each dot is a diamond near the hub."</figcaption>
+    <figcaption>
+      "Drag a line to slide its family. Each dot is a diamond near the hub."
+      if not studio.canopy.settled.meetings.is_empty() { " Amber marks where three met." }
+    </figcaption>
   </figure>
   <div class="sliders">
     <AllTogether/>

@@ -78,6 +78,6 @@ view Measurements() {
   <dl class="measurements">
     <div><dt>"Tip to tip"</dt><dd>{centimeters(2.0 * workroom.gore.half_hem)}</dd></div>
     <div><dt>"Hub to hem"</dt><dd>{centimeters(workroom.gore.height)}</dd></div>
-    <div><dt>"Width, open"</dt><dd>{centimeters(@across)}</dd></div>
+    <div><dt>"Spinning width"</dt><dd>{centimeters(@across)}</dd></div>
   </dl>
 }
