@@ -2,12 +2,15 @@
 import ./canopy { Ribs }
 import ./point { Point }
 
-pub type Centimeters = Int where 10 <= it <= 120, "Enter a whole number from 10 to 120."
+pub type Tenths = Decimal(1)
+pub type Centimeters = Tenths where 10 <= it <= 120
 
 // How far the ribs dip below level, in degrees.
 pub type Slope = Int where 0 <= it <= 35
 
 pub data Frame { ribs: Ribs = 10, rib_length: Centimeters = 42, slope: Slope = 20 }
+
+pub fn Frame.rib_millimeters(self) -> F64 { F64(@rib_length.units) }
 
 // How far out a rib's tip is, and how far down, as parts of the rib's length.
 pub fn Frame.spread(self) -> F64 { F64(@slope).to_radians().cos() }

@@ -1,8 +1,9 @@
 // The controls for making the real thing.
 import icons { Icon }
+import widgets/toasts
 import ./captions { centimeters }
 import ./design { Design }
-import ./frame { Frame }
+import ./frame { Centimeters, Frame, Tenths }
 import ./slider { Slider }
 import ./studio
 import ./twirl_panel { FrameSliders }
@@ -10,19 +11,7 @@ import ./workroom { Finish }
 
 pub view PrintPanel() {
   <h2>"Your frame"</h2>
-  <label class="slider">
-    <span>"Rib length"</span>
-    <input
-      inputmode="numeric"
-      aria-label="Rib length"
-      value={studio.frame.rib_length}
-      on.change={studio.change(Design {
-        ..studio.design,
-        frame: Frame { ..studio.frame, rib_length: value },
-      })}
-    />
-    <span class="reading">"cm"</span>
-  </label>
+  <RibLength/>
   <FrameSliders/>
   <Measurements/>
   <p class="hint">
@@ -45,6 +34,25 @@ pub view PrintPanel() {
     }
   </div>
   <Printing/>
+}
+
+view RibLength() {
+  live shown: Tenths = studio.frame.rib_length
+
+  fn set(typed: Tenths) {
+    rib_length = Centimeters.of(typed) else {
+      toasts.show("A rib can be from 10 to 120 cm long.", kind: :error)
+      return
+    }
+
+    studio.change(Design { ..studio.design, frame: Frame { ..studio.frame, rib_length } })
+  }
+
+  <label class="slider">
+    <span>"Rib length"</span>
+    <input inputmode="decimal" aria-label="Rib length" value={@shown} on.change={set(value)}/>
+    <span class="reading">"cm"</span>
+  </label>
 }
 
 view Printing() {
@@ -73,7 +81,7 @@ view Printing() {
 }
 
 view Measurements() {
-  live across = 20.0 * F64(studio.frame.rib_length) * studio.frame.spread()
+  live across = 2.0 * studio.frame.rib_millimeters() * studio.frame.spread()
 
   <dl class="measurements">
     <div><dt>"Tip to tip"</dt><dd>{centimeters(2.0 * workroom.gore.half_hem)}</dd></div>

@@ -23,10 +23,26 @@ test "the measurements and the template follow the frame" {
   expect drawn(tab, ".template .cutting")[0].map(it => it.y) == [-15.0, 465.694, 465.694, -15.0]
 }
 
+test "a rib can be measured to the millimeter, and is kept" {
+  tab = open_print()
+  set_rib_length(tab, "42.5")
+  tab.type("Slope", "0")
+  tab.reload()
+  tab.click("Print")
+  expect measurements(tab) == ["26.3 cm", "40.4 cm", "85.0 cm"]
+}
+
 test "a rib length that can't be used changes nothing" {
   tab = open_print()
   set_rib_length(tab, each("", "0", "9", "121", "4x", "-42"))
   expect measurements(tab) == ["24.4 cm", "40.2 cm", "78.9 cm"]
+}
+
+test "a rib that's too long is explained, and the field goes back to what's used" {
+  tab = open_print()
+  set_rib_length(tab, "420")
+  expect tab.is_visible("A rib can be from 10 to 120 cm long.")
+    and tab.value("Rib length") == "42.0"
 }
 
 test "picking a wedge shows its template, and names the wedges that share it" {

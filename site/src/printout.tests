@@ -16,7 +16,7 @@ test "the printout has the pages that the button promises" {
   tab.set_printing(true)
   expect tab.is_visible(css(".guide")) and not tab.is_visible(css(".stage"))
   expect tab.texts(css(".particulars"))
-    == ["10 ribs of 42 cm, 24.4 cm from tip to tip, with 10 mm of seam allowance."]
+    == ["10 ribs of 42.0 cm, 24.4 cm from tip to tip, with 10 mm of seam allowance."]
   expect tab.texts(css(".sheet h2"))
     == ["1, 3, 5, 7 and 9", "2, 4, 6, 8 and 10"].flat_map(wedges => {
       ["A1", "A2", "B1", "B2"].map(name => "Wedges {wedges} · sheet {name}")

@@ -14,7 +14,7 @@ pub data Gore { half_hem: F64, height: F64 }
 
 // On a sloping frame the tips are closer together, but a rib is as long as ever.
 pub fn Gore.new(frame: Frame) -> Gore {
-  rib = F64(frame.rib_length) * 10.0
+  rib = frame.rib_millimeters()
   half_hem = rib * frame.spread() * (pi / F64(frame.ribs)).sin()
   Gore { half_hem, height: (rib * rib - half_hem * half_hem).sqrt() }
 }

@@ -40,7 +40,7 @@ pub fn Pose.tip(self, rib: Int) -> Point { @project(F64(rib), @frame.spread(), @
 
 // A tassel swings out as a pendulum on a turntable does, and trails a little behind its rib.
 pub fn Pose.tassel_end(self, rib: Int, length: F64) -> Point {
-  meters = F64(@frame.rib_length) / 100.0 * @frame.spread()
+  meters = @frame.rib_millimeters() / 1000.0 * @frame.spread()
   swing = ((2.0 * pi * @spin.speed).powi(2) * meters).atan2(9.81)
   trailing = F64(rib) - @spin.speed * 0.005 * F64(@frame.ribs)
   @project(trailing, @frame.spread() + length * swing.sin(), @frame.drop() + length * swing.cos())
