@@ -26,8 +26,9 @@ table Step | label: Str {
 
 var step = Step.lines
 
-// What was being pointed at goes away without hearing the pointer leave.
+// The last step's pictures go away without hearing the pointer leave or let go.
 fn go_to(step: Step) {
+  studio.end_gesture()
   @step = step
   spotlight.light_family(none)
   spotlight.point_at(none)

@@ -75,7 +75,7 @@ view AllTogether() {
 
 view FamilySlider(family: Size, offset: Percent) {
   live count = studio.lines.directions.count
-  live nudge = studio.canopy.settled.nudges.get(family) else 0
+  live nudge = studio.canopy.settled.nudges[family]
 
   <label
     class="slider family"

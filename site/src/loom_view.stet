@@ -70,9 +70,6 @@ pub view Loom() {
 }
 
 view Threads(family: Size) {
-  // A family can go a moment before its view does.
-  if family >= @grid.families.size { return }
-
   color = families.color(family, @grid.families.size)
   handle = @grid.direction(family) * (rim + 12.0)
   chords = loom.chords(@grid, family, @gaps_shown)

@@ -1,3 +1,5 @@
+import ./point { toward }
+
 test "lines that don't meet are left alone" {
   settled = settle(:five, [2000, 2000, 2000, 2000, 2000], 8.0)
   expect settled.nudges == [0, 0, 0, 0, 0] and settled.meetings.is_empty()
@@ -31,4 +33,48 @@ test "sliding every family together never breaks the symmetry" {
   directions = each(Directions.five, Directions.seven, Directions.nine)
   settled = settle(directions, List.filled(directions.count, each(0..100) * 100), 3.0)
   expect settled.nudges.all(nudge => nudge == settled.nudges[0])
+}
+
+// Round offsets are the ones that make lines meet.
+type Quarters = Int where 0 <= it <= 3
+
+test "the families that are nudged are those that meet, by plain trigonometry" (
+  directions: Directions,
+  slid: [Quarters; 9],
+) {
+  offsets = slid[..directions.count].map(quarters => quarters * gap / 4)
+  settled = settle(directions, offsets, 2.9)
+  expect settled.nudges.map(nudge => nudge > 0) == families_that_meet(offsets, 2.9)
+  expect not families_that_meet(settled.grid.families.map(it => it.offset), 2.9).has(true)
+}
+
+// It shares nothing with the grid, and doesn't round the directions.
+fn families_that_meet(offsets: [Int], reach: F64) -> List<Bool> {
+  normals = List.filled_by(offsets.size, i => toward(F64(i) / F64(offsets.size)))
+  slid = offsets.map(offset => F64(offset) / 10_000.0)
+  var meets = List.filled(offsets.size, false)
+  for a in 0..offsets.size {
+    for b in 0..a {
+      for i in 0..81 {
+        (along_a, along_b) = (F64(i / 9 - 4) + slid[a], F64(i % 9 - 4) + slid[b])
+        x = (along_a * normals[b].y - along_b * normals[a].y) / normals[a].cross(normals[b])
+        y = (along_b * normals[a].x - along_a * normals[b].x) / normals[a].cross(normals[b])
+        for c in 0..offsets.size {
+          past = x * normals[c].x + y * normals[c].y - slid[c]
+          is_on_c = (past - past.round()).abs() < 1e-9
+          if c != a and c != b and is_on_c and x.hypot(y) <= reach { meets[c] = true }
+        }
+      }
+    }
+  }
+
+  meets
+}
+
+test "a few steps part the lines of the largest canopy" (
+  directions: Directions,
+  slid: [Quarters; 9],
+) {
+  offsets = slid[..directions.count].map(quarters => quarters * gap / 4)
+  expect settle(directions, offsets, 50.0 / F64(directions.count)).nudges.all(nudge => nudge <= 5)
 }

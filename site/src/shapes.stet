@@ -7,9 +7,6 @@ pub fn degrees(directions: Directions, steps: Int) -> F64 {
   F64(steps) * 180.0 / F64(directions.count)
 }
 
-// The shapes have sharp angles of one step, two steps and so on, up to this many.
-pub fn shape_count(directions: Directions) -> Int { directions.count / 2 }
-
 // The angle at a diamond's first corner is the one between its two lines' normals.
 fn first_angle(directions: Directions, diamond: Diamond) -> Int {
   2 * (diamond.crossing.second.family - diamond.crossing.first.family).floor_mod(directions.count)

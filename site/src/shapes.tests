@@ -9,7 +9,7 @@ fn is_whole(tile: Tile, within: F64) -> Bool { tile.outline.all(it => it.length(
 test "a whole diamond has the area of its shape" (directions: Directions, slid: [Percent; 9]) {
   for tile in grow(directions, slid[..directions.count], 6, 18).tiles {
     if not is_whole(tile, within: 5.8) { continue }
-    expect 1 <= tile.sharp_angle <= shape_count(directions)
+    expect 1 <= tile.sharp_angle <= directions.count / 2
     wanted = degrees(directions, tile.sharp_angle).to_radians().sin()
     expect polygon.area(tile.outline).is_near(wanted, 1e-6)
   }

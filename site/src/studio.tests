@@ -82,3 +82,15 @@ test "a saved design that makes no sense gives way to the usual one" {
   tab.visit("/")
   expect readings(tab) == List.filled(5, "20%") and tab.value("Fineness") == "13"
 }
+
+test "a drag that's cut short by leaving the step is still saved" {
+  tab = open_tab("/")
+  tab.point_at(css(".loom"), 0.0, -112.0)
+  tab.pointer_down()
+  tab.point_at(css(".loom"), 0.0, -107.45)
+  tab.press_in("Lines", "right")
+  tab.pointer_up()
+  expect tab.is_visible("Palettes") and tab.count(css(".overlay")) == 0
+  tab.reload()
+  expect readings(tab) == ["10%", "20%", "20%", "20%", "20%"]
+}
