@@ -79,3 +79,15 @@ test "a finer pattern fits more diamonds on the same ribs" {
   // Ten triangles with sides of 20 make 5 × 400 × sin 36°.
   expect all_tiles(tab).sum(tile => polygon.area(tile)).is_near(1175.57, 0.1)
 }
+
+test "only five families whose offsets add up to whole gaps are called a Penrose tiling" {
+  tab = open_tab("/")
+  tab.type("Family 1", "70")
+  expect not tab.has_text(css(".caption"), "Penrose")
+  tab.type("Family 2", "70")
+  expect tab.has_text(css(".caption"), "a true Penrose tiling")
+  tab.click("7 directions")
+  tab.type("Family 7", "30")
+  expect readings(tab) == ["mixed", "70%", "70%", "20%", "20%", "20%", "70%", "30%"]
+  expect not tab.has_text(css(".caption"), "Penrose")
+}

@@ -62,10 +62,11 @@ test "the browser's own Print works from any tab, at the real size" {
 test "a template's sheets hold all of each of its inks between them" {
   tab = open_print()
   tab.click("Wedge 2")
-  tab.click("Just wedge 2")
   for letter in ["A", "B", "C", "E"] {
     var printed = 0.0
-    for page in 2..=5 {
+
+    // The guide and the first template come before it.
+    for page in 6..=9 {
       window = window_of(tab, ".sheet:nth-of-type({page}) svg")
       pieces = drawn(tab, ".sheet:nth-of-type({page}) [data-ink={letter}]")
       printed += pieces
@@ -78,6 +79,25 @@ test "a template's sheets hold all of each of its inks between them" {
       1.0,
     )
   }
+}
+
+test "the guide has the same color key as the page" {
+  tab = open_tab("/")
+  tab.click("Colors")
+  amounts = tab.texts(css(".amount"))
+  tab.set_printing(true)
+  expect tab.texts(css(".guide .key b")) == ["A", "B", "C", "E"]
+  expect tab.texts(css(".guide .key b + span"))[1] == "6-pointed stars (#ff3d7f)"
+  expect tab.texts(css(".guide .amount")) == amounts
+}
+
+test "the guide numbers the wedges clockwise from the top" {
+  tab = open_print()
+  tab.type("Ribs", "6")
+  tab.set_printing(true)
+  expect tab.texts(css(".guide .wedge-number")) == ["1", "2", "3", "4", "5", "6"]
+  places = tab.bounding_boxes(css(".guide .wedge-number"))
+  expect places[0].x > places[5].x and places[0].y < places[1].y < places[2].y
 }
 
 fn window_of(tab: BrowserTab, selector: Str) -> List<Point> {

@@ -1,5 +1,5 @@
 import test_tabs { BrowserTab, css, open_blank_tab, open_tab, wait }
-import ./helpers { drawn }
+import ./helpers { drawn, tiles_of }
 import ./polygon
 
 with test_tabs
@@ -78,6 +78,21 @@ test "each wedge's cloth is stretched between its own ribs" {
       .flat_map(ink => drawn(tab, "[data-wedge='{wedge}'] [data-ink={ink.letter}]"))
       .filter_map(piece => polygon.clip(piece.map(it => stretch.apply(it)), within: between_ribs))
     expect (pieces.sum(it => polygon.area(it)) / polygon.area(between_ribs)).is_near(1.0, 0.001)
+  }
+}
+
+test "the twirling wedges have the colors of the canopy between them" {
+  tab = open_tab("/")
+  from_above = Ink.all.map(ink => tiles_of(tab, ink.letter).sum(it => polygon.area(it)))
+  tab.click("Twirl")
+  for i, ink in Ink.all {
+    var area = 0.0
+    for wedge in 1..=10 {
+      area += drawn(tab, "[data-wedge='{wedge}'] [data-ink={ink.letter}]")
+        .sum(it => polygon.area(it))
+    }
+
+    expect area.is_near(from_above[i], 0.05)
   }
 }
 
