@@ -51,6 +51,11 @@ pub fn nudge(nudges: [Int]) -> Text? {
 }
 
 pub fn wedges(indexes: [Size]) -> Text {
+  is_run = indexes.size > 3 and indexes[indexes.size - 1] - indexes[0] == indexes.size - 1
+  if is_run {
+    return "Wedges {indexes[0] + 1} to {indexes[0] + indexes.size}"
+  }
+
   "{if indexes.size == 1 { "Wedge" } else { "Wedges" }} {numbered(indexes)}"
 }
 
@@ -65,6 +70,8 @@ pub fn centimeters(millimeters: F64) -> Text { "{(millimeters / 10.0).to_fixed(1
 
 pub fn percent(steps: Int) -> Text { "{(F64(steps) * 100.0 / F64(gap)).to_fixed(2)}%" }
 
+expect wedges([0, 1, 2, 3, 4]) == "Wedges 1 to 5"
+expect wedges([0, 2, 4, 6]) == "Wedges 1, 3, 5 and 7"
 expect nudge([0, 0, 0, 0, 0]) is none
 
 expect nudge([0, 2, 1, 0, 1])
