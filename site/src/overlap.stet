@@ -30,16 +30,8 @@ pub proof fn diamonds_never_overlap(families: [Family], diamonds: [Diamond]) {
   claim every j in 0..diamonds.size {
     every i in 0..j { are_apart(diamonds[i], diamonds[j]) }
   } by {
-    counted_twice(diamonds, i, j)
     two_diamonds_are_apart(families, diamonds[i], diamonds[j])
   }
-}
-
-proof fn counted_twice(diamonds: [Diamond], i: Size, j: Size) {
-  require i < j < diamonds.size
-
-  spec crossing = diamonds[i].crossing
-  claim if diamonds[j].crossing == crossing { diamonds.count(it => it.crossing == crossing) >= 2 }
 }
 
 spec fn walk_to(to: Spot, from: Spot) -> Heading {
@@ -55,6 +47,7 @@ proof fn two_diamonds_are_apart(families: [Family], a: Diamond, b: Diamond) {
   prove every i in 0..4 {
     every j in 0..4 { along(a.corners[i], walk) >= along(b.corners[j], walk) }
   } by {
+    // Each corner is the sum of what the families add, and those are compared one by one.
     progress_is_a_corner(families, a, i, walk)
     progress_is_a_corner(families, b, j, walk)
     never_backward(families, corner_of(a, i), corner_of(b, j), families.size)
@@ -89,14 +82,9 @@ spec fn progress(families: [Family], corner: Corner, heading: Heading, count: In
 proof fn progress_is_a_corner(families: [Family], diamond: Diamond, index: Int, heading: Heading) {
   require is_well_laid(families, diamond), 0 <= index < 4
   claim progress(families, corner_of(diamond, index), heading, families.size)
-      == along(diamond.corners[index], heading) by {
-    cases index
-  }
-
-  prove diamond.crossing.first.family != diamond.crossing.second.family
+    == along(diamond.corners[index], heading)
 
   progress_adds_up(families, corner_of(diamond, index), heading, families.size)
-  prove families[..families.size] == families
 }
 
 proof fn progress_adds_up(families: [Family], corner: Corner, heading: Heading, count: Int) {
@@ -138,6 +126,8 @@ proof fn never_backward(families: [Family], to: Corner, from: Corner, count: Int
   if count == 0 { return }
   never_backward(families, to, from, count - 1)
   family = families[count - 1]
+
+  // Both spots are in their corners' strips, so the strips are in the same order as the spots.
   corner_is_beside_its_spot(families, to, count - 1)
   corner_is_beside_its_spot(families, from, count - 1)
   walk_changes_height(family, to.spot, from.spot)
@@ -155,8 +145,6 @@ proof fn never_backward(families: [Family], to: Corner, from: Corner, count: Int
     to.spot,
     strip(families, to, count - 1),
   )
-  ahead = strip(families, to, count - 1) - strip(families, from, count - 1)
-  prove ahead * along(family.normal, walk) >= 0
 }
 
 // A corner stands for an open space. This is the number of a family's next line from there.
@@ -177,14 +165,6 @@ spec fn is_in_strip(family: Family, spot: Spot, number: Int) -> Bool {
 proof fn corner_is_beside_its_spot(families: [Family], corner: Corner, index: Int) {
   require is_at(families, corner.crossing, corner.spot), 0 <= index < families.size
   claim is_in_strip(families[index], corner.spot, strip(families, corner, index))
-
-  if index == corner.crossing.first.family {
-    own_line_is_ahead(families, corner.crossing.first, corner.spot)
-  }
-
-  if index == corner.crossing.second.family {
-    own_line_is_ahead(families, corner.crossing.second, corner.spot)
-  }
 }
 
 proof fn own_line_is_ahead(families: [Family], line: Line, spot: Spot) {
@@ -199,8 +179,9 @@ proof fn strips_are_in_order(family: Family, a: Spot, a_strip: Int, b: Spot, b_s
   }
 
   if a_strip <= b_strip { return }
+
+  // The line that ends b's strip has a on one side of it, and b on the other.
   fence = b_strip * gap + family.offset
-  mul_monotonic(fence, (a_strip - 1) * gap + family.offset, a.scale)
   mul_monotonic(fence * a.scale, exact_height(family, a), b.scale)
   mul_monotonic(exact_height(family, b), fence * b.scale, a.scale)
 }
@@ -225,6 +206,8 @@ proof fn crossings_are_at_different_spots(
   if walk_to(at_a, at_b).x != 0 or walk_to(at_a, at_b).y != 0 { return }
   same_spot_has_the_same_lines(families, b.first, at_a, at_b)
   same_spot_has_the_same_lines(families, b.second, at_a, at_b)
+
+  // No third family passes through the spot, so b's lines can only be a's own.
   own_line_is_ahead(families, a.first, at_a)
   own_line_is_ahead(families, a.second, at_a)
   prove b.first == a.first or b.first == a.second
@@ -237,7 +220,5 @@ proof fn same_spot_has_the_same_lines(families: [Family], line: Line, a: Spot, b
   claim passes_through(families[line.family], line.number, a)
   claim exact_line_ahead(families[line.family], a) == line.number
 
-  walk_changes_height(families[line.family], a, b)
   prove is_on(families, line, a)
-  own_line_is_ahead(families, line, a)
 }
