@@ -33,7 +33,7 @@ drawing use floats, and are only tested.
 | Diamonds leave no gaps. | | Their areas add up to the canopy's, and each side is shared, away from the edge. |
 | If three lines meet, they're nudged, and the page says so. | No diamond is laid while three lines meet. There's a nudge if and only if some met, and it's at most 0.5% of a gap (`settle`). | Which families are nudged, the message, and that a nudge is always found. The lines are checked on every call, and it gives up after 50 tries. In tests it takes 5 at most. |
 | A tile that's split between wedges keeps its color. | Every piece has its tile's color, on the wedge and when that's laid flat (`cut`, `lay_flat`). | Where the pieces lie, that colors match across each seam, and which wedges can share a template. |
-| There's no repeating block. | | For one pattern in each of 5, 7 and 9 directions, no shift of up to about 9 sides lands it on itself. |
+| There's no repeating block. | | For one pattern in each of 5, 7 and 9 directions, no shift of up to about 8 sides lands it on itself. |
 
 The choice of colors, the measurements, the sheets, the twirl, saving, links and Undo are only
 tested. Page tests read the drawings and figures back. Pages of a PDF were counted by hand, on A4
