@@ -1,5 +1,5 @@
 import ./canopy { Percent, grow }
-import ./coloring { Ink, Scheme }
+import ./coloring { Ink, Mode, Scheme }
 import ./grid { Directions }
 import ./wedges { cut, paint }
 
@@ -71,4 +71,73 @@ test "wedges share a template only if they're alike" {
 
   // Here the tiles are alike, but their colors aren't.
   expect sharing(even, Frame { ribs: 5 }, Scheme { mode: :ribbon, plain_families: [0] }).size == 5
+}
+
+// A wedge that's already flat, with a small triangle of each of these inks at each of these depths.
+fn flat_wedge(index: Size, gore: Gore, marks: [(Ink, F64)]) -> Wedge {
+  pieces = marks.map(((ink, y)) => Piece {
+    tile: 0,
+    ink,
+    outline: [Point { y }, Point { x: 1.0, y: y + 5.0 }, Point { x: -1.0, y: y + 5.0 }],
+  })
+
+  Wedge { index, tips: gore.tips(), pieces }
+}
+
+fn is_shared(first: [(Ink, F64)], second: [(Ink, F64)]) -> Bool {
+  gore = Gore(Frame {})
+  templates_for([flat_wedge(0, gore, first), flat_wedge(1, gore, second)], gore).size == 1
+}
+
+test "a piece that's a fiftieth of a millimeter out, or another ink, takes its own template" {
+  expect is_shared([(:a, 50.0), (:b, 90.0)], [(:b, 90.0), (:a, 50.005)])
+  expect not is_shared([(:a, 50.0), (:b, 90.0)], [(:b, 90.0), (:a, 50.02)])
+  expect not is_shared([(:a, 50.0), (:b, 90.0)], [(:a, 90.0), (:b, 50.0)])
+}
+
+test "a wedge with a piece that the template lacks takes its own template" {
+  expect not is_shared([(:a, 50.0)], [(:a, 50.0), (:b, 90.0)])
+  expect not is_shared([(:a, 50.0), (:a, 50.0)], [(:a, 50.0), (:b, 90.0)])
+}
+
+// The code only compares the pieces' middles. This lays one drawing over the other.
+fn area_that_agrees(a: [Piece], b: [Piece]) -> F64 {
+  a.sum(piece => {
+    b
+      .filter(other => other.ink == piece.ink)
+      .filter_map(other => polygon.clip(piece.outline, within: without_specks(other.outline)))
+      .sum(part => polygon.area(part))
+  })
+}
+
+// A cut through a corner can leave a side that's too short to have a true direction.
+fn without_specks(outline: [Point]) -> List<Point> {
+  var corners = List<Point>()
+  for i, corner in outline {
+    if (outline[(i + 1) % outline.size] - corner).length() > 1e-4 { corners.push(corner) }
+  }
+
+  corners
+}
+
+test "a template that's laid over any wedge that it names has the same ink everywhere" (
+  directions: Directions,
+  offset: Percent,
+  mode: Mode,
+  has_twice_the_ribs: Bool,
+  is_one_slid: Bool,
+) {
+  frame = Frame { ribs: directions.count * if has_twice_the_ribs { 2 } else { 1 }, rib_length: 10 }
+  var offsets = List.filled(directions.count, offset)
+  if is_one_slid { offsets[1] = (offset + 1) % 100 }
+  gore = Gore(frame)
+  wedges = wedges_of(directions, offsets, frame, Scheme { mode })
+  templates = templates_for(wedges, gore)
+  expect templates.flat_map(it => it.wedges).sorted() == wedges.map(it => it.index)
+  for template in templates {
+    for index in template.wedges {
+      agreed = area_that_agrees(template.pieces, gore.lay_flat(wedges[index]))
+      expect agreed.is_near(gore.half_hem * gore.height, 0.01)
+    }
+  }
 }
