@@ -44,6 +44,14 @@ pub fn Scheme.toggled(self, family: Int) -> Scheme {
 pub const fewest_points = 5
 
 pub fn Scheme.ink(self, grid: Grid, tile: Tile) -> Ink {
+  // Each shape has a bright ink to itself, and only stars and colored ribbons stand out otherwise.
+  claim if @mode == :shape { result != ground and Int(result) == tile.sharp_angle - 1 }
+  claim if @mode == :star { (result == ground) == (tile.star_points == 0) }
+  claim if @mode == :ribbon {
+    (result == ground)
+      == (@rank(grid, tile.crossing.first) is none and @rank(grid, tile.crossing.second) is none)
+  }
+
   match @mode {
     :shape => brights[tile.sharp_angle - 1]
     :ribbon => @ribbon_ink(grid, tile)

@@ -1,6 +1,7 @@
 // Cuts the canopy along its ribs.
 import ./canopy { Canopy }
 import ./coloring { Ink, Scheme }
+import ./grid { once_if }
 import ./point { Point }
 import ./polygon
 
@@ -13,7 +14,11 @@ pub data Wedge { index: Size, tips: (Point, Point), pieces: List<Piece> }
 // The canopy before it's cut, with one piece for each tile.
 pub fn paint(canopy: Canopy, scheme: Scheme) -> List<Piece> {
   claim result.size == canopy.tiles.size
-  claim every i, piece in result { piece.tile == i }
+  claim every i, piece in result {
+    piece.tile == i
+      and piece.ink == scheme.ink(canopy.settled.grid, canopy.tiles[i])
+      and identical(piece.outline, canopy.tiles[i].outline)
+  }
 
   List.filled_by(canopy.tiles.size, i => {
     tile = canopy.tiles[i]
@@ -23,6 +28,14 @@ pub fn paint(canopy: Canopy, scheme: Scheme) -> List<Piece> {
 
 pub fn cut(painted: [Piece], hem: [Point]) -> List<Wedge> {
   claim result.size == hem.size
+  claim every i, wedge in result {
+    wedge.index == i and identical(wedge.tips, (hem[i], hem[(i + 1) % hem.size]))
+  }
+
+  // A wedge has one piece of each tile that lies on it, and that's the part between its ribs.
+  claim every wedge in result {
+    are_the_parts(wedge.pieces, painted, [Point {}, wedge.tips.0, wedge.tips.1])
+  }
 
   // Each piece has the ink that its tile has on the whole canopy.
   claim every wedge in result {
@@ -48,11 +61,33 @@ spec fn keeps_its_ink(painted: [Piece], piece: Piece) -> Bool {
   piece.tile < painted.size and piece.ink == painted[piece.tile].ink
 }
 
+spec fn are_the_parts(pieces: [Piece], painted: [Piece], corners: [Point]) -> Bool {
+  opaque
+
+  (every tile, whole in painted {
+    pieces.count(it => it.tile == tile)
+      == once_if(polygon.clip(whole.outline, within: corners) is not none)
+  }) and every piece in pieces { is_a_part(piece, painted, corners) }
+}
+
+spec fn is_a_part(piece: Piece, painted: [Piece], corners: [Point]) -> Bool {
+  piece.tile < painted.size
+    and polygon.clip(painted[piece.tile].outline, within: corners) is some(part)
+    and identical(piece.outline, part)
+}
+
 fn pieces_within(painted: [Piece], corners: [Point]) -> List<Piece> {
   claim every piece in result { keeps_its_ink(painted, piece) }
+  claim are_the_parts(result, painted, corners)
 
   var pieces = List<Piece>()
   for tile, whole in painted {
+    invariant every piece in pieces { piece.tile < tile and is_a_part(piece, painted, corners) }
+    invariant every i in 0..tile {
+      pieces.count(it => it.tile == i)
+        == once_if(polygon.clip(painted[i].outline, within: corners) is not none)
+    }
+
     outline = polygon.clip(whole.outline, within: corners) else continue
     pieces.push(Piece { tile, ink: whole.ink, outline })
   }
