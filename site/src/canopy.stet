@@ -33,7 +33,7 @@ pub fn grow(directions: Directions, offsets: [Percent], radius: Radius, ribs: Ri
 
   // A diamond is less than 2 across and less than 3 from where its crossing is drawn. So this takes
   // in each one that touches the canopy, and all of its neighbors.
-  reach = (F64(radius) + 5.0) / magnification(directions)
+  reach = (radius + 5) * 2 * gap / directions.count
   settled = settle(directions, offsets.map(percent => percent * gap / 100), reach)
   hem = polygon.regular(ribs, F64(radius))
   tiles = trim(directions, lay_diamonds(settled), hem)

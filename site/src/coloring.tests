@@ -2,7 +2,7 @@ import ./grid { Crossing }
 import ./point { Point }
 
 // Every family's lines are at ..., -1.8, -0.8, 0.2, 1.2, ...
-const even = Grid(:five, List.filled(5, 2000), 9.0)
+const even = Grid(:five, List.filled(5, 2000), 9 * gap)
 
 fn tile(first: Int = 0, second: Int = 0, sharp_angle: Int = 1, star_points: Int = 0) -> Tile {
   crossing = Crossing {
@@ -37,7 +37,7 @@ test "the ribbons in between are ground" {
 
 test "the count starts from the nearest ribbon, whichever side of the hub that's on" {
   scheme = Scheme { mode: :ribbon, ribbon_spacing: 2, plain_families: [0] }
-  grid = Grid(:five, List.filled(5, 9000), 9.0)
+  grid = Grid(:five, List.filled(5, 9000), 9 * gap)
   expect [-3, -2, -1, 0, 1].map(it => scheme.ink(grid, tile(second: it))) == [:c, :e, :a, :e, :b]
 }
 

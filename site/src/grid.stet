@@ -1,6 +1,9 @@
 // Families of evenly spaced lines, and where they cross. It's all in whole numbers, so there's
 // never any doubt about which side of a line a crossing is on.
 import ./point { Point, toward }
+import ./sites {
+  Site, cross, is_unit, is_within, least_turn, line_is_within, rim_is_within_a_step, site_of,
+}
 
 // The distance from one line of a family to the next.
 pub const gap = 10_000
@@ -16,18 +19,37 @@ pub table Directions | count: Int {
 
 pub data Arrow { x: Int, y: Int }
 
+// An arrow that stands for a direction.
+pub type Normal = Arrow where -unit <= it.x <= unit and -unit <= it.y <= unit
+
+// How far a family has been slid.
+pub type Offset = Int where 0 <= it < gap
+
+// A distance from the hub. The finest canopy needs ten gaps.
+pub type Reach = Int where 0 <= it <= 10 * gap
+
 pub fn Arrow.moved(self, along: Arrow, times: Int) -> Arrow {
   Arrow { x: @x + times * along.x, y: @y + times * along.y }
 }
 
+pub type Turn = i128 where -2 * unit * unit <= it <= 2 * unit * unit
+
 // How far `b` is turned from `a`. It's positive for clockwise, and zero if they're parallel.
-pub fn turn(a: Arrow, b: Arrow) -> i128 { i128(a.x) * b.y - i128(a.y) * b.x }
+pub fn turn(a: Normal, b: Normal) -> Turn { i128(a.x) * b.y - i128(a.y) * b.x }
 
 const normals_of_five = spread(5)
 const normals_of_seven = spread(7)
 const normals_of_nine = spread(9)
 
-fn spread(count: Int) -> List<Arrow> {
+pub fn Directions.normals(self) -> [Normal] {
+  match self {
+    :five => normals_of_five
+    :seven => normals_of_seven
+    :nine => normals_of_nine
+  }
+}
+
+fn spread(count: Int) -> List<Normal> {
   List.filled_by(count, index => {
     tip = toward(F64(index) / F64(count)) * F64(unit)
     Arrow { x: tip.x.round().to_int_clamped(), y: tip.y.round().to_int_clamped() }
@@ -35,7 +57,7 @@ fn spread(count: Int) -> List<Arrow> {
 }
 
 // A family's lines run square to its normal, and slide along it.
-pub data Family { normal: Arrow, offset: Int }
+pub data Family { normal: Normal, offset: Offset }
 
 // Line 0 of a family is at its offset from the hub, line 1 is a gap further on, and so on.
 pub data Line { family: Size, number: Int }
@@ -43,30 +65,33 @@ pub data Line { family: Size, number: Int }
 pub data Crossing { first: Line, second: Line }
 
 // An exact point, which is (x / scale, y / scale).
-pub data Spot { x: i128, y: i128, scale: i128 }
+pub data Spot { x: Coordinate, y: Coordinate, scale: Turn }
+
+// No line is more than 13 gaps from the hub. Numbers of this size are quick in a browser.
+pub type Coordinate = Int where -26 * gap * unit <= it <= 26 * gap * unit
 
 pub type Grid {
+  pub readonly directions: Directions,
   pub readonly families: List<Family>,
-  // How many gaps from the hub a crossing may be, and still count.
-  pub readonly reach: F64,
+  // How far from the hub a crossing may be, and still count.
+  pub readonly reach: Reach,
 }
+  claim @families.size == @directions.count and @families.size == @directions.normals().size
+  claim every i, family in @families { family.normal == @directions.normals()[i] }
+  claim every family in @families { is_unit(family.normal) }
   // No two families are parallel, so each line crosses every line of every other family.
   claim every i, a in @families {
-    every j, b in @families { i == j or turn(a.normal, b.normal) != 0 }
+    every j, b in @families { i == j or cross(a.normal, b.normal).abs() >= least_turn }
   }
 
-pub fn Grid.new(directions: Directions, offsets: [Int], reach: F64) -> Grid {
+pub fn Grid.new(directions: Directions, offsets: [Offset], reach: Reach) -> Grid {
   require offsets.size == directions.count
   claim result.families.map(family => family.offset) == offsets
+  claim result.directions == directions and result.reach == reach
 
-  normals = match directions {
-    :five => normals_of_five
-    :seven => normals_of_seven
-    :nine => normals_of_nine
-  }
-
+  normals = directions.normals()
   families = List.filled_by(offsets.size, i => Family { normal: normals[i], offset: offsets[i] })
-  Grid { families, reach }
+  Grid { directions, families, reach }
 }
 
 // How far a line is from the hub, along its family's normal.
@@ -79,7 +104,7 @@ pub fn Grid.direction(self, family: Size) -> Point {
 }
 
 // The lines are numbered from -span to span, which takes in all that come within reach.
-pub fn Grid.span(self) -> Int { @reach.to_int_clamped(0, 1000) + 2 }
+pub fn Grid.span(self) -> Int { @reach / gap + 2 }
 
 pub fn Grid.has_line(self, line: Line) -> Bool {
   line.family < @families.size and -@span() <= line.number <= @span()
@@ -112,12 +137,22 @@ pub fn Grid.lines(self) -> List<Line> {
 }
 
 pub fn Grid.spot(self, crossing: Crossing) -> Spot {
+  require @has_line(crossing.first), @has_line(crossing.second)
+  claim identical(
+    Site { x: result.x, y: result.y, scale: result.scale },
+    site_of(
+      @families[crossing.first.family],
+      crossing.first.number,
+      @families[crossing.second.family],
+      crossing.second.number,
+    ),
+  )
   claim if result.scale > 0 { is_at(@families, crossing, result) }
   claim result.scale
     == turn(@families[crossing.first.family].normal, @families[crossing.second.family].normal)
 
   (a, b) = (@families[crossing.first.family].normal, @families[crossing.second.family].normal)
-  (along_a, along_b) = (i128(@place(crossing.first)), i128(@place(crossing.second)))
+  (along_a, along_b) = (@place(crossing.first), @place(crossing.second))
   Spot { x: along_a * b.y - along_b * a.y, y: along_b * a.x - along_a * b.x, scale: turn(a, b) }
 }
 
@@ -127,7 +162,9 @@ pub fn Spot.point(self) -> Point {
 }
 
 // How far a spot is from the hub along this family's normal, times the spot's scale.
-pub fn Family.height(self, spot: Spot) -> i128 { spot.x * @normal.x + spot.y * @normal.y }
+pub fn Family.height(self, spot: Spot) -> i128 {
+  i128(spot.x) * @normal.x + i128(spot.y) * @normal.y
+}
 
 // The number of the first line that's at the spot or beyond it.
 pub fn Family.line_ahead(self, spot: Spot) -> Int {
@@ -172,18 +209,44 @@ spec fn is_clockwise(a: Arrow, b: Arrow) -> Bool { a.x * b.y > a.y * b.x }
 
 // Two lines make one crossing and not two, since the second has to be clockwise from the first.
 pub fn Grid.has_crossing(self, crossing: Crossing) -> Bool {
-  @has_line(crossing.first)
-    and @has_line(crossing.second)
-    and @is_within_reach(crossing)
-    and turn(@families[crossing.first.family].normal, @families[crossing.second.family].normal) > 0
+  // It takes in the whole disc, whatever the lines' numbers. Only the last step at its rim is left
+  // to rounding.
+  claim if is_in_disc(@families, crossing, @reach - 1) { result }
+  claim if result { is_in_disc(@families, crossing, @reach) }
+  claim never panics
+
+  proof lines_in_the_disc_are_numbered(self, crossing)
+  if not (@has_line(crossing.first) and @has_line(crossing.second)) { return false }
+  spot = @spot(crossing)
+  if spot.scale <= 0 { return false }
+  limit = spot.scale / unit * @reach
+  proof rim_is_within_a_step(Site { x: spot.x, y: spot.y, scale: spot.scale }, @reach)
+  i128(spot.x) * spot.x + i128(spot.y) * spot.y <= limit * limit
 }
 
-// This is the law of cosines. Floats are far quicker here, and they only decide how much of the
-// pattern is grown past the hem.
-fn Grid.is_within_reach(self, crossing: Crossing) -> Bool {
-  (a, b) = (F64(@place(crossing.first)) / F64(gap), F64(@place(crossing.second)) / F64(gap))
-  cosine = @direction(crossing.first.family).dot(@direction(crossing.second.family))
-  a * a + b * b - 2.0 * a * b * cosine <= @reach * @reach * (1.0 - cosine * cosine)
+// The second line is clockwise from the first, and they cross within this distance of the hub.
+pub spec fn is_in_disc(families: [Family], crossing: Crossing, radius: Int) -> Bool {
+  opaque
+
+  (first, second) = (crossing.first, crossing.second)
+  first.family < families.size
+    and second.family < families.size
+    and is_within(
+      site_of(families[first.family], first.number, families[second.family], second.number),
+      radius,
+    )
+}
+
+proof fn lines_in_the_disc_are_numbered(grid: Grid, crossing: Crossing) {
+  claim if is_in_disc(grid.families, crossing, grid.reach - 1) {
+    grid.has_line(crossing.first) and grid.has_line(crossing.second)
+  }
+
+  if not is_in_disc(grid.families, crossing, grid.reach - 1) { return }
+  (a, b) = (grid.families[crossing.first.family], grid.families[crossing.second.family])
+  site = site_of(a, crossing.first.number, b, crossing.second.number)
+  line_is_within(a, crossing.first.number, site, grid.reach - 1)
+  line_is_within(b, crossing.second.number, site, grid.reach - 1)
 }
 
 pub fn Grid.crossings(self) -> List<Crossing> {

@@ -1,5 +1,5 @@
 // Where three lines meet there's no one way to lay the diamonds, so those lines are nudged apart.
-import ./grid { Crossing, Directions, Family, Grid, Spot, exact_height, gap }
+import ./grid { Crossing, Directions, Family, Grid, Offset, Reach, Spot, exact_height, gap }
 
 // A line meets a crossing if it passes within a thousandth of an offset's smallest step. That's
 // more than rounding the normals can move it, so no true meeting is missed.
@@ -85,7 +85,7 @@ pub type Settled {
 
 // Adds one step to the offset of each family that's in a meeting, until there are none. The same
 // step on all three lines always parts them, and it keeps a symmetric pattern symmetric.
-pub fn settle(directions: Directions, offsets: [Int], reach: F64) -> Settled {
+pub fn settle(directions: Directions, offsets: [Offset], reach: Reach) -> Settled {
   require offsets.size == directions.count
   claim result.nudges.size == offsets.size and result.grid.families.size == offsets.size
   claim every i, family in result.grid.families { family.offset == offsets[i] + result.nudges[i] }
