@@ -81,7 +81,9 @@ pub type Grid {
   claim every family in @families { is_unit(family.normal) }
   // No two families are parallel, so each line crosses every line of every other family.
   claim every i, a in @families {
-    every j, b in @families { i == j or cross(a.normal, b.normal).abs() >= least_turn }
+    every j, b in @families {
+      i == j or least_turn <= cross(a.normal, b.normal).abs() <= unit * unit
+    }
   }
 
 pub fn Grid.new(directions: Directions, offsets: [Offset], reach: Reach) -> Grid {

@@ -1,12 +1,16 @@
 // Where three lines meet there's no one way to lay the diamonds, so those lines are nudged apart.
 import ./grid { Crossing, Directions, Family, Grid, Offset, Reach, Spot, exact_height, gap }
+import ./parting { parted }
 
 // A line meets a crossing if it passes within a thousandth of an offset's smallest step. That's
 // more than rounding the normals can move it, so no true meeting is missed.
-const closeness = 1000
+pub const closeness = 1000
 
 // The most that an offset is ever moved, which is half a percent of a gap.
 pub const max_nudge = 50
+
+// The offset can be nudged, and still be less than a gap.
+pub fn has_room(offset: Offset) -> Bool { offset + max_nudge < gap }
 
 // What the rule means: a line, of any number, passes through the spot.
 pub spec fn passes_through(family: Family, number: Int, spot: Spot) -> Bool {
@@ -84,9 +88,16 @@ pub type Settled {
   claim is_clear(@grid)
 
 // Adds one step to the offset of each family that's in a meeting, until there are none. The same
-// step on all three lines always parts them, and it keeps a symmetric pattern symmetric.
-pub fn settle(directions: Directions, offsets: [Offset], reach: Reach) -> Settled {
-  require offsets.size == directions.count
+// step on all three lines always parts them, and it keeps a symmetric pattern symmetric. But it can
+// bring other lines together, so after so many rounds it turns to a way that can't fail.
+pub fn settle(
+  directions: Directions,
+  offsets: [Offset],
+  reach: Reach,
+  rounds: Rounds = max_nudge,
+) -> Settled {
+  require offsets.size == directions.count, offsets.all(offset => has_room(offset))
+  claim result.grid.directions == directions and result.grid.reach == reach
   claim result.nudges.size == offsets.size and result.grid.families.size == offsets.size
   claim every i, family in result.grid.families { family.offset == offsets[i] + result.nudges[i] }
   claim every nudge in result.nudges { 0 <= nudge <= max_nudge }
@@ -94,22 +105,53 @@ pub fn settle(directions: Directions, offsets: [Offset], reach: Reach) -> Settle
   // There's a nudge to tell of if lines met, and otherwise nothing is touched.
   claim result.nudges.all(nudge => nudge == 0) == is_clear(Grid(directions, offsets, reach))
 
-  var grid = Grid(directions, offsets, reach)
-  var nudges = List.filled(offsets.size, 0)
-  meetings = meetings_in(grid)
-  if meetings.is_empty() { return Settled { grid, nudges, meetings } }
+  // A nudge is always found.
+  claim never panics
+  claim terminates
 
-  var left = meetings
-  for round in 0..max_nudge {
-    invariant nudges.size == offsets.size and every nudge in nudges { 0 <= nudge <= round }
-
-    nudges = List.filled_by(offsets.size, i => nudges[i] + if is_in(left, i) { 1 } else { 0 })
-    grid = Grid(directions, List.filled_by(offsets.size, i => offsets[i] + nudges[i]), reach)
-    left = meetings_in(grid)
-    if left.is_empty() { return Settled { grid, nudges, meetings } }
+  start = Grid(directions, offsets, reach)
+  meetings = meetings_in(start)
+  if meetings.is_empty() {
+    return Settled { grid: start, nudges: List.filled(offsets.size, 0), meetings }
   }
 
-  panic("no nudge parted the lines")
+  grid = stepped_apart(start, meetings, rounds) else parted(start)
+  nudges = List.filled_by(offsets.size, i => grid.families[i].offset - offsets[i])
+  prove if nudges.all(nudge => nudge == 0) { grid == start } by {
+    prove every i in 0..offsets.size { nudges[i] == 0 and grid.families[i] == start.families[i] }
+  }
+
+  Settled { grid, nudges, meetings }
+}
+
+type Rounds = Int where 0 <= it <= max_nudge
+
+fn stepped_apart(start: Grid, meetings: [Crossing], rounds: Rounds) -> Grid? {
+  proved require every family in start.families { has_room(family.offset) }
+  claim if result is some(grid) { is_clear(grid) and is_nudged(start, grid, most: rounds) }
+  claim never panics
+
+  var grid = start, left: List<Crossing> = meetings
+  for round in 0..rounds {
+    invariant is_nudged(start, grid, most: round)
+
+    offsets: List<Offset> = List.filled_by(
+      grid.families.size,
+      i => grid.families[i].offset + if is_in(left, i) { 1 } else { 0 },
+    )
+    grid = Grid(start.directions, offsets, start.reach)
+    left = meetings_in(grid)
+    if left.is_empty() { return grid }
+  }
+
+  none
+}
+
+// It's the same grid, but that each offset may be up to `most` further on.
+pub spec fn is_nudged(start: Grid, grid: Grid, most: Int) -> Bool {
+  grid.directions == start.directions
+    and grid.reach == start.reach
+    and every i, family in grid.families { 0 <= family.offset - start.families[i].offset <= most }
 }
 
 fn is_in(meetings: [Crossing], family: Int) -> Bool {

@@ -78,3 +78,18 @@ test "a few steps part the lines of the largest canopy" (
   offsets: List<Offset> = slid[..directions.count].map(quarters => quarters * gap / 4)
   expect settle(directions, offsets, 50 * gap / directions.count).nudges.all(nudge => nudge <= 5)
 }
+
+// No offsets are known that take all the rounds, so these tests allow none.
+test "the last resort moves just the latest of three families that meet" {
+  settled = settle(:seven, [0, 0, 1300, 0, 4700, 2900, 6100], 5 * gap, rounds: 0)
+  expect settled.nudges == [0, 0, 0, 1, 0, 0, 0] and settled.meetings.size == 3
+}
+
+test "the last resort parts the lines, by plain trigonometry" {
+  directions = each(Directions.five, Directions.seven, Directions.nine)
+  (offset, step) = each((0, 0), (5000, 0), (0, 2500))
+  offsets: List<Offset> = List.filled_by(directions.count, i => (offset + i * step) % gap)
+  settled = settle(directions, offsets, 29_000, rounds: 0)
+  expect settled.nudges.any(nudge => nudge > 0) == families_that_meet(offsets, 2.9).has(true)
+  expect not families_that_meet(settled.grid.families.map(it => it.offset), 2.9).has(true)
+}
