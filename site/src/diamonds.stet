@@ -1,8 +1,13 @@
 // Turns each crossing into a diamond, by de Bruijn's method. Each open space between the lines
 // becomes a corner, so the four spaces round a crossing give a diamond, and neighbors share sides.
-import ./grid { Arrow, Crossing, Family, Grid, Spot, exact_line_ahead, gap, is_at, once_if }
+import ./gaps { diamonds_leave_no_gap, leave_no_gap }
+import ./grid {
+  Arrow, Crossing, Family, Grid, Spot, exact_line_ahead, gap, is_at, once_if, site_at, site_between,
+}
+import ./nearness { reaches_past }
 import ./nudge { Settled, is_lone }
 import ./overlap { are_apart, diamonds_never_overlap }
+import ./sites { least_turn }
 
 // The corners go round clockwise. Each side is `gap` times one of the two lines' normals.
 pub data Diamond { crossing: Crossing, spot: Spot, corners: [Arrow; 4] }
@@ -28,13 +33,15 @@ fn corner_at(families: [Family], spot: Spot) -> Arrow {
   corner
 }
 
-// What the proof in overlap.stet needs to know about a diamond.
+// What the proofs in overlap.stet and gaps.stet need to know about a diamond.
 pub spec fn is_well_laid(families: [Family], diamond: Diamond) -> Bool {
   if not is_at(families, diamond.crossing, diamond.spot) { return false }
   first = families[diamond.crossing.first.family].normal
   second = families[diamond.crossing.second.family].normal
   corners = diamond.corners
-  is_lone(families, diamond.crossing, diamond.spot)
+  site_at(diamond.spot) == site_between(families, diamond.crossing)
+    and diamond.spot.scale >= least_turn
+    and is_lone(families, diamond.crossing, diamond.spot)
     and corners[0].x == families.sum(it => place_ahead(it, diamond.spot) * it.normal.x)
     and corners[0].y == families.sum(it => place_ahead(it, diamond.spot) * it.normal.y)
     and is_side(corners[0], corners[1], first)
@@ -73,11 +80,25 @@ pub fn lay_diamonds(settled: Settled) -> List<Diamond> {
     every i in 0..j { are_apart(result[i], result[j]) }
   }
 
+  // They cover the whole of any disc that the lines reach past.
+  claim every radius: Int {
+    if reaches_past(settled.grid, radius) { leave_no_gap(result, radius) }
+  }
+
+  // Each has its crossing's two normals for sides.
+  claim every diamond in result { is_well_laid(settled.grid.families, diamond) }
+
   diamonds = settled.grid.crossings().map(crossing => diamond_at(settled, crossing))
   prove every crossing: Crossing {
     diamonds.count(it => it.crossing == crossing) == once_if(settled.grid.has_crossing(crossing))
   }
 
   proof diamonds_never_overlap(settled.grid.families, diamonds)
+  prove every radius: Int {
+    if reaches_past(settled.grid, radius) { leave_no_gap(diamonds, radius) }
+  } by {
+    diamonds_leave_no_gap(settled.grid, diamonds, radius)
+  }
+
   diamonds
 }

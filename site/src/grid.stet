@@ -140,15 +140,7 @@ pub fn Grid.lines(self) -> List<Line> {
 
 pub fn Grid.spot(self, crossing: Crossing) -> Spot {
   require @has_line(crossing.first), @has_line(crossing.second)
-  claim identical(
-    Site { x: result.x, y: result.y, scale: result.scale },
-    site_of(
-      @families[crossing.first.family],
-      crossing.first.number,
-      @families[crossing.second.family],
-      crossing.second.number,
-    ),
-  )
+  claim site_at(result) == site_between(@families, crossing)
   claim if result.scale > 0 { is_at(@families, crossing, result) }
   claim result.scale
     == turn(@families[crossing.first.family].normal, @families[crossing.second.family].normal)
@@ -156,6 +148,15 @@ pub fn Grid.spot(self, crossing: Crossing) -> Spot {
   (a, b) = (@families[crossing.first.family].normal, @families[crossing.second.family].normal)
   (along_a, along_b) = (@place(crossing.first), @place(crossing.second))
   Spot { x: along_a * b.y - along_b * a.y, y: along_b * a.x - along_a * b.x, scale: turn(a, b) }
+}
+
+pub spec fn site_at(spot: Spot) -> Site { Site { x: spot.x, y: spot.y, scale: spot.scale } }
+
+pub spec fn site_between(families: [Family], crossing: Crossing) -> Site {
+  require crossing.first.family < families.size, crossing.second.family < families.size
+
+  (first, second) = (crossing.first, crossing.second)
+  site_of(families[first.family], first.number, families[second.family], second.number)
 }
 
 // Where a spot is drawn, in gaps from the hub.
@@ -222,7 +223,7 @@ pub fn Grid.has_crossing(self, crossing: Crossing) -> Bool {
   spot = @spot(crossing)
   if spot.scale <= 0 { return false }
   limit = spot.scale / unit * @reach
-  proof rim_is_within_a_step(Site { x: spot.x, y: spot.y, scale: spot.scale }, @reach)
+  proof rim_is_within_a_step(site_at(spot), @reach)
   i128(spot.x) * spot.x + i128(spot.y) * spot.y <= limit * limit
 }
 
@@ -230,13 +231,9 @@ pub fn Grid.has_crossing(self, crossing: Crossing) -> Bool {
 pub spec fn is_in_disc(families: [Family], crossing: Crossing, radius: Int) -> Bool {
   opaque
 
-  (first, second) = (crossing.first, crossing.second)
-  first.family < families.size
-    and second.family < families.size
-    and is_within(
-      site_of(families[first.family], first.number, families[second.family], second.number),
-      radius,
-    )
+  crossing.first.family < families.size
+    and crossing.second.family < families.size
+    and is_within(site_between(families, crossing), radius)
 }
 
 proof fn lines_in_the_disc_are_numbered(grid: Grid, crossing: Crossing) {

@@ -8,11 +8,7 @@ import ./grid {
   Arrow, Crossing, Family, Line, Spot, exact_height, exact_line_ahead, gap, is_at, is_on,
 }
 import ./nudge { is_lone, passes_through }
-
-// A direction, whose numbers can be of any size.
-spec data Heading { x: Int, y: Int }
-
-spec fn along(arrow: Arrow, heading: Heading) -> Int { arrow.x * heading.x + arrow.y * heading.y }
+import ./sites { Heading, along }
 
 // Some straight line has one diamond on each side of it. They may touch it, and so each other.
 pub spec fn are_apart(a: Diamond, b: Diamond) -> Bool {

@@ -1,6 +1,7 @@
 // Plane geometry for the proofs, in whole numbers of any size. None of this runs.
 import ./grid { Arrow, Family, gap, unit }
 
+// A direction, or a point of the tiling.
 pub spec data Heading { x: Int, y: Int }
 
 // An exact point, which is (x / scale, y / scale).
