@@ -1,7 +1,8 @@
 // The canopy as it's seen from above: the diamonds that reach it, trimmed at its hem. A diamond's
 // side is 1 long here.
 import ./diamonds { Diamond, lay_diamonds }
-import ./grid { Arrow, Crossing, Directions, gap, unit }
+import ./gaps { leave_no_gap }
+import ./grid { Arrow, Crossing, Directions, gap, once_if, unit }
 import ./nudge { Settled, settle }
 import ./point { Point }
 import ./polygon
@@ -31,6 +32,25 @@ pub data Canopy { settled: Settled, radius: F64, hem: List<Point>, tiles: List<T
 pub fn grow(directions: Directions, offsets: [Percent], radius: Radius, ribs: Ribs) -> Canopy {
   require offsets.size == directions.count
 
+  spec grid = result.settled.grid
+  spec diamonds = lay_diamonds(result.settled)
+
+  // The lines are the ones that were chosen, but for the nudges that the page tells of.
+  claim grid.directions == directions and result.settled.nudges.size == offsets.size
+  claim every i, family in grid.families {
+    family.offset * 100 == offsets[i] * gap + result.settled.nudges[i] * 100
+  }
+
+  // Their diamonds cover the whole circle that the ribs' tips are on.
+  claim leave_no_gap(diamonds, radius)
+  claim identical(result.hem, polygon.regular(ribs, F64(radius)))
+
+  // The tiles are just those diamonds, trimmed at the hem, and no crossing has two.
+  claim are_trimmed(result.tiles, diamonds, result.hem)
+  claim every crossing: Crossing {
+    result.tiles.count(it => it.crossing == crossing) <= once_if(grid.has_crossing(crossing))
+  }
+
   // A diamond is less than 2 across and less than 3 from where its crossing is drawn. So this takes
   // in each one that touches the canopy, and all of its neighbors.
   reach = (radius + 5) * 2 * gap / directions.count
@@ -44,10 +64,20 @@ pub fn grow(directions: Directions, offsets: [Percent], radius: Radius, ribs: Ri
 pub fn magnification(directions: Directions) -> F64 { F64(directions.count) / 2.0 }
 
 fn trim(directions: Directions, diamonds: [Diamond], hem: [Point]) -> List<Tile> {
+  claim are_trimmed(result, diamonds, hem)
+  claim every crossing: Crossing {
+    result.count(it => it.crossing == crossing) <= diamonds.count(it => it.crossing == crossing)
+  }
+
   star_points = shapes.star_points(directions, diamonds)
   var tiles = List<Tile>()
   for i, diamond in diamonds {
-    outline = polygon.clip(diamond.corners.map(point_of), within: hem) else continue
+    invariant every crossing: Crossing {
+      tiles.count(it => it.crossing == crossing)
+        <= diamonds[..i].count(it => it.crossing == crossing)
+    }
+
+    outline = part_within(diamond, hem) else continue
     tiles.push(Tile {
       crossing: diamond.crossing,
       origin: diamond.spot.point(),
@@ -58,6 +88,26 @@ fn trim(directions: Directions, diamonds: [Diamond], hem: [Point]) -> List<Tile>
   }
 
   tiles
+}
+
+// Each tile comes from a diamond, and each diamond that's on the canopy at all has a tile.
+spec fn are_trimmed(tiles: [Tile], diamonds: [Diamond], hem: [Point]) -> Bool {
+  (every tile in tiles {
+    any diamond in diamonds { is_tile_of(tile, diamond, hem) }
+  })
+    and every diamond in diamonds {
+      part_within(diamond, hem) is none or any tile in tiles { is_tile_of(tile, diamond, hem) }
+    }
+}
+
+spec fn is_tile_of(tile: Tile, diamond: Diamond, hem: [Point]) -> Bool {
+  tile.crossing == diamond.crossing
+    and part_within(diamond, hem) is some(part)
+    and identical(tile.outline, part)
+}
+
+fn part_within(diamond: Diamond, hem: [Point]) -> List<Point>? {
+  polygon.clip(diamond.corners.map(point_of), within: hem)
 }
 
 fn point_of(corner: Arrow) -> Point {

@@ -3,6 +3,7 @@
 import ./gaps { diamonds_leave_no_gap, leave_no_gap }
 import ./grid {
   Arrow, Crossing, Family, Grid, Spot, exact_line_ahead, gap, is_at, once_if, site_at, site_between,
+  unit,
 }
 import ./nearness { reaches_past }
 import ./nudge { Settled, is_lone }
@@ -21,12 +22,16 @@ pub spec fn place_ahead(family: Family, spot: Spot) -> Int {
 
 // A space's corner is reached by going along each normal, as far as that family's next line.
 fn corner_at(families: [Family], spot: Spot) -> Arrow {
-  require spot.scale > 0
+  proved require spot.scale >= least_turn, families.size <= 9
+  claim max(result.x.abs(), result.y.abs()) <= 2000 * gap * unit
+  claim never panics
   claim result.x == families.sum(family => place_ahead(family, spot) * family.normal.x)
   claim result.y == families.sum(family => place_ahead(family, spot) * family.normal.y)
 
   var corner = Arrow { x: 0, y: 0 }
-  for family in families {
+  for i, family in families {
+    invariant max(corner.x.abs(), corner.y.abs()) <= i * 202 * gap * unit
+
     corner = corner.moved(family.normal, family.line_ahead(spot) * gap + family.offset)
   }
 
@@ -87,6 +92,8 @@ pub fn lay_diamonds(settled: Settled) -> List<Diamond> {
 
   // Each has its crossing's two normals for sides.
   claim every diamond in result { is_well_laid(settled.grid.families, diamond) }
+
+  claim never panics
 
   diamonds = settled.grid.crossings().map(crossing => diamond_at(settled, crossing))
   prove every crossing: Crossing {

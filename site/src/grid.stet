@@ -171,8 +171,9 @@ pub fn Family.height(self, spot: Spot) -> i128 {
 
 // The number of the first line that's at the spot or beyond it.
 pub fn Family.line_ahead(self, spot: Spot) -> Int {
-  require spot.scale > 0
-  claim result == exact_line_ahead(self, spot)
+  proved require spot.scale >= least_turn
+  claim result == exact_line_ahead(self, spot) and result.abs() <= 200
+  claim never panics
 
   -Int((spot.scale * @offset - @height(spot)).floor_div(spot.scale * gap))
 }
