@@ -1,0 +1,118 @@
+// Follows the colors from the picture of the canopy to what's traced, on paper and in the file.
+import test_tabs { BrowserTab, css, open_tab }
+import ./helpers { drawn, set_rib_length, shapes_in }
+import ./point { Point, toward }
+import ./polygon
+
+with test_tabs
+
+// A shape that's filled with a color, such as "#ffc327".
+data Patch { color: Text, outline: List<Point> }
+
+fn patches(tab: BrowserTab, within: Str) -> List<Patch> {
+  ["A", "B", "C", "D", "E"].flat_map(letter => {
+    selector = "{within} [data-ink={letter}]"
+    fill = tab.attribute(css(selector), "fill") else panic("{selector} has no color")
+    drawn(tab, selector).map(outline => Patch { color: fill.first_bytes(7), outline })
+  })
+}
+
+// Nothing is as the page opens, and no two wedges are alike. Each takes one sheet. This also
+// returns the picture from above, where a rib is 13 long.
+fn open_odd_parasol() -> (BrowserTab, List<Patch>) {
+  tab = open_tab("/")
+  tab.click("7 directions")
+  tab.type("Family 2", "47")
+  tab.click("Colors")
+  tab.click("Ribbon")
+  tab.click("Neon")
+  tab.click("Print")
+  tab.type("Ribs", "6")
+  tab.type("Slope", "30")
+  set_rib_length(tab, "15")
+  tab.click("Lines")
+  canopy = patches(tab, ".top-view")
+  tab.click("Print")
+  (tab, canopy)
+}
+
+// Ribs of 150 mm that dip by 30° have their tips 150 cos 30° apart.
+const half_hem = 64.952
+const height = 135.208
+
+// The patches fill the wedge, and each has the color of its place on the canopy.
+fn expect_wedge(flat: [Patch], wedge: Int, canopy: [Patch]) {
+  expect flat.sum(it => polygon.area(it.outline)).is_near(half_hem * height, 1.0)
+  (first, second) = (toward(F64(wedge) / 6.0) * 13.0, toward(F64(wedge + 1) / 6.0) * 13.0)
+  for patch in flat.filter(it => polygon.area(it.outline) > 1.0) {
+    middle = polygon.middle(patch.outline)
+    (down, across) = (middle.y / height, middle.x / half_hem)
+    place = (first * (down + across) + second * (down - across)) / 2.0
+    expect canopy.first_where(it => polygon.contains(it.outline, place))?.color == patch.color
+  }
+}
+
+test "each printed wedge has the colors of its place on the canopy" {
+  (tab, canopy) = open_odd_parasol()
+  tab.set_printing(true)
+  expect tab.texts(css(".sheet h2")) == List.filled_by(6, i => "Wedge {i + 1} · sheet A1")
+  for wedge in 0..6 {
+    // The guide comes first.
+    expect_wedge(patches(tab, ".sheet:nth-of-type({wedge + 2})"), wedge, canopy)
+  }
+}
+
+fn between(text: Str, start: Str, end: Str) -> Str {
+  (_, some(rest)) = text.cut_text(start) else panic("there's no {start}")
+  rest.cut_text(end).0
+}
+
+// The file's templates, each from its opening tag on.
+fn downloaded(tab: BrowserTab) -> List<Text> {
+  tab.click("Download SVG")
+  file = tab.downloads().last() else panic("nothing was downloaded")
+  file.text().replace("'", "\"").split_text("<g ").list()[1..].map(group => Text(group))
+}
+
+fn patches_in(group: Str) -> List<Patch> {
+  group.split_text("<path fill=\"").list()[1..].flat_map(path => {
+    shapes_in(between(path, " d=\"", "\""))
+      .map(outline => Patch { color: path.first_bytes(7), outline })
+  })
+}
+
+fn line_in(group: Str, class: Str) -> List<Point> {
+  shapes_in(between(between(group, "class=\"{class}\"", ">"), " d=\"", "\""))[0]
+}
+
+test "each wedge in the file has the colors of its place on the canopy" {
+  (tab, canopy) = open_odd_parasol()
+  groups = downloaded(tab)
+  expect groups.size == 6
+  for wedge, group in groups {
+    expect group.contains(">Wedge {wedge + 1}<")
+    expect_wedge(patches_in(group), wedge, canopy)
+  }
+
+  tab.click("Wedge 4")
+  tab.click("Just wedge 4")
+  [only] = downloaded(tab) else panic("there should be one template")
+  expect only.contains(">Wedge 4<")
+  expect_wedge(patches_in(only), 3, canopy)
+}
+
+test "the file's wedges have their seam allowance, and 15 mm clear all round" {
+  (tab, _) = open_odd_parasol()
+  var edge = 0.0
+  for group in downloaded(tab) {
+    expect line_in(group, "stitching")
+      == [Point {}, Point { x: half_hem, y: height }, Point { x: -half_hem, y: height }]
+    (low, high) = polygon.bounds(line_in(group, "cutting"))
+    expect low.y == -10.0 and high.y.is_near(height + 10.0, 0.001)
+    shift = shapes_in(between(group, "translate(", ")"))[0][0]
+    expect (shift.x + low.x).is_near(edge + 15.0, 0.01) and (shift.y + low.y).is_near(15.0, 0.01)
+    edge = shift.x + high.x + 15.0
+  }
+
+  expect between(tab.downloads()[0].text(), "width=\"", "mm") == edge.to_fixed(1)
+}
