@@ -63,6 +63,17 @@ test "the page says which lines it nudged, for just as long as they meet" {
   expect readings(tab) == ["mixed", "0%", "81%", "20%", "20%", "20%"]
 }
 
+test "a nudge is told of at every step, and after a reload" {
+  tab = open_tab("/")
+  tab.type("All together", "0")
+  tab.click("Colors")
+  tab.reload()
+  tab.click(each("Lines", "Colors", "Twirl", "Print"))
+  expect tab.is_visible(
+    "Three lines met at a point, so all 5 families were nudged by 0.01% of a gap."
+  )
+}
+
 test "lines that all meet at the hub are nudged alike, and stay symmetric" {
   tab = open_tab("/")
   tab.type("All together", "0")

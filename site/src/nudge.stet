@@ -12,12 +12,13 @@ pub const max_nudge = 50
 // The offset can be nudged, and still be less than a gap.
 pub fn has_room(offset: Offset) -> Bool { offset + max_nudge < gap }
 
-// What the rule means: a line, of any number, passes through the spot.
+// What the rule means: a line, of any number, passes through the spot. The limit is written
+// out, so that a change to `closeness` is refused.
 pub spec fn passes_through(family: Family, number: Int, spot: Spot) -> Bool {
   opaque
 
   miss = (number * gap + family.offset) * spot.scale - exact_height(family, spot)
-  -spot.scale <= miss * closeness <= spot.scale
+  -spot.scale <= miss * 1000 <= spot.scale
 }
 
 pub spec fn is_lone(families: [Family], crossing: Crossing, spot: Spot) -> Bool {
@@ -100,7 +101,7 @@ pub fn settle(
   claim result.grid.directions == directions and result.grid.reach == reach
   claim result.nudges.size == offsets.size and result.grid.families.size == offsets.size
   claim every i, family in result.grid.families { family.offset == offsets[i] + result.nudges[i] }
-  claim every nudge in result.nudges { 0 <= nudge <= max_nudge }
+  claim every nudge in result.nudges { 0 <= nudge <= gap / 200 }
 
   // There's a nudge to tell of if lines met, and otherwise nothing is touched.
   claim result.nudges.all(nudge => nudge == 0) == is_clear(Grid(directions, offsets, reach))

@@ -29,6 +29,13 @@ test "three of nine families make a lattice of triangles, whose corners all meet
   expect settled.nudges == [1, 0, 0, 1, 0, 0, 1, 0, 0]
 }
 
+test "a line meets a crossing if it's within a ten-millionth of a gap" {
+  // By trigonometry, the nearest miss is 0.57 of that in the first, and 2.3 in the second.
+  near = settle(:seven, [3200, 8700, 300, 5200, 6300, 2200, 3700], 29_000)
+  expect near.nudges == [0, 1, 0, 0, 0, 1, 1]
+  expect settle(:seven, [900, 5800, 600, 1900, 8700, 600, 1900], 29_000).meetings.is_empty()
+}
+
 test "sliding every family together never breaks the symmetry" {
   directions = each(Directions.five, Directions.seven, Directions.nine)
   settled = settle(directions, List.filled(directions.count, each(0..100) * 100), 3 * gap)
