@@ -72,11 +72,6 @@ fn trim(directions: Directions, diamonds: [Diamond], hem: [Point]) -> List<Tile>
   star_points = shapes.star_points(directions, diamonds)
   var tiles = List<Tile>()
   for i, diamond in diamonds {
-    invariant every crossing: Crossing {
-      tiles.count(it => it.crossing == crossing)
-        <= diamonds[..i].count(it => it.crossing == crossing)
-    }
-
     outline = part_within(diamond, hem) else continue
     tiles.push(Tile {
       crossing: diamond.crossing,

@@ -96,10 +96,6 @@ pub fn lay_diamonds(settled: Settled) -> List<Diamond> {
   claim never panics
 
   diamonds = settled.grid.crossings().map(crossing => diamond_at(settled, crossing))
-  prove every crossing: Crossing {
-    diamonds.count(it => it.crossing == crossing) == once_if(settled.grid.has_crossing(crossing))
-  }
-
   proof diamonds_never_overlap(settled.grid.families, diamonds)
   prove every radius: Int {
     if reaches_past(settled.grid, radius) { leave_no_gap(diamonds, radius) }

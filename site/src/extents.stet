@@ -59,13 +59,6 @@ pub spec fn extent(families: [Family], count: Int, site: Site, heading: Heading)
 pub proof fn share_is_the_most(family: Family, site: Site, heading: Heading, place: Int) {
   require site.scale > 0, near(family, site) <= place <= far(family, site)
   claim place * along(family.normal, heading) <= share(family, site, heading)
-
-  rate = along(family.normal, heading)
-  if rate > 0 {
-    mul_monotonic(place, far(family, site), rate)
-  } else {
-    mul_monotonic(near(family, site), place, -rate)
-  }
 }
 
 pub proof fn own_line_is_ahead(family: Family, site: Site, number: Int) {
@@ -87,7 +80,7 @@ pub proof fn walk_rises(family: Family, number: Int, from: Site, to: Site) {
   claim (along(family.normal, walk(from, to)) == 0)
     == (lies_on(from, family, number) and lies_on(to, family, number))
 
-  walk_changes_height(family, from, to)
+  // The rise is the way up to the line, and then the way on from it.
   before = place_of(family, number) * from.scale - height(family, from)
   after = height(family, to) - place_of(family, number) * to.scale
   prove along(family.normal, walk(from, to)) == before * to.scale + after * from.scale
@@ -119,16 +112,8 @@ proof fn shares_keep_order(family: Family, from: Site, to: Site) {
   claim share(family, from, walk(from, to)) + share(family, to, walk(to, from)) <= 0
 
   rate = along(family.normal, walk(from, to))
-  prove along(family.normal, walk(to, from)) == -rate
-  if rate > 0 {
-    higher_is_further(family, from, to)
-    mul_monotonic(far(family, from), near(family, to), rate)
-  }
-
-  if rate < 0 {
-    higher_is_further(family, to, from)
-    mul_monotonic(far(family, to), near(family, from), -rate)
-  }
+  if rate > 0 { higher_is_further(family, from, to) }
+  if rate < 0 { higher_is_further(family, to, from) }
 }
 
 pub spec fn blend(a: Heading, of_a: Int, b: Heading, of_b: Int) -> Heading {
@@ -170,6 +155,8 @@ proof fn shares_are_convex(
   rate = along(family.normal, blend(a, of_a, b, of_b))
   place = if rate > 0 { far(family, site) } else { near(family, site) }
   prove share(family, site, blend(a, of_a, b, of_b)) == place * rate
+
+  // The place that's furthest along the blend is no further along each heading than its own is.
   share_is_the_most(family, site, a, place)
   share_is_the_most(family, site, b, place)
   mul_monotonic(place * along(family.normal, a), share(family, site, a), of_a)

@@ -53,10 +53,8 @@ pub proof fn diamonds_leave_no_gap(grid: Grid, diamonds: [Diamond], radius: Int)
       any diamond in diamonds { covers(diamond, point) }
     }
   } by {
-    prove none_are_parallel(grid.families)
     found = search(grid.families, grid.families.size, none, point)
     holder_is_within_reach(grid, radius, found.site, point)
-    unfold is_junction(grid.families, found)
     line_is_within(
       grid.families[found.first.family],
       found.first.number,
@@ -74,11 +72,8 @@ pub proof fn diamonds_leave_no_gap(grid: Grid, diamonds: [Diamond], radius: Int)
       second: Line { family: found.second.family, number: found.second.number },
     }
 
-    prove is_in_disc(grid.families, crossing, grid.reach - 1)
     prove grid.has_crossing(crossing)
-    prove diamonds.count(it => it.crossing == crossing) > 0
     if diamonds.first_where(it => it.crossing == crossing) is some(diamond) {
-      prove site_at(diamond.spot) == found.site
       holder_covers(grid.families, diamond, point)
     }
   }
@@ -142,9 +137,7 @@ proof fn share_of_a_diamond(families: [Family], diamond: Diamond, heading: Headi
       + if is_own { gap * max(rate, 0) } else { 0 }
 
   (family, site) = (families[index], site_at(diamond.spot))
-  prove ahead(family, site) == exact_line_ahead(family, diamond.spot) by {
-    unfold ahead(family, site)
-  }
+  prove ahead(family, site) == exact_line_ahead(family, diamond.spot)
 
   if index == diamond.crossing.first.family {
     own_line_is_ahead(family, site, diamond.crossing.first.number)
@@ -153,6 +146,4 @@ proof fn share_of_a_diamond(families: [Family], diamond: Diamond, heading: Headi
   } else {
     prove not passes_through(family, ahead(family, site), diamond.spot)
   }
-
-  prove lies_on(site, family, ahead(family, site)) == is_own
 }

@@ -121,10 +121,6 @@ pub fn Grid.lines(self) -> List<Line> {
 
   var lines = List<Line>()
   for family in 0..@families.size {
-    invariant every line: Line {
-      lines.count(it => it == line) == once_if(@has_line(line) and line.family < family)
-    }
-
     for number in -@span()..=@span() {
       invariant every line: Line {
         lines.count(it => it == line)

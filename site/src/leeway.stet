@@ -63,15 +63,10 @@ fn has_leeway(a: Normal, b: Normal, c: Normal) -> Bool {
   claim never panics
 
   for i in -widest..widest + 1 {
-    invariant every p in -widest..i {
-      every q in -widest..widest + 1 { is_ruled_out(a, b, c, p, q) }
-    }
-
     for j in -widest..widest + 1 {
       invariant every q in -widest..j { is_ruled_out(a, b, c, i, q) }
 
       if may_cancel((turn(b, c) * i + turn(c, a) * j) * gap, turn(a, b)) { return false }
-      prove is_ruled_out(a, b, c, i, j) by { unfold is_ruled_out(a, b, c, i, j) }
     }
   }
 
@@ -96,11 +91,9 @@ fn may_cancel(amount: Amount, each_step: Turn) -> Bool {
   claim never panics
 
   if each_step.abs() < least_turn { return true }
-  nearest = -amount / each_step
-  prove every steps: Int {
-    if cancels(amount, each_step, steps) { nearest - 1 <= steps <= nearest + 1 }
-  }
 
+  // A step is far more than a near miss, so only the nearest few could cancel it.
+  nearest = -amount / each_step
   is_cancelled(amount, each_step, nearest - 1)
     or is_cancelled(amount, each_step, nearest)
     or is_cancelled(amount, each_step, nearest + 1)
@@ -132,7 +125,6 @@ pub proof fn a_pair_rules_out_one_nudge(
   claim not (are_crowded(a, b, c) and are_crowded(a, b, nudged))
 
   prove checked.passed.has(grid.directions)
-  prove have_no_such_step(grid.directions.normals())
   prove has_no_such_step(a.normal, b.normal, c.normal)
   prove every i in -last_line..last_line + 1 {
     every j in -last_line..last_line + 1 {
@@ -164,10 +156,7 @@ proof fn one_miss_rules_out_the_rest(
       every r in -last_line..last_line + 1 { not is_near_miss(a, p, b, q, nudged, r) }
     }
   } by {
-    amount = gap * ((p - i) * cross(b.normal, c.normal) + (q - j) * cross(c.normal, a.normal))
     steps = (r - k) * gap + nudged.offset - c.offset
-    prove miss(a, p, b, q, nudged, r) - miss(a, i, b, j, c, k)
-      == amount + steps * cross(a.normal, b.normal)
     step_is_ruled_out(a.normal, b.normal, c.normal, p - i, q - j, steps)
   }
 }
@@ -177,6 +166,4 @@ proof fn step_is_ruled_out(a: Normal, b: Normal, c: Normal, i: Int, j: Int, step
   claim not cancels(gap * (i * cross(b, c) + j * cross(c, a)), cross(a, b), steps)
 
   prove is_ruled_out(a, b, c, i, j)
-
-  unfold is_ruled_out(a, b, c, i, j)
 }

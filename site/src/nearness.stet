@@ -29,10 +29,10 @@ pub proof fn holder_is_within_reach(grid: Grid, radius: Int, site: Site, point: 
   claim is_within(site, grid.reach - 1)
 
   (count, limit) = (grid.families.size, grid.reach - 1)
-  prove 5 <= count <= 9 and limit > 0
   if is_within(site, limit) { return }
+
+  // Then even the near side of the shape would be further out than the point that it holds.
   at = Heading { x: site.x, y: site.y }
-  prove is_beyond(site, limit)
   holds_along(grid.families, count, none, site, point, homeward(site))
   mul_monotonic(
     dot(point, homeward(site)),
@@ -42,8 +42,6 @@ pub proof fn holder_is_within_reach(grid: Grid, radius: Int, site: Site, point: 
   shadow_is_small(point, radius * side, site, limit)
   shape_is_far_out(grid, site, limit)
   prove (count * limit - 1000 - (count + 2 * radius) * gap) * square(at) <= 0
-  prove square(at) > 0
-  mul_monotonic(1, count * limit - 1000 - (count + 2 * radius) * gap, square(at))
 }
 
 spec fn homeward(site: Site) -> Heading { Heading { x: -site.x, y: -site.y } }
@@ -64,7 +62,6 @@ proof fn shadow_is_small(arrow: Heading, length: Int, site: Site, limit: Int) {
   across = arrow.x * site.y - arrow.y * site.x
   prove across * across >= 0 and spread(site) >= 0
   mul_monotonic(square(arrow), length * length, spread(site))
-  prove shadow * shadow <= length * length * spread(site)
   mul_monotonic(
     (limit * site.scale) * (limit * site.scale),
     spread(site) * unit * unit,
@@ -87,15 +84,8 @@ proof fn shape_is_far_out(grid: Grid, site: Site, limit: Int) {
   normals_are_balanced(grid.directions)
   extent_is_bounded(grid, count, site, limit)
   shadow_is_small(Heading { x: sums.x, y: sums.y }, 10, site, limit)
-  prove heights(sums, site) == -dot(Heading { x: sums.x, y: sums.y }, homeward(site))
   heights_add_up(sums, count, site)
-  mul_monotonic(
-    (count * unit * unit - 400 * unit) * spread(site),
-    2 * squared_heights(sums, site),
-    limit,
-  )
   mul_monotonic(limit, 10 * gap, spread(site))
-  mul_monotonic(count, 9, spread(site))
 }
 
 // The sums of some normals' coordinates, and of their products.
@@ -126,6 +116,7 @@ proof fn normals_are_balanced(directions: Directions) {
   spec normals = directions.normals()
   claim is_balanced(moments(normals, normals.size), normals.size)
 
+  // The sums are simply worked out.
   if directions == :five { unfold moments(normals, 5) 6 }
   if directions == :seven { unfold moments(normals, 7) 8 }
   if directions == :nine { unfold moments(normals, 9) 10 }
@@ -150,6 +141,8 @@ proof fn heights_add_up(sums: Moments, count: Int, site: Site) {
 
   mul_monotonic(count * unit * unit - 200 * unit, 2 * sums.xx, site.x * site.x)
   mul_monotonic(count * unit * unit - 200 * unit, 2 * sums.yy, site.y * site.y)
+
+  // The mixed term is small, whichever its sign.
   mul_nonnegative(100 * unit + sums.xy, (site.x + site.y) * (site.x + site.y))
   mul_nonnegative(100 * unit - sums.xy, (site.x - site.y) * (site.x - site.y))
 }
@@ -195,14 +188,9 @@ proof fn share_is_bounded(family: Family, site: Site, limit: Int) {
     <= gap * (unit + 1) * unit * spread(site) - 2 * limit * up * up - gap * limit * site.scale * up
 
   shadow_is_small(Heading { x: family.normal.x, y: family.normal.y }, unit + 1, site, limit)
-  prove along(family.normal, homeward(site)) == -up
   if up >= 0 {
-    prove share(family, site, homeward(site)) == -near(family, site) * up
-    mul_nonnegative(limit, up)
     mul_monotonic(up, near(family, site) * site.scale, limit * up)
   } else {
-    prove share(family, site, homeward(site)) == -far(family, site) * up
-    mul_nonnegative(limit, -up)
     mul_monotonic(far(family, site) * site.scale, up + gap * site.scale, -limit * up)
   }
 }

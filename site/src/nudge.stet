@@ -118,9 +118,7 @@ pub fn settle(
 
   grid = stepped_apart(start, meetings, rounds) else parted(start)
   nudges = List.filled_by(offsets.size, i => grid.families[i].offset - offsets[i])
-  prove if nudges.all(nudge => nudge == 0) { grid == start } by {
-    prove every i in 0..offsets.size { nudges[i] == 0 and grid.families[i] == start.families[i] }
-  }
+  prove if nudges.all(nudge => nudge == 0) { grid == start }
 
   Settled { grid, nudges, meetings }
 }

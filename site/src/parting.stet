@@ -43,12 +43,6 @@ fn has_near_miss(a: Family, b: Family, c: Family) -> Bool {
 
   turns = [turn(b.normal, c.normal), turn(c.normal, a.normal), turn(a.normal, b.normal)]
   for i in -last_line..last_line + 1 {
-    invariant every p in -last_line..i {
-      every q in -last_line..last_line + 1 {
-        every r in -last_line..last_line + 1 { not is_near_miss(a, p, b, q, c, r) }
-      }
-    }
-
     for j in -last_line..last_line + 1 {
       invariant every q in -last_line..j {
         every r in -last_line..last_line + 1 { not is_near_miss(a, i, b, q, c, r) }
@@ -97,6 +91,7 @@ pub spec fn nudged(family: Family, nudge: Int) -> Family {
   Family { normal: family.normal, offset: family.offset + nudge }
 }
 
+// The positions of two families that are in the way of a nudge.
 spec data Block { a: Int, b: Int }
 
 // The next family, with the least nudge that keeps it clear of those in place.
@@ -137,6 +132,7 @@ fn fitted(grid: Grid, placed: [Family]) -> Family {
     spec blocks = blocks + [Block { a, b }]
   }
 
+  // Each of the 50 nudges would have a pair of its own in the way, and there aren't that many.
   proof pigeonhole_in_range(blocks, it => it.a * 7 + it.b, 1, 50)
   never
 }
@@ -159,7 +155,6 @@ pub fn parted(grid: Grid) -> Grid {
   }
 
   moved = Grid(grid.directions, placed.map(family => family.offset), grid.reach)
-  prove moved.families == placed
   proof uncrowded_lines_are_clear(moved)
   moved
 }
@@ -204,6 +199,13 @@ proof fn no_third_line(grid: Grid, crossing: Crossing, third: Int, k: Int) {
   site = site_of(a, i, b, j)
   height_is_within(c, site, grid.reach)
   prove (place_of(c, k) * site.scale - height(c, site)).abs() * closeness <= site.scale
+
+  // The third line passes close to a site that's within reach, so its number is small too.
+  prove place_of(c, k).abs() * site.scale <= (grid.reach + 2) * site.scale
+  if place_of(c, k).abs() > grid.reach + 2 {
+    mul_monotonic(grid.reach + 3, place_of(c, k).abs(), site.scale)
+  }
+
   prove place_of(c, k).abs() <= grid.reach + 2
   prove miss(a, i, b, j, c, k) == place_of(c, k) * site.scale - height(c, site)
   crowded_in_any_order(a, i, b, j, c, k)

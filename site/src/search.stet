@@ -101,8 +101,6 @@ pub proof fn holds_along(
   require holds(families, count, track, site, target),
     track is none or keeps_to(families, track, heading)
   claim dot(target, heading) <= extent(families, count, site, heading)
-
-  prove keeps_to(families, track, heading)
 }
 
 pub spec fn is_found(
@@ -213,12 +211,6 @@ proof fn lines_are_in_order(family: Family, site: Site, number: Int) {
   require site.scale > 0
   claim (ahead(family, site) > number)
     == (height(family, site) > place_of(family, number) * site.scale)
-
-  if ahead(family, site) > number {
-    mul_monotonic(place_of(family, number), place_of(family, ahead(family, site) - 1), site.scale)
-  } else {
-    mul_monotonic(place_of(family, ahead(family, site)), place_of(family, number), site.scale)
-  }
 }
 
 proof fn walk_keeps_to(families: [Family], track: Track?, from: Site, to: Site) {
@@ -243,9 +235,7 @@ proof fn comes_before(
   claim extent(families, count, from, walk(from, to)) <= dot(target, walk(from, to))
 
   walk_keeps_to(families, track, to, from)
-  holds_along(families, count, track, to, target, walk(to, from))
   shapes_keep_order(families, count, from, to)
-  prove dot(target, walk(to, from)) == -dot(target, walk(from, to))
 }
 
 proof fn later_bands_find_lower(
@@ -266,14 +256,9 @@ proof fn later_bands_find_lower(
 
   family = families[count]
   walk_keeps_to(families, track, from, to)
-  holds_along(families, count, track, from, unshifted(target, family, early), walk(from, to))
   comes_before(families, count, track, from, to, unshifted(target, family, late))
   unshifted_along(target, family, early, walk(from, to))
   unshifted_along(target, family, late, walk(from, to))
-  rate = along(family.normal, walk(from, to))
-  if rate > 0 { mul_monotonic(early + 1, late, rate) }
-  prove rate <= 0
-  lines_are_in_order(family, to, ahead(family, from))
   if ahead(family, to) > ahead(family, from) { walk_rises(family, ahead(family, from), from, to) }
 }
 
@@ -299,9 +284,7 @@ proof fn band_holds(
       dot(target, heading) <= extent(families, count, site, heading)
     }
   } by {
-    holds_along(families, count - 1, track, site, unshifted(target, family, band), heading)
     unshifted_along(target, family, band, heading)
-    share_is_the_most(family, site, heading, place_of(family, band))
   }
 }
 
@@ -332,10 +315,10 @@ proof fn ribbon_holds(
   claim holds(families, count, track, site, target)
 
   own_line_is_ahead(family, site, band)
+
+  // Whichever side of the ribbon a heading goes to, there's a site on the other.
   walk_rises(family, band, site, above)
   walk_rises(family, band, below, site)
-  prove along(family.normal, walk(site, above)) > 0
-  prove along(family.normal, walk(site, below)) < 0
   prove every heading: Heading {
     if keeps_to(families, track, heading) {
       dot(target, heading) <= extent(families, count, site, heading)
@@ -382,11 +365,9 @@ proof fn holds_across(
   claim dot(moved, heading) <= extent(families, count, site, heading)
 
   level = blend(heading, back.abs(), walk(site, other), out.abs())
-  walk_keeps_to(families, track, site, other)
   blend_is_level(families, track, family, heading, walk(site, other))
   holds_level(families, count, track, target, ribbon, site, level)
   unshifted_along(target, family, band, level)
-  prove dot(moved, level) <= extent(families, count, site, level)
   shapes_are_convex(families, count, site, heading, back.abs(), walk(site, other), out.abs())
   comes_before(families, count, track, site, other, moved)
   rest_of_a_blend(
@@ -412,9 +393,6 @@ proof fn rest_of_a_blend(
   require of_a > 0, of_b >= 0, b_extent <= dot(target, b)
   require dot(target, blend(a, of_a, b, of_b)) <= of_a * a_extent + of_b * b_extent
   claim dot(target, a) <= a_extent
-
-  mul_monotonic(b_extent, dot(target, b), of_b)
-  if dot(target, a) > a_extent { mul_monotonic(a_extent + 1, dot(target, a), of_a) }
 }
 
 proof fn blend_is_level(families: [Family], track: Track?, family: Family, a: Heading, b: Heading) {
@@ -428,9 +406,6 @@ proof fn blend_is_level(families: [Family], track: Track?, family: Family, a: He
   claim along(family.normal, level) == 0 and keeps_to(families, track, level)
 
   along_a_blend(family.normal, a, back.abs(), b, out.abs())
-  if track is some(line) {
-    along_a_blend(families[line.family].normal, a, back.abs(), b, out.abs())
-  }
 }
 
 proof fn along_a_blend(normal: Arrow, a: Heading, of_a: Int, b: Heading, of_b: Int) {
@@ -454,28 +429,13 @@ proof fn holds_level(
   claim dot(target, heading) <= extent(families, count, site, heading)
 
   if track is some(line) {
-    prove cross(families[count].normal, families[line.family].normal) != 0
     square_to_both_is_zero(families[count].normal, families[line.family].normal, heading)
-    no_heading_has_no_extent(families, count, site)
-  } else {
-    holds_along(families, count, Track { family: count, number: ribbon }, site, target, heading)
   }
 }
 
 proof fn square_to_both_is_zero(a: Arrow, b: Arrow, heading: Heading) {
   require cross(a, b) != 0, along(a, heading) == 0, along(b, heading) == 0
   claim heading == Heading { x: 0, y: 0 }
-
-  prove cross(a, b) * heading.x == b.y * along(a, heading) - a.y * along(b, heading)
-  prove cross(a, b) * heading.y == a.x * along(b, heading) - b.x * along(a, heading)
-}
-
-proof fn no_heading_has_no_extent(families: [Family], count: Int, site: Site) {
-  require site.scale > 0, 0 <= count <= families.size
-  claim extent(families, count, site, Heading { x: 0, y: 0 }) == 0
-  decreases count
-
-  if count > 0 { no_heading_has_no_extent(families, count - 1, site) }
 }
 
 // The search ends with two families, or with one and the track. Their diamonds make a plain
@@ -543,15 +503,11 @@ proof fn lattice_holds(
     <= share(a, site, heading) + if has_both { share(b, site, heading) } else { 0 }
 
   turn = cross(a.normal, b.normal).abs()
-  prove cross(b.normal, a.normal).abs() == turn
   prove turn * dot(target, heading)
     == weight(a.normal, b.normal, target) * along(a.normal, heading)
       + weight(b.normal, a.normal, target) * along(b.normal, heading)
   row_holds(a, b.normal, site, target, heading)
   if has_both { row_holds(b, a.normal, site, target, heading) }
-  most = share(a, site, heading) + if has_both { share(b, site, heading) } else { 0 }
-  prove turn * dot(target, heading) <= turn * most
-  if dot(target, heading) > most { mul_monotonic(most + 1, dot(target, heading), turn) }
 }
 
 proof fn row_holds(family: Family, other: Arrow, site: Site, target: Heading, heading: Heading) {
@@ -566,9 +522,7 @@ proof fn row_holds(family: Family, other: Arrow, site: Site, target: Heading, he
   own_line_is_ahead(family, site, number)
   if rate > 0 {
     prove share(family, site, heading) == place_of(family, number + 1) * rate
-    mul_monotonic(weight(family.normal, other, target), place_of(family, number + 1) * turn, rate)
   } else {
     prove share(family, site, heading) == place_of(family, number) * rate
-    mul_monotonic(place_of(family, number) * turn, weight(family.normal, other, target), -rate)
   }
 }

@@ -56,13 +56,7 @@ pub proof fn height_is_within(family: Family, site: Site, radius: Int) {
 
   at = Heading { x: site.x, y: site.y }
   shadow_is_shorter(family.normal, unit + 1, at)
-  mul_monotonic(
-    square(at) * unit * unit,
-    (radius * site.scale) * (radius * site.scale),
-    (unit + 1) * (unit + 1),
-  )
   roots_keep_order(height(family, site) * unit, radius * site.scale * (unit + 1))
-  mul_monotonic(radius, unit, site.scale)
 }
 
 pub proof fn line_is_within(family: Family, number: Int, site: Site, radius: Int) {
@@ -81,9 +75,6 @@ pub proof fn rim_is_within_a_step(site: Site, radius: Int) {
   claim if is_within(site, radius - 1) { site.x * site.x + site.y * site.y <= limit * limit }
   claim if site.x * site.x + site.y * site.y <= limit * limit { is_within(site, radius) }
 
-  mul_monotonic(site.scale / unit * unit, site.scale, radius)
-  mul_monotonic(site.scale - unit, site.scale / unit * unit, radius)
-  squares_keep_order(limit * unit, radius * site.scale)
   if radius > 0 { squares_keep_order((radius - 1) * site.scale, limit * unit) }
 }
 
@@ -96,7 +87,6 @@ pub proof fn shadow_is_shorter(arrow: Arrow, length: Int, heading: Heading) {
 
   across = arrow.x * heading.y - arrow.y * heading.x
   prove across * across >= 0
-  mul_monotonic(arrow.x * arrow.x + arrow.y * arrow.y, length * length, square(heading))
 }
 
 pub proof fn squares_keep_order(a: Int, b: Int) {

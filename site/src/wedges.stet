@@ -82,12 +82,6 @@ fn pieces_within(painted: [Piece], corners: [Point]) -> List<Piece> {
 
   var pieces = List<Piece>()
   for tile, whole in painted {
-    invariant every piece in pieces { piece.tile < tile and is_a_part(piece, painted, corners) }
-    invariant every i in 0..tile {
-      pieces.count(it => it.tile == i)
-        == once_if(polygon.clip(painted[i].outline, within: corners) is not none)
-    }
-
     outline = polygon.clip(whole.outline, within: corners) else continue
     pieces.push(Piece { tile, ink: whole.ink, outline })
   }
