@@ -12,10 +12,10 @@ Penrose-style canopy, which you can color, twirl and print as wedges to trace on
 
 The design is kept in your browser. The buttons in the corner undo, redo and copy a link to it.
 
-    stet run --watch    # serves it at http://127.0.0.1:8080
-    stet prove          # proves the claims
-    stet test           # runs the tests, some of them in Chromium
-    stet release        # writes the site to site/dist
+    stet run --watch       # serves it at http://127.0.0.1:8080
+    stet prove             # proves the claims
+    stet test --scripts    # runs the tests, some of them in Chromium
+    stet release           # writes the site to site/dist
 
 It's written in Stet, and needs Node 22.15 or later to build. Stet's pages are experimental, and
 this one has only been tried in Chromium.
@@ -23,27 +23,39 @@ this one has only been tried in Chromium.
 ## The rules that it keeps
 
 The lines and the diamonds' corners are worked out in whole numbers, with each direction rounded to
-a billionth. The proofs are about those numbers, and about calls that return. Trimming, cutting and
-drawing use floats, and are only tested.
+a billionth. The proofs of the tiling are about those numbers, and hold for any offsets and
+fineness. Nudging the lines and laying the diamonds are proved never to panic. The other proofs are
+about calls that return.
+
+Trimming, cutting and laying flat use floats. There the proofs say which pieces there are and which
+ink each has, and they take the shapes that `polygon.clip` and `polygon.middle` give on trust. No
+proof says what a view draws, or that the page passes each rule the right values.
 
 | Rule | Proved | Only tested |
 |-|-|-|
-| Each crossing makes exactly one diamond. | Each crossing within a set distance of the hub has one diamond, and there are no others (`lay_diamonds`). | That this distance takes in the whole canopy. |
-| Diamonds don't overlap. | Any two have a straight line between them, whatever the offsets (overlap.stet). | That they still don't once they're trimmed for drawing. |
-| Diamonds leave no gaps. | | Their areas add up to the canopy's, and each side is shared, away from the edge. |
-| If three lines meet, they're nudged, and the page says so. | No diamond is laid while three lines meet. There's a nudge if and only if some met, and it's at most 0.5% of a gap (`settle`). | Which families are nudged, the message, and that a nudge is always found. The lines are checked on every call, and it gives up after 50 tries. In tests it takes 5 at most. |
-| A tile that's split between wedges keeps its color. | Every piece has its tile's color, on the wedge and when that's laid flat (`cut`, `lay_flat`). | Where the pieces lie, that colors match across each seam, and which wedges can share a template. |
+| Each crossing makes exactly one diamond. | Any two lines that cross within a set distance of the hub make one diamond, and there are no others. Only the last 0.01% of a gap of that distance may go either way (`Grid.has_crossing`, `lay_diamonds`). The canopy's tiles are just those diamonds, trimmed at the hem, from the lines that you chose and their nudges (`grow`). | That the rounded directions are the true ones, and that trimming keeps the right part. It drops scraps under a millionth of a square side. |
+| Diamonds don't overlap. | Any two have a straight line between them (overlap.stet). | That they still don't once they're trimmed for drawing. |
+| Diamonds leave no gaps. | Every point of the circle round the ribs' tips, to 13 decimal places of a side, is in a diamond (`grow`, gaps.stet). | That the tips are on that circle, and that the trimmed tiles still cover the canopy, for each fineness and number of ribs. |
+| If three lines meet, they're nudged, and the page says so. | No diamond is laid while three lines meet. There's a nudge if and only if some met, it's at most 0.5% of a gap, and one is always found (`settle`, parting.stet). | Which families are nudged, the amber marks, the message, and that a symmetric pattern stays symmetric. |
+| A tile that's split between wedges keeps its color. | Each tile has the ink that the scheme gives it (`paint`). A wedge has one piece of each tile that lies on it, and no others (`cut`). Every piece has its tile's ink, there and when it's laid flat (`lay_flat`). | Where the pieces lie, that they fill the wedge, and that colors match across each seam. |
+| Each wedge can be traced from one template. | Each wedge is named by exactly one template. The template is that wedge's own drawing, or else each piece of either has one in the other with the same ink, whose middle is within 0.01 mm (`templates_for`). | That those pieces have the same outlines, that alike wedges do share, and that the sheets and the SVG file have the canopy's colors. |
 | There's no repeating block. | | For one pattern in each of 5, 7 and 9 directions, no shift of up to about 8 sides lands it on itself. |
 
-The choice of colors, the measurements, the sheets, the twirl, saving, links and Undo are only
-tested. Page tests read the drawings and figures back. Pages of a PDF were counted by hand, on A4
-and Letter, but no template has been through a real printer or been sewn.
+It's also proved that coloring by shape gives each angle its own ink, and that coloring by star
+leaves just the tiles that are in no star as background. Finding the angles, stars and ribbons is
+only tested. So are the measurements, the sheets, the twirl, saving, links and Undo.
+
+Page tests read the drawings and figures back. test/pages.mjs prints to PDF, and checks that each
+sheet has a page to itself on A4 and Letter. No template has been through a real printer or been
+sewn.
 
 ## What the brief left open
 
 - Three lines "meet" if the third passes within a ten-millionth of a gap of the crossing. That
-  includes a margin just past the hem. A nudge is 0.01% of a gap, and your own offsets are kept, so
-  it goes away when the lines no longer meet.
+  includes a margin just past the hem. A nudge goes in steps of 0.01% of a gap, and your own offsets
+  are kept, so it goes away when the lines no longer meet.
+- All the families that meet are nudged together, which in tests takes 5 steps at most. If 50 didn't
+  part them, they'd be nudged one at a time, which always works but may spoil the symmetry.
 - A star is a ring of diamonds that all meet at their sharp corners. A diamond that's in two goes
   with the one that has more points. Where two colored ribbons cross, the one nearer the hub wins.
 - The symmetry in the caption is that of the diamonds. Ribbons' colors may have less.
@@ -54,9 +66,13 @@ and Letter, but no template has been through a real printer or been sewn.
 
 ## The code
 
-It's all in site/src. The rules have no vars or views, and go in this order: grid, nudge, diamonds
-(with its proof in overlap), shapes, canopy, coloring, wedges, templates and sheets. The design
-that's open is in studio.stet, and the views start from app.stet.
+It's all in site/src. The rules have no vars or views, and go in this order: grid, nudge (with its
+last resort in parting), diamonds, shapes, canopy, coloring, wedges, templates and sheets. The
+design that's open is in studio.stet, and the views start from app.stet.
+
+The longer proofs have files of their own, which share the geometry in sites.stet. That diamonds
+don't overlap is in overlap. That they leave no gaps goes through extents, search, nearness and
+gaps. That a nudge is always found rests on leeway, which has the build try every three directions.
 
 It uses Stet's look, tabs, toasts, shortcuts, icons, extra/undo and extra/zoomable. The twirl isn't
 in a zoomable, since dragging there spins it. There's no table, dialog or menu, so it has no use
