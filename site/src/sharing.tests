@@ -44,3 +44,14 @@ test "a link that's been cut short says so, and changes nothing" {
   tab.visit(copied_address(tab).first_bytes(60))
   expect tab.is_visible("That link's design couldn't be read.") and tab.value("Family 1") == "33"
 }
+
+test "going back and forth between a link and one's own design doesn't lose one's own" {
+  tab = open_tab("/")
+  tab.type("Family 1", "33")
+  tab.visit(copied_address(open_tab("/", browser: "friend")))
+  tab.click("Undo")
+  tab.click("Redo")
+  expect tab.value("Family 1") == "20"
+  tab.reload()
+  expect tab.value("Family 1") == "33"
+}
