@@ -1,3 +1,4 @@
+import random
 import test_tabs { BrowserTab, css, open_tab }
 import ./helpers { all_tiles }
 
@@ -54,4 +55,55 @@ test "going back and forth between a link and one's own design doesn't lose one'
   expect tab.value("Family 1") == "20"
   tab.reload()
   expect tab.value("Family 1") == "33"
+}
+
+type Move = undo | redo | slide | open_link
+
+// Opening a page is slow, so it's one long walk in which that's rare.
+const moves: List<Move> = [:undo, :undo, :undo, :undo, :redo, :redo, :redo, :slide, :open_link]
+
+// Each design is known by its first family's offset.
+data Version { offset: Int, is_from_link: Bool = false }
+
+test "the saved design is always one's own latest, however links are undone and redone" {
+  set_time_limit(120s)
+  var rng = random.new(1)
+  link = copied_address(open_tab("/", browser: "friend"))
+  linked = Version { offset: 20, is_from_link: true }
+  tab = open_tab("/")
+  tab.type("Family 1", "33")
+  tab.visit(link)
+  var versions: List<Version> = [Version { offset: 33 }, linked]
+  var at = 1
+  for i in 0..100 {
+    match moves[rng.below(moves.size)] {
+      :undo => {
+        tab.press("ctrl+z")
+        at = max(at - 1, 0)
+      }
+      :redo => {
+        tab.press("ctrl+y")
+        at = min(at + 1, versions.size - 1)
+      }
+      :slide => {
+        offset = if versions[at].offset < 70 { 70 + i % 30 } else { 40 + i % 30 }
+        tab.type("Family 1", "{offset}")
+        versions = versions[..at + 1] + [Version { offset }]
+        at += 1
+      }
+      :open_link => {
+        tab.visit(link)
+        versions = [latest_own(versions[..at + 1]), linked]
+        at = 1
+      }
+    }
+
+    expect tab.value("Family 1") == "{versions[at].offset}"
+    saved = json.decode<Design>(tab.stored(:local, "design") else "")
+    expect saved.lines.offsets[0] == latest_own(versions[..at + 1]).offset
+  }
+}
+
+fn latest_own(versions: [Version]) -> Version {
+  versions.last_where(it => not it.is_from_link) else panic("the first is one's own")
 }
