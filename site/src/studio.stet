@@ -10,13 +10,19 @@ import ./wedges { cut, paint }
 
 live saved = storage.slot("design", Design {}, on.outside_change: follow_other_tab())
 
-pub var design = @saved.value
-var history = History<Design>.new(max_steps: 200)
+// `own` is the design to save. It's the one that's shown, unless that's a link's and is unchanged.
+data Draft { shown: Design, own: Design }
 
-// The design as it was when the drag that's going on began.
-var before_gesture: Design? = none
+fn Draft.of(design: Design) -> Draft { Draft { shown: design, own: design } }
 
-live is_mid_step = @before_gesture is some(before) and before != @design
+var draft = Draft.of(@saved.value)
+var history = History<Draft>.new(max_steps: 200)
+pub live design = @draft.shown
+
+// How things stood when the drag that's going on began.
+var before_gesture: Draft? = none
+
+live is_mid_step = @before_gesture is some(before) and before != @draft
 pub live can_undo = @history.can_undo() or @is_mid_step
 pub live can_redo = @history.can_redo() and not @is_mid_step
 
@@ -36,8 +42,9 @@ pub live rings = blur.rings(@painted, @palette, @canopy.radius, count: 2 * @radi
 
 // Shows one moment of a drag. The whole drag is one step for Undo, once `end_gesture` is called.
 pub fn adjust(design: Design) {
-  if @before_gesture is none { @before_gesture = @design }
-  @design = design
+  before = @before_gesture else @draft
+  @before_gesture = before
+  @draft = if design == before.shown { before } else { Draft.of(design) }
 }
 
 pub fn adjust_lines(lines: Lines) { adjust(Design { ..@design, lines }) }
@@ -45,7 +52,7 @@ pub fn adjust_frame(frame: Frame) { adjust(Design { ..@design, frame }) }
 
 pub fn end_gesture() {
   before = @before_gesture.take() else return
-  if before == @design { return }
+  if before == @draft { return }
   @history.record(before)
   save()
 }
@@ -61,26 +68,26 @@ pub fn change(design: Design) {
 // if it was open already.
 pub fn look_at(design: Design) -> Bool {
   if design == @design { return false }
-  @history.record(@design)
-  @design = design
+  @history.record(@draft)
+  @draft.shown = design
   true
 }
 
 pub fn undo() {
   end_gesture()
-  if @history.undo(edit @design) { save() }
+  if @history.undo(edit @draft) { save() }
 }
 
 pub fn redo() {
   end_gesture()
-  if @history.redo(edit @design) { save() }
+  if @history.redo(edit @draft) { save() }
 }
 
-fn save() { @saved.set(@design) }
+fn save() { @saved.set(@draft.own) }
 
 // The history is dropped, or Undo would erase the other tab's work.
 fn follow_other_tab() {
-  @design = @saved.value
+  @draft = Draft.of(@saved.value)
   @before_gesture = none
   @history.clear()
 }
