@@ -94,3 +94,30 @@ test "a drag that's cut short by leaving the step is still saved" {
   tab.reload()
   expect readings(tab) == ["10%", "20%", "20%", "20%", "20%"]
 }
+
+// Drags a slider's thumb two fifths of the way along, and back to where it was.
+fn drag_and_return(tab: BrowserTab, slider: Str) {
+  [low, high, at] = [
+    tab.attribute(slider, "min"),
+    tab.attribute(slider, "max"),
+    tab.value(slider),
+  ].filter_map(it => it?.to_float()) else panic("{slider} isn't a slider")
+  (thumb, width) = (16.0, tab.bounding_box(slider).width)
+  part = (at - low) / (high - low)
+  tab.point_at(slider, thumb / 2.0 + (width - thumb) * part, 12.0)
+  tab.pointer_down()
+  for stop in [part + 0.4, part] {
+    tab.point_at(slider, thumb / 2.0 + (width - thumb) * stop, 12.0)
+  }
+
+  tab.pointer_up()
+}
+
+test "families that All together has evened out stay so, though it ended where it began" {
+  tab = open_tab("/")
+  tab.type("Family 2", "47")
+  drag_and_return(tab, "All together")
+  expect readings(tab) == List.filled(5, "20%")
+  tab.reload()
+  expect readings(tab) == List.filled(5, "20%")
+}
