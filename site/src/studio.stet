@@ -19,6 +19,9 @@ var draft = Draft.of(@saved.value)
 var history = History<Draft>.new(max_steps: 200)
 pub live design = @draft.shown
 
+// The page can be closed after any event, even in the middle of a drag, and nothing is lost.
+tested claim @saved.value == @draft.own or @saved.has_failed
+
 // How things stood when the drag that's going on began.
 var before_gesture: Draft? = none
 

@@ -121,3 +121,21 @@ test "families that All together has evened out stay so, though it ended where i
   tab.reload()
   expect readings(tab) == List.filled(5, "20%")
 }
+
+test "a slider that ends where it began doesn't join the next drag's step" {
+  (step, slider, next) = each(
+    ("Lines", "All together", "Fineness"),
+    ("Lines", "Family 1", "Fineness"),
+    ("Lines", "Fineness", "Family 1"),
+    ("Print", "Ribs", "Allowance"),
+    ("Print", "Allowance", "Slope"),
+  )
+  tab = open_tab("/")
+  tab.type("Family 2", "47")
+  tab.click(step)
+  drag_and_return(tab, slider)
+  before = tab.screen().cut_text("Copy a link").1
+  tab.type(next, "9")
+  tab.click("Undo")
+  expect tab.screen().cut_text("Copy a link").1 == before
+}
