@@ -66,6 +66,8 @@ view AllTogether() {
       max="99"
       value={@shown}
       on.input={studio.adjust_lines(Lines.even(studio.lines.directions, value))}
+      // It sends no change if it ends where it began, though it may have evened out the families.
+      on.pointerup={studio.end_gesture()}
     />
     <span class="reading">
       if @common is some(offset) { "{offset}%" } else { "mixed" }

@@ -20,7 +20,7 @@ var history = History<Draft>.new(max_steps: 200)
 pub live design = @draft.shown
 
 // The page can be closed after any event, even in the middle of a drag, and nothing is lost.
-tested claim @saved.value == @draft.own or @saved.has_failed
+tested claim if not @saved.has_failed { @saved.value == @draft.own }
 
 // How things stood when the drag that's going on began.
 var before_gesture: Draft? = none
@@ -48,6 +48,7 @@ pub fn adjust(design: Design) {
   before = @before_gesture else @draft
   @before_gesture = before
   @draft = if design == before.shown { before } else { Draft.of(design) }
+  save()
 }
 
 pub fn adjust_lines(lines: Lines) { adjust(Design { ..@design, lines }) }
@@ -55,9 +56,7 @@ pub fn adjust_frame(frame: Frame) { adjust(Design { ..@design, frame }) }
 
 pub fn end_gesture() {
   before = @before_gesture.take() else return
-  if before == @draft { return }
-  @history.record(before)
-  save()
+  if before != @draft { @history.record(before) }
 }
 
 // Makes a change that's a step by itself.

@@ -139,3 +139,13 @@ test "a slider that ends where it began doesn't join the next drag's step" {
   tab.click("Undo")
   expect tab.screen().cut_text("Copy a link").1 == before
 }
+
+test "a change that can't be saved is told of, and is saved with the next one that can" {
+  tab = open_tab("/")
+  tab.set_storage_full(true)
+  tab.type("Family 1", "33")
+  expect tab.is_visible(css("#notices")) and readings(tab)[0] == "33%"
+  tab.set_storage_full(false)
+  tab.type("Family 2", "44")
+  expect readings(open_tab("/")) == ["33%", "44%", "20%", "20%", "20%"]
+}
