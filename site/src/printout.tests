@@ -111,3 +111,9 @@ fn window_of(tab: BrowserTab, selector: Str) -> List<Point> {
     Point { x, y: y + height },
   ]
 }
+
+test "a sheet that's been trimmed to its frame still says which it is" {
+  tab = open_print()
+  tab.set_printing(true)
+  expect tab.texts(css(".sheet:nth-of-type(7) svg text")) == ["Wedges 2, 4, 6, 8 and 10 · A2"]
+}
