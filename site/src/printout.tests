@@ -117,3 +117,22 @@ test "a sheet that's been trimmed to its frame still says which it is" {
   tab.set_printing(true)
   expect tab.texts(css(".sheet:nth-of-type(7) svg text")) == ["Wedges 2, 4, 6, 8 and 10 · A2"]
 }
+
+test "every sheet is named inside its frame, whatever the size of the parasol" {
+  // These take one column of sheets with the longest names, two columns, and three.
+  (ribs, rib_length) = each(("18", "30"), ("7", "30"), ("9", "70"))
+  tab = open_tab("/")
+  tab.click("9 directions")
+  tab.click("Print")
+  tab.type("Ribs", ribs)
+  set_rib_length(tab, rib_length)
+  tab.set_printing(true)
+  headings = tab.texts(css(".sheet h2"))
+  expect tab.texts(css(".sheet svg text")) == headings.map(it => it.replace("sheet ", ""))
+  frames = tab.bounding_boxes(css(".sheet svg"))
+  for i, name in tab.bounding_boxes(css(".sheet svg text")) {
+    expect frames[i].x < name.x and name.x + name.width < frames[i].x + frames[i].width
+    expect frames[i].y < name.y and name.y + name.height < frames[i].y + frames[i].height
+    expect name.height / pixels_a_millimeter > 2.5
+  }
+}
