@@ -66,6 +66,21 @@ view PrintedSheet(template: Template, sheet: Sheet) {
       aria-label="Sheet {sheet.name()}"
     >
       <Tracing pieces={template.pieces.filter(piece => sheet.shows(piece))}/>
+      <Tag sheet={sheet} text="{captions.wedges(template.wedges)} · {sheet.name()}"/>
     </svg>
   </section>
+}
+
+// The heading is trimmed off, so it's repeated in the corner that's furthest from the cloth.
+view Tag(sheet: Sheet, text: Str) {
+  is_on_the_right = sheet.corner.x + sheets.width / 2.0 > 0.0
+
+  <text
+    class="sheet-tag"
+    x={sheet.corner.x + if is_on_the_right { sheets.width - 3.0 } else { 3.0 }}
+    y={sheet.corner.y + 5.0}
+    text-anchor={if is_on_the_right { "end" } else { "start" }}
+  >
+    {text}
+  </text>
 }
