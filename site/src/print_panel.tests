@@ -107,3 +107,10 @@ test "the SVG file has the templates that are shown, at their real size" {
   pink = tab.attribute(css(".template [data-ink=B]"), "d") else panic("there's no pink")
   expect file.replace("'", "\"").contains("fill=\"#ff3d7f\" d=\"{pink}\"")
 }
+
+test "the SVG file is lettered when the template that's shown is" {
+  tab = open_print()
+  tab.click("Pale, lettered")
+  tab.click("Download SVG")
+  expect tab.downloads()[0].text().contains(">A</text>")
+}
