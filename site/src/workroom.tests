@@ -116,3 +116,29 @@ test "the file's wedges have their seam allowance, and 15 mm clear all round" {
 
   expect between(tab.downloads()[0].text(), "width=\"", "mm") == edge.to_fixed(1)
 }
+
+fn number_in(tag: Str, attribute: Str) -> F64? {
+  rest = try tag.cut('>').0.cut_text(" {attribute}=\"").1
+  rest.cut('"').0.to_float()
+}
+
+test "in each finish, the file has the letters and the tint of the template that's shown" {
+  (tab, _) = open_odd_parasol()
+  tab.click(Finish.all[each(0..Finish.all.size)].label)
+  tab.click("Wedge 5")
+  group = downloaded(tab)[4]
+  letters = group.split_text("<text").list()[1..].filter(it => not it.contains(">Wedge"))
+  expect letters.map(it => Text(between(it, ">", "<"))) == tab.texts(css(".template .tracing text"))
+  for i, letter in letters {
+    shown = css(".template .tracing text:nth-of-type({i + 1})")
+    for attribute in ["x", "y", "font-size"] {
+      expect number_in(letter, attribute) == tab.attribute(shown, attribute)?.to_float()
+    }
+  }
+
+  tint = tab.attribute(css(".template .tracing"), "fill-opacity")?.to_float() else 1.0
+  expect (tint < 0.5) == not letters.is_empty()
+  for patch in group.split_text("<path fill=").list()[1..] {
+    expect (number_in(patch, "fill-opacity") else 1.0) == tint
+  }
+}
