@@ -3,11 +3,12 @@ import icons { Icon }
 import widgets/toasts
 import ./captions { centimeters }
 import ./design { Design }
+import ./finishes { Finish }
 import ./frame { Centimeters, Frame, Tenths }
 import ./slider { Slider }
 import ./studio
 import ./twirl_panel { FrameSliders }
-import ./workroom { Finish }
+import ./workroom
 
 pub view PrintPanel() {
   <h2>"Your frame"</h2>

@@ -2,6 +2,7 @@
 import markup
 import ./captions
 import ./coloring { Ink }
+import ./finishes { Finish }
 import ./palettes { Palette }
 import ./paths
 import ./point { Point }
@@ -12,14 +13,15 @@ import ./templates { Template }
 const margin = 15.0
 
 // The templates go side by side, each with its wedges' numbers under it.
-pub fn of(templates: [Template], stitching: [Point], cutting: [Point], palette: Palette) -> Text {
+pub fn of(templates: [Template], stitching: [Point], cutting: [Point], palette: Palette, finish: Finish) -> Text {
   (low, high) = polygon.bounds(cutting)
   step = high.x - low.x + 2.0 * margin
   var groups = List<Html>()
   for i, template in templates {
     groups.push("""
       <g transform="translate({F64(i) * step + margin - low.x} {margin - low.y})">
-      {patches(template, palette)}
+      {patches(template, palette, finish)}
+      {letters(template, finish)}
       <path class="stitching" fill="none" stroke-width="0.7" d="{paths.closed(stitching)}"/>
       <path class="cutting" fill="none" stroke-width="0.7" stroke-dasharray="4 2.5" d="{paths.closed(cutting)}"/>
       <text y="{high.y + 8.0}" stroke="none" font-size="4" text-anchor="middle">{captions.wedges(template.wedges)}</text>
@@ -38,12 +40,24 @@ pub fn of(templates: [Template], stitching: [Point], cutting: [Point], palette: 
   file.xml()
 }
 
-fn patches(template: Template, palette: Palette) -> List<Html> {
+fn patches(template: Template, palette: Palette, finish: Finish) -> List<Html> {
   var layers = List<Html>()
   for ink in Ink.all {
     path = paths.of_ink(template.pieces, ink)
-    if not path.is_empty() { layers.push("<path fill='{palette.hex(ink)}' d='{path}'/>") }
+    if not path.is_empty() { layers.push("<path fill='{palette.hex(ink)}' d='{path}' fill-opacity='{finish.opacity}'/>") }
   }
 
   layers
+}
+
+fn letters(template: Template, finish: Finish) -> List<Html> {
+  var texts = List<Html>()
+  for letter in finish.letters(template.pieces) {
+    texts.push("""
+      <text x="{letter.middle.x}" y="{letter.middle.y}" font-size="{letter.size}" stroke="none"
+        text-anchor="middle" dominant-baseline="central">{letter.text}</text>
+      """)
+  }
+
+  texts
 }

@@ -10,25 +10,14 @@ import ./wedges { Piece }
 import ./workroom
 
 pub view Tracing(pieces: [Piece]) {
-  <g class="tracing" class.pale={workroom.finish == :pale}>
+  <g class="tracing" fill-opacity={workroom.finish.opacity}>
     <Patchwork pieces={pieces} palette={studio.palette}/>
-    if workroom.finish == :pale {
-      for piece in pieces key piece.tile { <Letter piece={piece}/> }
+    for letter in workroom.finish.letters(pieces) {
+      <text x={letter.middle.x} y={letter.middle.y} font-size={letter.size}>{letter.text}</text>
     }
     <path class="stitching" d={paths.closed(workroom.gore.stitching_line())}/>
     <path class="cutting" d={paths.closed(workroom.cutting_line)}/>
   </g>
-}
-
-view Letter(piece: Piece) {
-  size = min(polygon.area(piece.outline).sqrt() * 0.4, 6.0)
-
-  // A scrap that's too small for a letter still has its tint.
-  if size < 1.2 { return }
-
-  at = polygon.middle(piece.outline)
-
-  <text x={at.x} y={at.y} font-size={size}>{piece.ink.letter}</text>
 }
 
 // The template on all of its sheets, taped together.

@@ -1,14 +1,10 @@
 // The templates for the open design, and how they're to be printed.
 import browser
+import ./finishes { Finish }
 import ./sheets { covering }
 import ./studio
 import ./svg_file
 import ./templates { Gore, templates_for }
-
-pub table Finish | label: Str {
-  bright         | "Full color"
-  pale           | "Pale, lettered"
-}
 
 pub var finish = Finish.bright
 pub var prints_all = true
@@ -29,6 +25,6 @@ pub fn set_finish(finish: Finish) { @finish = finish }
 pub fn set_prints_all(prints_all: Bool) { @prints_all = prints_all }
 
 pub fn download() {
-  text = svg_file.of(@to_print, @gore.stitching_line(), @cutting_line, studio.palette)
+  text = svg_file.of(@to_print, @gore.stitching_line(), @cutting_line, studio.palette, @finish)
   Files.download(File([text], "parasol-wedges.svg"))
 }

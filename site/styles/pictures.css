@@ -138,7 +138,6 @@
 }
 
 .tracing .patchwork { stroke: #000; stroke-width: 0.35 }
-.tracing.pale .patchwork { fill-opacity: 0.2 }
-.tracing text { fill: #000; text-anchor: middle; dominant-baseline: central }
+.tracing text { fill: #000; fill-opacity: 1; text-anchor: middle; dominant-baseline: central }
 .stitching, .cutting { fill: none; stroke: #000; stroke-width: 0.7; stroke-linejoin: round }
 .cutting { stroke-dasharray: 4 2.5 }

@@ -1,0 +1,23 @@
+// How a template's pieces are filled in, on paper and in the file alike.
+import ./point { Point }
+import ./polygon
+import ./wedges { Piece }
+
+pub table Finish | label: Str       | opacity: F64 | is_lettered: Bool {
+  bright         | "Full color"     | 1.0          | false
+  pale           | "Pale, lettered" | 0.2          | true
+}
+
+// The letter of a piece's ink. Lengths are in millimeters.
+pub data Letter { key tile: Size, text: Text, middle: Point, size: F64 }
+
+pub fn Finish.letters(self, pieces: [Piece]) -> List<Letter> {
+  if not @is_lettered { return [] }
+  pieces.filter_map(piece => {
+    size = min(polygon.area(piece.outline).sqrt() * 0.4, 6.0)
+
+    // A scrap that's too small for a letter still has its tint.
+    if size < 1.2 { return none }
+    Letter { tile: piece.tile, text: piece.ink.letter, middle: polygon.middle(piece.outline), size }
+  })
+}
