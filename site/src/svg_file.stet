@@ -13,7 +13,13 @@ import ./templates { Template }
 const margin = 15.0
 
 // The templates go side by side, each with its wedges' numbers under it.
-pub fn of(templates: [Template], stitching: [Point], cutting: [Point], palette: Palette, finish: Finish) -> Text {
+pub fn of(
+  templates: [Template],
+  stitching: [Point],
+  cutting: [Point],
+  palette: Palette,
+  finish: Finish,
+) -> Text {
   (low, high) = polygon.bounds(cutting)
   step = high.x - low.x + 2.0 * margin
   var groups = List<Html>()
@@ -44,7 +50,9 @@ fn patches(template: Template, palette: Palette, finish: Finish) -> List<Html> {
   var layers = List<Html>()
   for ink in Ink.all {
     path = paths.of_ink(template.pieces, ink)
-    if not path.is_empty() { layers.push("<path fill='{palette.hex(ink)}' d='{path}' fill-opacity='{finish.opacity}'/>") }
+    if not path.is_empty() {
+      layers.push("<path fill='{palette.hex(ink)}' d='{path}' fill-opacity='{finish.opacity}'/>")
+    }
   }
 
   layers
