@@ -40,3 +40,7 @@ fn expect_whole_names(file: Str) {
 test "a doll's narrow templates have room for their names" {
   expect_whole_names(file_of(Frame { ribs: 18, rib_length: 10, slope: 35 }, 0, 2))
 }
+
+test "every template's name is whole, and clear of the next" (frame: Frame, allowance: Allowance) {
+  for count in 1..=frame.ribs { expect_whole_names(file_of(frame, allowance, count)) }
+}
