@@ -12,6 +12,9 @@ import ./templates { Template }
 // In millimeters, as the whole file is.
 const margin = 15.0
 
+// Room for one character of a template's name, in any sans-serif font.
+const character_width = 2.5
+
 // The templates go side by side, each with its wedges' numbers under it.
 pub fn of(
   templates: [Template],
@@ -21,11 +24,12 @@ pub fn of(
   finish: Finish,
 ) -> Text {
   (low, high) = polygon.bounds(cutting)
-  step = high.x - low.x + 2.0 * margin
+  longest_name = templates.map(it => captions.wedges(it.wedges).size).max() else 0
+  step = max(high.x - low.x + 2.0 * margin, F64(longest_name) * character_width)
   var groups = List<Html>()
   for i, template in templates {
     groups.push("""
-      <g transform="translate({F64(i) * step + margin - low.x} {margin - low.y})">
+      <g transform="translate({(F64(i) + 0.5) * step} {margin - low.y})">
       {patches(template, palette, finish)}
       {letters(template, finish)}
       <path class="stitching" fill="none" stroke-width="0.7" d="{paths.closed(stitching)}"/>
