@@ -89,3 +89,9 @@ test "pointing at a family lays its lines over the canopy" {
   tab.hover("5 directions")
   expect tab.count(css(".overlay")) == 0
 }
+
+test "tabbing to a family lays its lines over the canopy" {
+  tab = open_tab("/")
+  tab.press_in("All together", "tab")
+  expect tab.count(css(".overlay .thread")) == 1
+}

@@ -37,3 +37,20 @@ test "a family that's pointed at can go when the directions change" {
   tab.press("ctrl+z")
   expect tab.count(css(".threads")) == 5 and tab.is_visible(css(".top-view"))
 }
+
+test "a diamond can be pointed at from the keyboard" {
+  tab = open_tab("/")
+  tab.focus("Point at a diamond with the arrow keys")
+  expect tab.has_text(css(".caption"), "72° diamond, in a star with 5 points.")
+  expect tab.count(css(".overlay .thread")) == 2
+  tab.press("tab")
+  expect tab.count(css(".overlay")) == 0 and tab.has_text(css(".caption"), "680 diamonds")
+}
+
+test "a diamond can be pointed at with a tap" {
+  tab = open_tab("/")
+  tab.finger_down(css(".top-view"), 0.0, 6.0)
+  tab.finger_up()
+  expect tab.texts(css(".caption"))
+    == ["Families 3 and 4 cross to make this 72° diamond, in a star with 5 points."]
+}

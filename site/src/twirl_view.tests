@@ -112,3 +112,15 @@ test "at speed it melts into rings, and the star at the hub keeps its color" {
   expect tab.attribute(css(".blur ellipse:last-of-type"), "fill") == "#ffc327ff"
   expect tab.attribute(css(".rings circle:last-of-type"), "fill") == "#ffc327ff"
 }
+
+test "the arrow keys flick it either way" {
+  tab = open_twirl()
+  tab.click("Pause")
+  (key, turned) = each(("left", 86.0), ("right", 274.0))
+  before = angle(tab)
+  tab.press_in(css(".twirl-view"), key)
+  wait(5s)
+
+  // A flick of 0.4 turns a second dies down in 0.6 seconds.
+  expect (angle(tab) - before).floor_mod(360.0).is_near(turned, 1.0)
+}
