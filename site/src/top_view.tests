@@ -1,5 +1,6 @@
-import test_tabs { css, open_tab, wait }
+import test_tabs { BrowserTab, css, open_tab, wait }
 import ./helpers { drawn }
+import ./point { toward }
 import ./polygon
 
 with test_tabs
@@ -53,4 +54,49 @@ test "a diamond can be pointed at with a tap" {
   tab.finger_up()
   expect tab.texts(css(".caption"))
     == ["Families 3 and 4 cross to make this 72° diamond, in a star with 5 points."]
+}
+
+// All that the page shows of what's being pointed at.
+fn pointed_at(tab: BrowserTab) -> List<Text?> {
+  var shown: List<Text?> = [tab.texts(css(".caption"))[0]]
+  for selector in [".overlay .thread:last-child", ".lit-tile", ".lit-crossing"] {
+    if tab.count(css(selector)) > 0 { shown.push(tab.attribute(css(selector), "d")) }
+  }
+
+  shown
+}
+
+test "wherever the arrow keys lead, they show what the mouse and a finger do there" {
+  (keyboard, pointer) = (open_tab("/"), open_tab("/"))
+  keyboard.click("{each(5, 9)} directions")
+  keyboard.type("Family 2", "47")
+  keyboard.focus("Point at a diamond with the arrow keys")
+  var place = polygon.middle(drawn(keyboard, ".lit-tile")[0])
+  for (key, turn) in [("up", 0.0), ("right", 0.25), ("down", 0.5), ("left", 0.75)] {
+    for _ in 0..2 {
+      keyboard.press(key)
+      next = polygon.middle(drawn(keyboard, ".lit-tile")[0])
+      expect (next - place).dot(toward(turn)) > 0.7 * (next - place).length()
+      place = next
+    }
+
+    pointer.point_at(css(".top-view"), place.x, place.y)
+    expect pointed_at(pointer) == pointed_at(keyboard)
+    pointer.hover("Colors")
+    pointer.finger_down(css(".top-view"), place.x, place.y)
+    pointer.finger_up()
+    expect pointed_at(pointer) == pointed_at(keyboard)
+    wait(1s)
+  }
+}
+
+test "tabbing through the families shows what pointing at each does" {
+  (keyboard, pointer) = (open_tab("/"), open_tab("/"))
+  keyboard.click("9 directions")
+  keyboard.focus("All together")
+  for slider in List.filled_by(9, i => "Family {i + 1}") + ["Fineness"] {
+    keyboard.press("tab")
+    pointer.hover(slider)
+    expect pointed_at(keyboard) == pointed_at(pointer)
+  }
 }
