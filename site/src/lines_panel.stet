@@ -92,6 +92,9 @@ view FamilySlider(family: Size, offset: Percent) {
       max="99"
       value={offset}
       on.input={studio.adjust_lines(studio.lines.slid(family, to: value))}
+      // A click gives it the focus too, and the lines would then stay over the canopy.
+      on.keyup={if event.key == "Tab" or event.key.starts_with("Arrow") { spotlight.light_family(family) }}
+      on.blur={if spotlight.family == family { spotlight.light_family(none) }}
     />
     <span class="reading" class.nudged={@nudge > 0}>
       if @nudge > 0 {

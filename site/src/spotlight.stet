@@ -22,4 +22,9 @@ pub live tile = if @pointed_place is some(place) {
 }
 
 pub fn light_family(family: Size?) { @pointed_family = family }
-pub fn point_at(place: Point?) { @pointed_place = place }
+
+// A family would hide the diamond's lines, and may still be lit by the keyboard or the mouse.
+pub fn point_at(place: Point?) {
+  @pointed_place = place
+  if place is not none { @pointed_family = none }
+}

@@ -1,5 +1,6 @@
 // The canopy from above, with the lines behind whatever is being pointed at.
 import extra/zoomable { Zoomable }
+import ./arrow_keys
 import ./canopy { magnification }
 import ./families
 import ./grid { Line }
@@ -7,6 +8,7 @@ import ./loom
 import ./patchwork { Patchwork }
 import ./paths
 import ./point { Point }
+import ./polygon
 import ./spotlight
 import ./studio
 
@@ -23,7 +25,9 @@ pub view TopView() {
       role="img"
       aria-label="The canopy from above"
       on.pointermove={spotlight.point_at(place_of(event))}
-      on.pointerleave={spotlight.point_at(none)}
+      // A finger points by touching, and leaves as soon as it's lifted.
+      on.pointerdown={spotlight.point_at(place_of(event))}
+      on.pointerleave={if not event.touch { spotlight.point_at(none) }}
     >
       <g transform="scale({@scale})">
         <Patchwork pieces={studio.painted} palette={studio.palette}/>
@@ -37,6 +41,34 @@ pub view TopView() {
       }
     </svg>
   </Zoomable>
+  <KeyPointer/>
+}
+
+// The picture's own arrow keys pan it, so pointing has a stop of its own, which shows when focused.
+view KeyPointer() {
+  var place = Point {}
+  live middles = studio.canopy.tiles.map(tile => polygon.middle(tile.outline))
+
+  fn go_to(found: Point?) {
+    @place = found else @place
+    spotlight.point_at(@place)
+  }
+
+  <div
+    class="key-pointer"
+    role="application"
+    tabindex="0"
+    aria-label="Point at a diamond with the arrow keys"
+    on.focus={go_to(arrow_keys.nearest(@middles, to: @place))}
+    on.blur={spotlight.point_at(none)}
+    on.keydown={
+      direction = arrow_keys.direction_of(event.key) else return
+      event.prevent_default()
+      go_to(arrow_keys.next(@middles, @place, direction))
+    }
+  >
+    "Point at a diamond with the arrow keys."
+  </div>
 }
 
 // The picture is square, and is in the middle of its element.

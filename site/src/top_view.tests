@@ -100,3 +100,22 @@ test "tabbing through the families shows what pointing at each does" {
     expect pointed_at(keyboard) == pointed_at(pointer)
   }
 }
+
+test "the zoomed canopy can still be dragged, by the mouse or a finger" {
+  tab = open_tab("/")
+  tab.click("Zoom in")
+  wait(1s)
+  before = tab.bounding_box(css(".top-view")).x
+  if each(false, true) {
+    tab.finger_down(css(".top-view"), 0.0, 0.0)
+    tab.finger_move(css(".top-view"), 20.0, 0.0)
+    tab.finger_up()
+  } else {
+    tab.point_at(css(".top-view"), 0.0, 0.0)
+    tab.pointer_down()
+    tab.point_at(css(".top-view"), 20.0, 0.0)
+    tab.pointer_up()
+  }
+
+  expect tab.bounding_box(css(".top-view")).x > before + 100.0
+}

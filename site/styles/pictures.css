@@ -5,8 +5,23 @@
 .brass { fill: var(--brass); stroke: #8a6420; stroke-width: 0.3 }
 
 /* The canopy from above. */
-.zoomer { grid-row: 2; min-height: 0 }
+.zoomer { grid-area: 2 / 1; min-height: 0 }
 .top-view { display: block; width: 100%; height: 100% }
+
+.key-pointer {
+  grid-area: 2 / 1;
+  place-self: end start;
+  z-index: 1;
+  max-width: 11rem;
+  margin: 0.75rem;
+  padding: 0.5rem 0.75rem;
+  border-radius: var(--radius);
+  background: var(--night);
+  font-size: 0.8125rem;
+  pointer-events: none;
+}
+
+.key-pointer:not(:focus) { opacity: 0 }
 
 .lit-tile {
   fill: #fff;
