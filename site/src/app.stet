@@ -94,7 +94,7 @@ view Stage() {
       }
       :twirl => {
         <TwirlView/>
-        <p class="caption">"Drag the parasol sideways to give it a flick."</p>
+        <p class="caption">"Drag the parasol sideways, or press ← or → on it, to give it a flick."</p>
       }
       :print => {
         <div class="cutting-table">

@@ -28,6 +28,8 @@ pub fn play_or_pause() {
 
 pub fn advance(seconds: F64) { @spin = @spin.after(seconds, @wanted_speed) }
 
+pub fn flick(way: F64) { @spin = @spin.flicked(way) }
+
 pub fn grab(event: PointerEvent) {
   if event.button != 0 or @grip is not none { return }
   @grip = Grip { pointer: event.id, moved_at: event.time_stamp }

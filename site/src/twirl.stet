@@ -7,6 +7,7 @@ import ./point { Point, toward }
 pub data Spin { angle: F64 = 0.0, speed: F64 = 0.0 }
 
 const top_speed = 3.0
+const flick_speed = 0.4
 
 // About how long a flick takes to die down.
 const settling_seconds = 0.6
@@ -24,6 +25,11 @@ pub fn Spin.after(self, seconds: F64, wanted: F64) -> Spin {
 pub fn Spin.pushed(self, turns: F64, seconds: F64) -> Spin {
   speed = (turns / max(seconds, 0.004)).clamp(-top_speed, top_speed)
   Spin { angle: (@angle + turns).floor_mod(1.0), speed: (@speed + speed) / 2.0 }
+}
+
+// A flick from a key, which is clockwise for 1 and the other way for -1.
+pub fn Spin.flicked(self, way: F64) -> Spin {
+  Spin { ..self, speed: (@speed + way * flick_speed).clamp(-top_speed, top_speed) }
 }
 
 // `tilt` is how many degrees the parasol leans away from someone who's looking down on it.

@@ -39,12 +39,15 @@ pub view TwirlView() {
   <svg
     class="twirl-view"
     viewBox="-112 -112 224 224"
-    role="img"
+    role="application"
+    tabindex="0"
     aria-label="The parasol, twirling"
     on.pointerdown={turntable.grab(event)}
     on.pointermove={turntable.push(event)}
     on.pointerup={turntable.let_go(event)}
     on.pointercancel={turntable.let_go(event)}
+    on.keydown.left={turntable.flick(1.0)}
+    on.keydown.right={turntable.flick(-1.0)}
   >
     <g transform="rotate({-0.3 * F64(turntable.tilt)}) translate(0 {@lift})">
       <Handle/>

@@ -76,6 +76,8 @@
   stroke-linecap: round;
 }
 
+.twirl-view:focus { outline: none }
+.twirl-view:focus-visible { outline: 2px solid var(--brass); outline-offset: -4px }
 .twirl-view .away { visibility: hidden }
 
 .shade {
