@@ -94,7 +94,9 @@ view Stage() {
       }
       :twirl => {
         <TwirlView/>
-        <p class="caption">"Drag the parasol sideways, or press ← or → on it, to give it a flick."</p>
+        <p class="caption">
+          "Drag the parasol sideways, or press ← or → on it, to give it a flick."
+        </p>
       }
       :print => {
         <div class="cutting-table">

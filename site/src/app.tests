@@ -33,3 +33,10 @@ test "nothing that's clicked or typed at random breaks the page" {
   tab.set_frame_rate(4)
   tab.run_random_steps(80)
 }
+
+test "the buttons don't cover the news of a nudge on a phone that's on its side" {
+  tab = open_tab("/")
+  tab.type("All together", "0")
+  tab.resize(667, 375)
+  expect not tab.bounding_box(css(".notice p")).overlaps(tab.bounding_box(css(".toolbar")))
+}
