@@ -40,3 +40,20 @@ test "the buttons don't cover the news of a nudge on a phone that's on its side"
   tab.resize(667, 375)
   expect not tab.bounding_box(css(".notice p")).overlaps(tab.bounding_box(css(".toolbar")))
 }
+
+test "the news of a nudge is in sight and clear of the buttons, in a window of any shape" {
+  tab = open_tab("/")
+  tab.type("All together", "0")
+  for width in [320, 390, 568, 667, 740, 832, 833, 1024, 1280] {
+    for height in [320, 375, 640, 1100] {
+      // No device is that small both ways.
+      if max(width, height) < 568 { continue }
+      tab.resize(width, height)
+      notice = tab.bounding_box(css(".notice p"))
+      stage = tab.bounding_box(css(".stage"))
+      expect stage.x <= notice.x and notice.x + notice.width <= stage.x + stage.width + 0.5
+      expect stage.y <= notice.y and notice.y + notice.height <= stage.y + stage.height + 0.5
+      expect tab.bounding_boxes(css(".stage button")).all(button => not button.overlaps(notice))
+    }
+  }
+}
