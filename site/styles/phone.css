@@ -36,3 +36,9 @@
   .choice { flex-wrap: wrap }
   .slider input { height: 2.25rem }
 }
+
+/* On its side, the stage is too narrow for both the notice and the buttons in its corners. */
+@media screen and (max-width: 52rem) and (orientation: landscape) {
+  .notice { position: static; grid-row: 4; max-width: none }
+  .notice p { padding: 0.15rem 0.5rem; border-radius: 0; font-size: 0.75rem; text-align: center }
+}
