@@ -95,3 +95,18 @@ test "tabbing to a family lays its lines over the canopy" {
   tab.press_in("All together", "tab")
   expect tab.count(css(".overlay .thread")) == 1
 }
+
+fn open_with(offsets: [Int]) -> BrowserTab {
+  tab = open_tab("/")
+  tab.click("{offsets.size} directions")
+  for family, offset in offsets { tab.type("Family {family + 1}", "{offset}") }
+  tab
+}
+
+test "lines that meet outside the loom are said to, since there's no amber to look for" {
+  tab = open_with([15, 68, 78, 92, 59, 50, 28])
+  expect drawn(tab, ".meetings") == [] and tab.count(css(".notice p")) == 1
+  expect tab.texts(css(".loom-figure figcaption")) == [
+    "Drag a line to slide its family. Each dot is a diamond near the hub. Three met outside this circle.",
+  ]
+}
