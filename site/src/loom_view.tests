@@ -110,3 +110,22 @@ test "lines that meet outside the loom are said to, since there's no amber to lo
     "Drag a line to slide its family. Each dot is a diamond near the hub. Three met outside this circle.",
   ]
 }
+
+// Random offsets rarely meet, so these were found by a search. The lines meet nowhere, at the hub,
+// along a line through it, all over, near the hem and past the hem.
+const meeting_places: List<List<Int>> = [
+  [20, 20, 20, 20, 20],
+  [0, 0, 0, 0, 0],
+  [0, 30, 11, 23, 70],
+  [20, 11, 17, 30, 43, 59, 50, 71, 83],
+  [65, 17, 2, 95, 24, 13, 44],
+  [0, 24, 90, 65, 63, 55, 30],
+]
+
+test "the loom's caption agrees with its marks and with the notice, wherever lines meet" {
+  tab = open_with(meeting_places[each(0..meeting_places.size)])
+  is_marked = not drawn(tab, ".meetings").is_empty()
+  is_nudged = tab.count(css(".notice p")) == 1
+  expect tab.has_text(css(".loom-figure"), "Amber") == is_marked
+  expect tab.has_text(css(".loom-figure"), "outside") == (is_nudged and not is_marked)
+}
