@@ -34,7 +34,11 @@ pub view LinesPanel() {
     <Loom/>
     <figcaption>
       "Drag a line to slide its family. Each dot is a diamond near the hub."
-      if not studio.canopy.settled.meetings.is_empty() { " Amber marks where three met." }
+      if not loom_view.meetings.is_empty() {
+        " Amber marks where three met."
+      } else if not studio.canopy.settled.meetings.is_empty() {
+        " Three met outside this circle."
+      }
     </figcaption>
   </figure>
   <div class="sliders">
@@ -93,7 +97,9 @@ view FamilySlider(family: Size, offset: Percent) {
       value={offset}
       on.input={studio.adjust_lines(studio.lines.slid(family, to: value))}
       // A click gives it the focus too, and the lines would then stay over the canopy.
-      on.keyup={if event.key == "Tab" or event.key.starts_with("Arrow") { spotlight.light_family(family) }}
+      on.keyup={
+        if event.key == "Tab" or event.key.starts_with("Arrow") { spotlight.light_family(family) }
+      }
       on.blur={if spotlight.family == family { spotlight.light_family(none) }}
     />
     <span class="reading" class.nudged={@nudge > 0}>

@@ -18,6 +18,9 @@ live grid = studio.canopy.settled.grid
 live gaps_shown = sides_shown / magnification(studio.lines.directions)
 live scale = rim / @gaps_shown
 
+// The places inside the rim where three lines met.
+pub live meetings = in_sight(studio.canopy.settled.meetings.map(it => @grid.spot(it).point()))
+
 pub view Loom() {
   var drag: Drag? = none
 
@@ -83,14 +86,13 @@ view Threads(family: Size) {
 
 view Crossings() {
   live origins = studio.canopy.tiles.map(tile => tile.origin)
-  live meetings = studio.canopy.settled.meetings.map(crossing => @grid.spot(crossing).point())
 
   <path class="meetings" d={dots(@meetings)}/>
   <path class="crossings" d={dots(@origins)}/>
   if spotlight.tile is some(tile) { <path class="lit-crossing" d={dots([tile.origin])}/> }
 }
 
+fn in_sight(points: [Point]) -> List<Point> { points.filter(it => it.length() < @gaps_shown) }
+
 // A segment of no length is drawn as a dot, by its round ends.
-fn dots(points: [Point]) -> Text {
-  paths.segments(points.filter(it => it.length() < @gaps_shown).map(it => (it, it)), @scale)
-}
+fn dots(points: [Point]) -> Text { paths.segments(in_sight(points).map(it => (it, it)), @scale) }
