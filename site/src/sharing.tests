@@ -107,3 +107,11 @@ test "the saved design is always one's own latest, however links are undone and 
 fn latest_own(versions: [Version]) -> Version {
   versions.last_where(it => not it.is_from_link) else panic("the first is one's own")
 }
+
+test "a link's see-through color is drawn solid, as the key and the file give it" {
+  design = `{"palette":{"colors":["#ff000000","#00ff00","#0000ff","#ffffff","#000000"]}}`
+  tab = open_tab("/?design={design.percent_encode()}")
+  tab.click("Colors")
+  expect tab.value("Color A") == "#ff0000"
+  expect tab.attribute(css(".top-view [data-ink=A]"), "fill") == "#ff0000ff"
+}
