@@ -5,7 +5,13 @@ import ./coloring { Ink }
 // One color for each ink, in order.
 pub data Palette { colors: [Color; 5] }
 
-pub fn Palette.color(self, ink: Ink) -> Color { @colors[Int(ink)] }
+pub fn Palette.color(self, ink: Ink) -> Color {
+  // It's the chosen color, and is solid, so that `hex` tells all there is to know about it.
+  claim result.rgba >> 8 == @colors[Int(ink)].rgba >> 8
+  claim result.alpha() == 255
+
+  @colors[Int(ink)]
+}
 
 // As a color field wants it, such as "#ffc327".
 pub fn Palette.hex(self, ink: Ink) -> Text { "#{Int(@color(ink).rgba >> 8).hex(6)}" }
