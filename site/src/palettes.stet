@@ -10,7 +10,7 @@ pub fn Palette.color(self, ink: Ink) -> Color {
   claim result.rgba >> 8 == @colors[Int(ink)].rgba >> 8
   claim result.alpha() == 255
 
-  @colors[Int(ink)]
+  @colors[Int(ink)].with_alpha(255)
 }
 
 // As a color field wants it, such as "#ffc327".
