@@ -10,8 +10,11 @@ pub const height = 236.0
 // Room for the thickness of the cutting line.
 const margin = 1.0
 
+// Each row is named by a letter.
+pub type Row = Int where 1 <= it <= 26
+
 // Rows and columns count from 1. `corner` is the sheet's top left, on the template.
-pub data Sheet { row: Int, column: Int, corner: Point }
+pub data Sheet { row: Row, column: Int, corner: Point }
 
 pub fn Sheet.window(self) -> [Point; 4] {
   [
@@ -47,5 +50,5 @@ pub fn covering(outline: [Point]) -> List<Sheet> {
 }
 
 fn how_many(length: F64, each_covers: F64) -> Int {
-  ((length + 2.0 * margin) / each_covers).ceil().to_int_clamped(1, 26)
+  ((length + 2.0 * margin) / each_covers).ceil().to_int() else panic("a length is finite")
 }
