@@ -77,9 +77,21 @@ test "each corner of a tile is less than 3 from where its crossing is drawn" (
 
 test "no shift of the pattern lands it on itself" {
   directions = each(Directions.five, Directions.seven, Directions.nine)
-  tiles = grow(directions, List.filled(directions.count, 20), 20, 18).tiles
-  middles = tiles.map(tile => polygon.middle(tile.outline))
-  inner = middles.filter(it => it.length() < 9.0)
+  expect_no_repeat(grow(directions, List.filled(directions.count, 20), 20, 18))
+}
+
+test "nor does any shift of a pattern with other offsets or another fineness" (
+  directions: Directions,
+  slid: [Percent; 9],
+  radius: Radius,
+) {
+  expect_no_repeat(grow(directions, slid[..directions.count], radius, 18))
+}
+
+// It shifts the inner part of the canopy, which is as much as can't go past the hem.
+fn expect_no_repeat(canopy: Canopy) {
+  middles = canopy.tiles.map(tile => polygon.middle(tile.outline))
+  inner = middles.filter(it => it.length() < canopy.radius / 2.0 - 1.0)
   start = inner.min_by(it => it.length()) else panic("there are no tiles")
   for end in inner {
     if end != start {

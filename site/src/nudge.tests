@@ -38,8 +38,13 @@ test "a line meets a crossing if it's within a ten-millionth of a gap" {
 
 test "sliding every family together never breaks the symmetry" {
   directions = each(Directions.five, Directions.seven, Directions.nine)
-  settled = settle(directions, List.filled(directions.count, each(0..100) * 100), 3 * gap)
-  expect settled.nudges.all(nudge => nudge == settled.nudges[0])
+  offsets: List<Offset> = List.filled(directions.count, each(0..100) * 100)
+
+  // The last is the reach of the finest canopy.
+  for reach in [3 * gap, 50 * gap / directions.count] {
+    settled = settle(directions, offsets, reach)
+    expect settled.nudges.all(nudge => nudge == settled.nudges[0])
+  }
 }
 
 // Round offsets are the ones that make lines meet.
