@@ -4,13 +4,16 @@ Slide families of crossing lines, and every crossing grows a diamond. The diamon
 Penrose-style canopy, which you can color, twirl and print as wedges to trace onto fabric.
 
 - **Lines.** Choose 5, 7 or 9 directions, or a pattern to start from. Drag a line or a slider to
-  slide one family. "All together" keeps the pattern symmetric. Point at a diamond to see its lines.
+  slide one family. "All together" keeps the pattern symmetric. Point at a diamond to see its lines,
+  with the mouse, a tap, or the arrow keys at the Tab stop after the zoom buttons.
 - **Colors.** Color by shape, ribbon or star, from a palette or with your own colors.
-- **Twirl.** Watch it spin or flick it, and see the rings that it melts into at speed.
+- **Twirl.** Watch it spin, flick it by dragging or with ← and →, and see the rings that it melts
+  into at speed.
 - **Print.** Enter your frame's measurements. Each wedge prints at its real size, with a seam
   allowance, on A4 or Letter sheets to tape together. The wedges also download as one SVG file.
+  Both come in full color, or pale with a letter for each ink.
 
-The design is kept in your browser. The buttons in the corner undo, redo and copy a link to it.
+Every change is kept in your browser. The buttons in the corner undo, redo and copy a link to it.
 
     stet run --watch       # serves it at http://127.0.0.1:8080
     stet prove             # proves the claims
@@ -19,6 +22,19 @@ The design is kept in your browser. The buttons in the corner undo, redo and cop
 
 It's written in Stet, and needs Node 22.15 or later to build. Stet's pages are experimental, and
 this one has only been tried in Chromium.
+
+## Questions for the owner
+
+- **Should the browser keep more than one design?** It keeps one, for all its tabs. Once you change
+  a link's design, your own is only in that tab's Undo, and a reload or a change in another tab
+  loses it. A change in another tab also replaces a link that you're looking at. A list of saved
+  designs would end all that. Until then, "Copy a link" is the way to keep one.
+- **Should ribbons that are equally far from the hub share an ink?** With an offset of 50% and a
+  spacing of 1 in 1, they do. That keeps the symmetry, but uses just inks B and D, and the key starts
+  at ribbon 2. Counting each pair once would use all four, and would recolor saved designs.
+- **Should every piece of a pale template have a letter?** One under 9 mm² has just its tint. On a
+  doll's frame at the finest setting, that can be nearly a third of them, which is hard to follow
+  from a black-and-white printer. The other way is letters under 1.2 mm high.
 
 ## The rules that it keeps
 
@@ -39,11 +55,13 @@ proof says what a view draws, or that the page passes each rule the right values
 | If three lines meet, they're nudged, and the page says so. | No diamond is laid while three lines meet. There's a nudge if and only if some met, it's at most 0.5% of a gap, and one is always found (`settle`, parting.stet). | Which families are nudged, the amber marks, the message, and that a symmetric pattern stays symmetric. |
 | A tile that's split between wedges keeps its color. | Each tile has the ink that the scheme gives it (`paint`). A wedge has one piece of each tile that lies on it, and no others (`cut`). Every piece has its tile's ink, there and when it's laid flat (`lay_flat`). | Where the pieces lie, that they fill the wedge, and that colors match across each seam. |
 | Each wedge can be traced from one template. | Each wedge is named by exactly one template. The template is that wedge's own drawing, or else each piece of either has one in the other with the same ink, whose middle is within 0.01 mm (`templates_for`). | That those pieces have the same outlines, that alike wedges do share, and that the sheets and the SVG file have the canopy's colors. |
-| There's no repeating block. | | For one pattern in each of 5, 7 and 9 directions, no shift of up to about 8 sides lands it on itself. |
+| There's no repeating block. | | For random offsets and fineness in 5, 7 and 9 directions, no shift of up to about half a rib lands the inner part on itself. |
 
 It's also proved that coloring by shape gives each angle its own ink, and that coloring by star
-leaves just the tiles that are in no star as background. Finding the angles, stars and ribbons is
-only tested. So are the measurements, the sheets, the twirl, saving, links and Undo.
+leaves just the tiles that are in no star as background. A palette is proved to give its colors
+solid, whatever a link says. Finding the angles, stars and ribbons is only tested. So are the
+measurements, the sheets, the twirl, the keys, saving, links and Undo. Every page test checks after
+each event that your own design is the one that's saved.
 
 Page tests read the drawings and figures back. test/pages.mjs prints to PDF, and checks that each
 sheet has a page to itself on A4 and Letter. No template has been through a real printer or been
@@ -52,8 +70,9 @@ sewn.
 ## What the brief left open
 
 - Three lines "meet" if the third passes within a ten-millionth of a gap of the crossing. That
-  includes a margin just past the hem. A nudge goes in steps of 0.01% of a gap, and your own offsets
-  are kept, so it goes away when the lines no longer meet.
+  includes a margin of five sides past the ribs' tips, so a meeting may be out of sight. A nudge
+  goes in steps of 0.01% of a gap, and your own offsets are kept, so it goes away when the lines no
+  longer meet.
 - All the families that meet are nudged together, which in tests takes 5 steps at most. If 50 didn't
   part them, they'd be nudged one at a time, which always works but may spoil the symmetry.
 - A star is a ring of diamonds that all meet at their sharp corners. A diamond that's in two goes
@@ -62,7 +81,9 @@ sewn.
 - The canopy is a low pyramid with straight ribs, and not a curved dome. On a sloping frame each
   wedge is stretched toward its hem, so that the diamonds look true from above.
 - Wedges that are alike are printed once, and the template names them all.
-- Opening a link doesn't replace your saved design until you change something.
+- Each sheet's name is repeated inside its frame, to outlast trimming. It may lie over the pattern.
+- Opening a link doesn't replace your saved design until you change something, and undoing that
+  change puts yours back.
 
 ## The code
 
