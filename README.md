@@ -29,12 +29,6 @@ this one has only been tried in Chromium.
   a link's design, your own is only in that tab's Undo, and a reload or a change in another tab
   loses it. A change in another tab also replaces a link that you're looking at. A list of saved
   designs would end all that. Until then, "Copy a link" is the way to keep one.
-- **Should ribbons that are equally far from the hub share an ink?** With an offset of 50% and a
-  spacing of 1 in 1, they do. That keeps the symmetry, but uses just inks B and D, and the key starts
-  at ribbon 2. Counting each pair once would use all four, and would recolor saved designs.
-- **Should every piece of a pale template have a letter?** One under 9 mm² has just its tint. On a
-  doll's frame at the finest setting, that can be nearly a third of them, which is hard to follow
-  from a black-and-white printer. The other way is letters under 1.2 mm high.
 
 ## The rules that it keeps
 
@@ -77,10 +71,13 @@ sewn.
   part them, they'd be nudged one at a time, which always works but may spoil the symmetry.
 - A star is a ring of diamonds that all meet at their sharp corners. A diamond that's in two goes
   with the one that has more points. Where two colored ribbons cross, the one nearer the hub wins.
+- Ribbons that are equally far from the hub share an ink, even if that leaves some inks unused.
+  Symmetry matters more when it spins, and saved designs must keep their colors.
 - The symmetry in the caption is that of the diamonds. Ribbons' colors may have less.
 - The canopy is a low pyramid with straight ribs, and not a curved dome. On a sloping frame each
   wedge is stretched toward its hem, so that the diamonds look true from above.
 - Wedges that are alike are printed once, and the template names them all.
+- A pale piece under 9 mm² has no letter, because a smaller letter can't be read.
 - Each sheet's name is repeated inside its frame, to outlast trimming. It may lie over the pattern.
 - Opening a link doesn't replace your saved design until you change something, and undoing that
   change puts yours back.
