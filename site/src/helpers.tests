@@ -43,3 +43,10 @@ pub fn set_rib_length(tab: BrowserTab, typed: Str) {
   tab.type("Rib length", typed)
   tab.press("enter")
 }
+
+// The copied link, without the site's name.
+pub fn copied_address(tab: BrowserTab) -> Text {
+  tab.click("Copy a link")
+  (_, some(query)) = (tab.copied() else "").cut('?') else panic("no link was copied")
+  "/?{query}"
+}

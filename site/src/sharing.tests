@@ -1,15 +1,8 @@
 import random
 import test_tabs { BrowserTab, css, open_tab }
-import ./helpers { all_tiles }
+import ./helpers { all_tiles, copied_address, set_rib_length }
 
 with test_tabs
-
-// The copied link, without the site's name.
-fn copied_address(tab: BrowserTab) -> Text {
-  tab.click("Copy a link")
-  (_, some(query)) = (tab.copied() else "").cut('?') else panic("no link was copied")
-  "/?{query}"
-}
 
 test "a link opens the same parasol in a friend's browser" {
   tab = open_tab("/")
@@ -55,6 +48,21 @@ test "going back and forth between a link and one's own design doesn't lose one'
   expect tab.value("Family 1") == "20"
   tab.reload()
   expect tab.value("Family 1") == "33"
+}
+
+test "one's own design can be had back after a link's is changed and the page is reloaded" {
+  friend = open_tab("/", browser: "friend")
+  friend.click("Dahlia")
+  tab = open_tab("/")
+  tab.click("Plume")
+  tab.click("Print")
+  set_rib_length(tab, "55")
+  tab.visit(copied_address(friend))
+  tab.type("Fineness", "13")
+  tab.reload()
+  expect tab.is_visible("Earlier designs")
+  tab.click("10 ribs, 55.0 cm")
+  expect tab.texts(css(".caption")) == ["782 diamonds · 18-fold symmetry"]
 }
 
 type Move = undo | redo | slide | open_link
