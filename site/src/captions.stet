@@ -1,6 +1,7 @@
 // The sentences that the page says about a pattern.
 import ./canopy { Canopy, Tile }
 import ./design { Lines }
+import ./frame { Frame }
 import ./grid { Directions, gap }
 import ./shapes
 
@@ -65,6 +66,8 @@ fn numbered(indexes: [Size]) -> Text {
   last = numbers.pop() else return ""
   if numbers.is_empty() { last } else { "{numbers.join(", ")} and {last}" }
 }
+
+pub fn measurements(frame: Frame) -> Text { "{frame.ribs} ribs, {centimeters(frame.rib_millimeters())}" }
 
 pub fn centimeters(millimeters: F64) -> Text { "{(millimeters / 10.0).to_fixed(1)} cm" }
 

@@ -63,7 +63,7 @@ fn Model.step(edit self, tab: Int, mark: Mark, cause: Cause) {
 
 type Move = open_link | slide | pick | undo | redo | reload | switch_tabs
 
-const moves: List<Move> = Move.all + [:open_link, :slide, :undo, :undo, :redo]
+const moves: List<Move> = Move.all + [:open_link, :pick, :undo, :undo, :redo]
 
 fn saved_in(tab: BrowserTab) -> Design {
   json.decode<Design>(tab.stored(:local, "design") else "\{}")
@@ -75,10 +75,19 @@ test "no design of one's own is lost, and no other is listed, whatever is done i
   tabs = [open_tab("/"), open_tab("/")]
   var model = Model {}
   var front = 0
+  var move = Move.reload
   for i in 0..75 {
     tab = tabs[front]
     new_offset = 21 + i
-    match moves[rng.below(moves.size)] {
+
+    // A link is often changed at once, or few would last until they were.
+    move = if move == :open_link and rng.below(2) == 0 {
+      :slide
+    } else {
+      moves[rng.below(moves.size)]
+    }
+
+    match move {
       :open_link => {
         mark = Mark { ribs: 11 + i % 8, offset: new_offset }
         tab.visit("/?design={json.encode(mark.design()).percent_encode()}")

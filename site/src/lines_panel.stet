@@ -2,6 +2,7 @@
 import ./canopy { Percent }
 import ./captions
 import ./design { Design, Lines }
+import ./earlier_view { EarlierDesigns }
 import ./families
 import ./grid { Directions }
 import ./loom_view { Loom }
@@ -55,6 +56,8 @@ pub view LinesPanel() {
     reading="{studio.radius}"
     on.slide={studio.adjust(Design { ..studio.design, radius: value })}
   />
+  // It's last, since it can grow in the middle of a drag, and would push away what's being dragged.
+  <EarlierDesigns/>
 }
 
 view AllTogether() {

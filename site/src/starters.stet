@@ -1,10 +1,9 @@
 // Patterns to start from. They leave the frame alone, since that's a real thing that someone owns.
-import ./canopy { Percent, Radius, grow }
+import ./canopy { Percent, Radius }
 import ./coloring { Mode, Scheme }
 import ./design { Design, Lines }
 import ./grid { Directions }
 import ./palettes { Swatch }
-import ./wedges { Piece, paint }
 
 pub table Starter | label: Str | directions: Directions | offset: Percent | radius: Radius
     | mode: Mode | swatch: Swatch {
@@ -24,14 +23,6 @@ pub fn Starter.applied_to(self, design: Design) -> Design {
     scheme: Scheme { mode: @mode },
     palette: @swatch.palette(),
   }
-}
-
-pub const thumbnail_radius = 6
-
-// The middle of its pattern.
-pub fn Starter.thumbnail(self) -> List<Piece> {
-  offsets = Lines.even(@directions, @offset).offsets
-  paint(grow(@directions, offsets, thumbnail_radius, 18), Scheme { mode: @mode })
 }
 
 // It's always symmetric, since that looks best spinning.

@@ -5,15 +5,14 @@ import ./blur
 import ./canopy as canopies
 import ./color_key as color_keys
 import ./design { Design, Lines }
+import ./draft { Draft }
+import ./earlier { Earlier }
 import ./frame { Frame }
 import ./wedges { cut, paint }
 
 live saved = storage.slot("design", Design {}, on.outside_change: follow_other_tab())
-
-// `own` is the design to save. It's the one that's shown, unless that's a link's and is unchanged.
-data Draft { shown: Design, own: Design }
-
-fn Draft.of(design: Design) -> Draft { Draft { shown: design, own: design } }
+live saved_earlier = storage.slot("earlier", Earlier())
+pub live earlier_designs = @saved_earlier.value.designs
 
 var draft = Draft.of(@saved.value)
 var history = History<Draft>.new(max_steps: 200)
@@ -47,7 +46,7 @@ pub live rings = blur.rings(@painted, @palette, @canopy.radius, count: 2 * @radi
 pub fn adjust(design: Design) {
   before = @before_gesture else @draft
   @before_gesture = before
-  @draft = if design == before.shown { before } else { Draft.of(design) }
+  if design == before.shown { @draft = before } else { step_to(before.changed_to(design)) }
   save()
 }
 
@@ -69,10 +68,19 @@ pub fn change(design: Design) {
 // Opens someone else's design, which only replaces the saved one once it's changed. Returns false
 // if it was open already.
 pub fn look_at(design: Design) -> Bool {
-  if design == @design { return false }
+  is_new = design != @design
+  if is_new { @history.record(@draft) }
+  @draft = @draft.looking_at(design)
+  is_new
+}
+
+// Makes an earlier design one's own again, as one step.
+pub fn pick(design: Design) {
+  end_gesture()
+  if design == @draft.shown and design == @draft.own { return }
   @history.record(@draft)
-  @draft.shown = design
-  true
+  step_to(@draft.replaced_by(design))
+  save()
 }
 
 pub fn undo() {
@@ -82,7 +90,15 @@ pub fn undo() {
 
 pub fn redo() {
   end_gesture()
-  if @history.redo(edit @draft) { save() }
+  var next = copy @draft
+  if not @history.redo(edit next) { return }
+  step_to(next)
+  save()
+}
+
+fn step_to(next: Draft) {
+  if next.replaced is some(design) { @saved_earlier.change(it => it.add(design)) }
+  @draft = next
 }
 
 fn save() { @saved.set(@draft.own) }

@@ -57,6 +57,23 @@
 .starters [aria-pressed="true"] { font-weight: 700 }
 .starters [aria-pressed="true"] svg { outline: 2px solid var(--primary); outline-offset: 1px }
 
+/* Earlier designs. */
+.earlier ul { margin: 0.25rem 0 0; padding: 0; list-style: none }
+.earlier li { display: flex; align-items: center; gap: 0.5rem; margin: 0; padding-block: 0.125rem }
+
+.earlier .pick {
+  display: flex;
+  flex: 1;
+  align-items: center;
+  gap: 0.75rem;
+  padding: 0.25rem;
+  border-radius: var(--radius);
+  font-size: 0.875rem;
+}
+
+.earlier .pick:hover { background: var(--muted) }
+.earlier .pick svg { flex: none; width: 3rem; height: 3rem; border-radius: 50% }
+
 /* Colors. */
 .family-toggles { display: flex; gap: 0.15rem }
 .family-toggles .family-badge { width: 1.75rem; height: 1.75rem; font-size: 0.875rem }
