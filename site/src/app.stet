@@ -1,4 +1,5 @@
 // The page: a stage with the parasol on it, and the controls beside that.
+import widgets/dialog
 import widgets/shortcuts
 import widgets/tabs
 import widgets/toasts
@@ -16,6 +17,8 @@ import ./twirl_panel { TwirlPanel }
 import ./twirl_view { TwirlView }
 import ./wedge_map { WedgeMap }
 import ./workroom
+
+claim before studio.remove_earlier(_) { dialog.confirm returned true }
 
 table Step | label: Str {
   lines    | "Lines"
@@ -75,6 +78,7 @@ view Page() {
       <Controls/>
     </div>
     if @step == :print or @is_printing { <Printout/> }
+    <dialog.ConfirmDialog/>
     <toasts.ToastList/>
   </div>
 }

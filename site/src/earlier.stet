@@ -26,3 +26,9 @@ pub fn Earlier.add(edit self, design: Design) {
 
   if design != opening and not @designs.has(design) { @designs.insert(0, design) }
 }
+
+pub fn Earlier.remove(edit self, design: Design) {
+  claim @designs == (old @designs).filter(other => other != design)
+
+  @designs.retain(other => other != design)
+}

@@ -1,4 +1,5 @@
 // The list of earlier designs, to pick from.
+import widgets/dialog
 import ./captions
 import ./design { Design }
 import ./studio
@@ -7,7 +8,8 @@ import ./thumbnail { Thumbnail, middle_of }
 pub view EarlierDesigns() {
   if studio.earlier_designs.is_empty() { return }
 
-  <section class="earlier" aria-labelledby="earlier">
+  // It takes the focus from an entry that's removed.
+  <section class="earlier" aria-labelledby="earlier" tabindex="-1">
     <h2 id="earlier">"Earlier designs"</h2>
     <ul>
       for design in studio.earlier_designs key design { <Entry design={design}/> }
@@ -17,11 +19,25 @@ pub view EarlierDesigns() {
 
 view Entry(design: Design) {
   live pieces = middle_of(design)
+  live name = captions.measurements(design.frame)
+
+  action ask_to_remove() {
+    skip if running
+
+    is_sure = await dialog.confirm(
+      "Remove this earlier design?",
+      detail: "Its frame is {@name}. Undo won't put it back on the list.",
+      accept: "Remove",
+      is_destructive: true,
+    )
+    if is_sure { studio.remove_earlier(design) }
+  }
 
   <li>
     <button class="plain pick" on.click={studio.pick(design)}>
       <Thumbnail pieces={@pieces} palette={design.palette}/>
-      {captions.measurements(design.frame)}
+      {@name}
     </button>
+    <button class="ghost" aria-label="Remove {@name}" on.click={ask_to_remove()}>"Remove"</button>
   </li>
 }

@@ -61,7 +61,7 @@ fn Model.step(edit self, tab: Int, mark: Mark, cause: Cause) {
   @redo(tab)
 }
 
-type Move = open_link | slide | pick | undo | redo | reload | switch_tabs
+type Move = open_link | slide | pick | remove | undo | redo | reload | switch_tabs
 
 const moves: List<Move> = Move.all + [:open_link, :pick, :undo, :undo, :redo]
 
@@ -74,7 +74,7 @@ test "no design of one's own is lost, and no other is listed, whatever is done i
   var rng = random.new(each(1, 2))
   tabs = [open_tab("/"), open_tab("/")]
   var model = Model {}
-  var front = 0
+  var front = 0, most_listed = 0
   var move = Move.reload
   for i in 0..75 {
     tab = tabs[front]
@@ -98,11 +98,17 @@ test "no design of one's own is lost, and no other is listed, whatever is done i
         tab.type("Family 1", "{new_offset}")
         model.step(front, Mark { ..model.trails[front].now().mark, offset: new_offset }, :edited)
       }
-      :pick if model.listed.is_empty() => continue
+      :pick | :remove if model.listed.is_empty() => continue
       :pick => {
         row = rng.below(model.listed.size)
         tab.click(css(".earlier li:nth-of-type({row + 1}) .pick"))
         model.step(front, model.listed[row], :picked)
+      }
+      :remove => {
+        row = rng.below(model.listed.size)
+        tab.click(css(".earlier li:nth-of-type({row + 1}) button", text: "Remove"))
+        tab.click(css("dialog button", text: "Remove"))
+        _ = model.listed.remove(row)
       }
       :undo => {
         tab.press("ctrl+z")
@@ -119,6 +125,7 @@ test "no design of one's own is lost, and no other is listed, whatever is done i
       :switch_tabs => front = 1 - front
     }
 
+    most_listed = max(most_listed, model.listed.size)
     expect saved_in(tab) == model.own.design()
     for at, it in tabs {
       expect it.value("Family 1") == "{model.trails[at].now().mark.offset}"
@@ -127,5 +134,5 @@ test "no design of one's own is lost, and no other is listed, whatever is done i
     }
   }
 
-  expect model.listed.size > 2
+  expect most_listed > 2
 }

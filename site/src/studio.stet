@@ -83,6 +83,8 @@ pub fn pick(design: Design) {
   save()
 }
 
+pub fn remove_earlier(design: Design) { @saved_earlier.change(it => it.remove(design)) }
+
 pub fn undo() {
   end_gesture()
   if @history.undo(edit @draft) { save() }

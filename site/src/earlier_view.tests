@@ -1,0 +1,194 @@
+import test_tabs { BrowserTab, css, open_tab }
+import ./helpers { all_tiles, at_hub, copied_address, drawn, set_rib_length }
+
+with test_tabs
+
+const plume = "10 ribs, 55.0 cm"
+const dahlia = "10 ribs, 42.0 cm"
+const delft = "10 ribs, 60.0 cm"
+
+fn listed(tab: BrowserTab) -> List<Text> { tab.texts(css(".earlier .pick")) }
+fn caption(tab: BrowserTab) -> Text { tab.texts(css(".caption"))[0] }
+
+fn link_to(starter: Str) -> Text {
+  friend = open_tab("/", browser: "friend")
+  friend.click(starter)
+  link = copied_address(friend)
+  friend.close()
+  link
+}
+
+fn measure(tab: BrowserTab, rib_length: Str) {
+  tab.click("Print")
+  set_rib_length(tab, rib_length)
+  tab.click("Lines")
+}
+
+fn rib_length(tab: BrowserTab) -> Text {
+  tab.click("Print")
+  length = tab.value("Rib length")
+  tab.click("Lines")
+  length
+}
+
+fn open_plume() -> BrowserTab {
+  tab = open_tab("/")
+  tab.click("Plume")
+  measure(tab, "55")
+  tab
+}
+
+fn open_with_plume_listed() -> BrowserTab {
+  tab = open_plume()
+  tab.visit(link_to("Dahlia"))
+  tab.type("Fineness", "13")
+  tab
+}
+
+fn remove(tab: BrowserTab, name: Str) {
+  tab.click("Remove {name}")
+  tab.click(css("dialog button", text: "Remove"))
+}
+
+test "designs are listed, picked and removed, in two tabs and over reloads" {
+  set_time_limit(120s)
+  tab = open_plume()
+  tab.visit(link_to("Dahlia"))
+  expect caption(tab) == "592 diamonds · 14-fold symmetry" and not tab.is_visible("Earlier designs")
+  tab.reload()
+  expect caption(tab) == "782 diamonds · 18-fold symmetry" and rib_length(tab) == "55.0"
+  expect not tab.is_visible("Earlier designs")
+
+  tab.visit(link_to("Dahlia"))
+  tab.type("Fineness", "13")
+  tab.reload()
+  expect caption(tab) == "704 diamonds · 14-fold symmetry"
+  expect tab.is_visible("Earlier designs") and listed(tab) == [plume]
+  expect tab.attribute(css(".earlier [data-ink=A]"), "fill") == "#19c9b1ff"
+  expect at_hub(drawn(tab, ".earlier [data-ink=A]")) == 18
+
+  tab.click(plume)
+  expect caption(tab) == "782 diamonds · 18-fold symmetry" and rib_length(tab) == "55.0"
+  expect listed(tab) == [dahlia, plume]
+  tab.click("Undo")
+  expect caption(tab) == "704 diamonds · 14-fold symmetry" and listed(tab) == [dahlia, plume]
+  tab.click("Redo")
+  expect caption(tab) == "782 diamonds · 18-fold symmetry" and listed(tab) == [dahlia, plume]
+
+  second = open_tab(link_to("Delft"))
+  measure(second, "60")
+  for it in [tab, second] { expect listed(it) == [dahlia, plume] }
+
+  tab.click(dahlia)
+  for it in [tab, second] { expect listed(it) == [delft, dahlia, plume] }
+  tab.reload()
+  expect listed(tab) == [delft, dahlia, plume]
+
+  tab.click("Remove {plume}")
+  tab.click("Cancel")
+  expect listed(tab) == [delft, dahlia, plume]
+  remove(tab, plume)
+  for it in [tab, second] { expect listed(it) == [delft, dahlia] }
+  tab.reload()
+  expect listed(tab) == [delft, dahlia] and caption(tab) == "704 diamonds · 14-fold symmetry"
+}
+
+test "the design that the page opens with isn't listed" {
+  tab = open_tab(link_to("Dahlia"))
+  tab.type("Fineness", "13")
+  tab.reload()
+  expect caption(tab) == "704 diamonds · 14-fold symmetry" and not tab.is_visible("Earlier designs")
+}
+
+test "every part of a design comes back, and the list is no part of its link" {
+  tab = open_plume()
+  tab.type("Family 7", "61")
+  tab.type("Fineness", "9")
+  tab.click("Print")
+  tab.type("Ribs", "14")
+  tab.type("Slope", "7")
+  tab.type("Allowance", "6")
+  tab.click("Colors")
+  tab.click("Ribbon")
+  tab.click("Ribbons of family 2")
+  tab.type("Spacing", "2")
+  tab.type("Color A", "#123456")
+  (tiles, link) = (all_tiles(tab), copied_address(tab))
+
+  tab.visit(link_to("Dahlia"))
+  tab.click("Surprise me")
+  tab.reload()
+  tab.click("14 ribs, 55.0 cm")
+  expect all_tiles(tab) == tiles and copied_address(tab) == link
+}
+
+test "picking while looking at a link lists one's own design, and not the link's" {
+  tab = open_with_plume_listed()
+  tab.visit(link_to("Sparkler"))
+  tab.click(plume)
+  expect listed(tab) == [dahlia, plume]
+  tab.click(dahlia)
+  expect caption(tab) == "704 diamonds · 14-fold symmetry"
+}
+
+test "one's own design is kept though a link's passes through it, or starts out the same" {
+  tab = open_tab("/")
+  tab.click("Dahlia")
+  tab.visit(link_to(each("Delft", "Dahlia")))
+  tab.click("Dahlia")
+  expect listed(tab) == []
+  tab.click("Maypole")
+  tab.click(dahlia)
+  expect caption(tab) == "592 diamonds · 14-fold symmetry"
+}
+
+test "a removed design is only listed again when it's replaced again" {
+  tab = open_with_plume_listed()
+  remove(tab, plume)
+  tab.type("Fineness", "14")
+  tab.click("Undo")
+  tab.click("Undo")
+  expect not tab.is_visible("Earlier designs")
+  tab.click("Redo")
+  expect listed(tab) == [plume]
+}
+
+test "the design that was asked about is removed, though another tab has moved it down" {
+  tab = open_with_plume_listed()
+  tab.click("Remove {plume}")
+  open_tab("/").click(plume)
+  tab.click(css("dialog button", text: "Remove"))
+  expect listed(tab) == [dahlia]
+}
+
+test "the list works by the keys, and keeps the focus" {
+  tab = open_with_plume_listed()
+  tab.press_in("Fineness", "tab")
+  tab.press("enter")
+  expect listed(tab) == [dahlia, plume] and tab.is_focused(plume)
+  for key in ["tab", "enter", "escape"] { tab.press(key) }
+  expect listed(tab) == [dahlia, plume] and tab.is_focused("Remove {plume}")
+  for key in ["enter", "tab", "enter"] { tab.press(key) }
+  expect listed(tab) == [dahlia] and tab.is_focused(css(".earlier"))
+}
+
+test "the list works by touch, on a small phone" {
+  tab = open_with_plume_listed()
+  tab.resize(320, 568)
+  tab.reload()
+  tab.tap(plume)
+  expect caption(tab) == "782 diamonds · 18-fold symmetry"
+  tab.tap("Remove {dahlia}")
+  tab.tap(css("dialog button", text: "Remove"))
+  expect listed(tab) == [plume] and not tab.overflows_horizontally(css(".panel"))
+}
+
+test "a design is listed as soon as a drag replaces it, and the loom stays under the pointer" {
+  tab = open_plume()
+  tab.visit(link_to("Penrose"))
+  tab.point_at(css(".loom"), 0.0, -112.0)
+  loom = tab.bounding_box(css(".loom"))
+  tab.pointer_down()
+  for y in [-110.0, -108.0, -107.45] { tab.point_at(css(".loom"), 0.0, y) }
+  expect listed(open_tab("/")) == [plume] and tab.bounding_box(css(".loom")) == loom
+}
