@@ -192,3 +192,16 @@ test "a design is listed as soon as a drag replaces it, and the loom stays under
   for y in [-110.0, -108.0, -107.45] { tab.point_at(css(".loom"), 0.0, y) }
   expect listed(open_tab("/")) == [plume] and tab.bounding_box(css(".loom")) == loom
 }
+
+test "one's own design isn't saved over until the list has it" {
+  tab = open_plume()
+  tab.visit(link_to("Dahlia"))
+  tab.set_storage_full(true)
+  tab.type("Fineness", "14")
+  expect tab.is_visible(css("#notices"))
+  expect caption(open_tab("/")) == "782 diamonds · 18-fold symmetry"
+  tab.set_storage_full(false)
+  tab.type("Fineness", "13")
+  tab.reload()
+  expect caption(tab) == "704 diamonds · 14-fold symmetry" and listed(tab) == [plume]
+}

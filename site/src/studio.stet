@@ -19,7 +19,7 @@ var history = History<Draft>.new(max_steps: 200)
 pub live design = @draft.shown
 
 // The page can be closed after any event, even in the middle of a drag, and nothing is lost.
-tested claim if not @saved.has_failed { @saved.value == @draft.own }
+tested claim if not (@saved.has_failed or @saved_earlier.has_failed) { @saved.value == @draft.own }
 
 // How things stood when the drag that's going on began.
 var before_gesture: Draft? = none
@@ -103,7 +103,15 @@ fn step_to(next: Draft) {
   @draft = next
 }
 
-fn save() { @saved.set(@draft.own) }
+// Storage may have room for a design but not for a longer list. The saved design then has to stay,
+// since it's the only copy.
+fn save() {
+  if @saved_earlier.has_failed {
+    @saved_earlier.change(_ => {})
+  }
+
+  if not @saved_earlier.has_failed { @saved.set(@draft.own) }
+}
 
 // The history is dropped, or Undo would erase the other tab's work.
 fn follow_other_tab() {
