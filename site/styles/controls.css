@@ -65,6 +65,7 @@
   display: flex;
   flex: 1;
   align-items: center;
+  justify-content: start;
   gap: 0.75rem;
   padding: 0.25rem;
   border-radius: var(--radius);
