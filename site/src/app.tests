@@ -57,3 +57,26 @@ test "the news of a nudge is in sight and clear of the buttons, in a window of a
     }
   }
 }
+
+test "the news of a nudge doesn't cover the caption on an upright phone" {
+  (width, height) = each((375, 667), (320, 568))
+  tab = open_tab("/")
+  tab.resize(width, height)
+  tab.click("Penrose")
+  tab.type("All together", "0")
+  expect tab.texts(css(".caption, .notice p")) == [
+    "670 diamonds · 5-fold symmetry",
+    "Three lines met at a point, so all 5 families were nudged by 0.01% of a gap.",
+  ]
+  expect not tab.bounding_box(css(".notice p")).overlaps(tab.bounding_box(css(".caption")))
+
+  tab.finger_down(css(".top-view"), 0.0, 6.0)
+  tab.finger_up()
+  expect tab.has_text(css(".caption"), "cross to make this")
+  expect not tab.bounding_box(css(".notice p")).overlaps(tab.bounding_box(css(".caption")))
+
+  for step in ["Twirl", "Print"] {
+    tab.click(step)
+    expect not tab.bounding_box(css(".notice p")).overlaps(tab.bounding_box(css(".caption")))
+  }
+}
