@@ -1,4 +1,4 @@
-import test_tabs { css, open_tab }
+import test_tabs { BoundingBox, css, open_tab }
 import ./helpers { all_tiles, at_hub, tiles_of }
 import ./polygon
 
@@ -78,5 +78,55 @@ test "the news of a nudge doesn't cover the caption on an upright phone" {
   for step in ["Twirl", "Print"] {
     tab.click(step)
     expect not tab.bounding_box(css(".notice p")).overlaps(tab.bounding_box(css(".caption")))
+  }
+}
+
+fn is_inside(part: BoundingBox, whole: BoundingBox) -> Bool {
+  whole.x <= part.x
+    and part.x + part.width <= whole.x + whole.width + 0.5
+    and whole.y <= part.y
+    and part.y + part.height <= whole.y + whole.height + 0.5
+}
+
+// The twirl's parts are named too, since they can be drawn outside its picture.
+const pictures = ".top-view, .twirl-view, .twirl-view .brass, .tassel, .wedge-map, .template > *"
+
+test "the caption and the news of a nudge cover nothing, on any tab in a window of any shape" {
+  set_time_limit(180s)
+  tab = open_tab("/")
+
+  // These make long sentences, and swing the handle as low as it goes.
+  tab.click("9 directions")
+  tab.type("All together", "0")
+  tab.type("Family 9", "37")
+  expect tab.has_text(css(".notice"), "families 1, 2, 3, 4, 5, 6, 7 and 8")
+  name = each("Lines", "Colors", "Twirl", "Print")
+  tab.click(name)
+  if name == "Colors" { tab.focus("Point at a diamond with the arrow keys") }
+  if name == "Twirl" {
+    tab.click("Pause")
+    tab.type("Tilt", "55")
+  }
+
+  for width in [280, 320, 375, 480, 568, 667, 832, 833, 1024, 1920] {
+    for height in [240, 320, 375, 568, 667, 1100] {
+      tab.resize(width, height)
+      (caption, notice) = (tab.bounding_box(css(".caption")), tab.bounding_box(css(".notice p")))
+      (drawn, buttons) =
+        (tab.bounding_boxes(css(pictures)), tab.bounding_boxes(css(".stage button")))
+      stage = tab.bounding_box(css(".stage"))
+      window = BoundingBox { x: 0.0, y: 0.0, width: F64(width), height: F64(height) }
+      expect not caption.overlaps(notice)
+      for words in [caption, notice] {
+        expect is_inside(words, stage) and (drawn + buttons).all(it => not it.overlaps(words))
+
+        // A window that's smaller than any phone may have to scroll.
+        if height >= 320 and max(width, height) >= 480 { expect is_inside(words, window) }
+      }
+
+      // Making room for the words mustn't squeeze out the parasol or the controls.
+      expect min(drawn[0].width, drawn[0].height) > 40.0
+      expect not tab.overflows_horizontally(css(".panel"))
+    }
   }
 }
