@@ -67,7 +67,9 @@ fn numbered(indexes: [Size]) -> Text {
   if numbers.is_empty() { last } else { "{numbers.join(", ")} and {last}" }
 }
 
-pub fn measurements(frame: Frame) -> Text { "{frame.ribs} ribs, {centimeters(frame.rib_millimeters())}" }
+pub fn measurements(frame: Frame) -> Text {
+  "{frame.ribs} ribs, {centimeters(frame.rib_millimeters())}"
+}
 
 pub fn centimeters(millimeters: F64) -> Text { "{(millimeters / 10.0).to_fixed(1)} cm" }
 

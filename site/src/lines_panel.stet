@@ -56,6 +56,7 @@ pub view LinesPanel() {
     reading="{studio.radius}"
     on.slide={studio.adjust(Design { ..studio.design, radius: value })}
   />
+
   // It's last, since it can grow in the middle of a drag, and would push away what's being dragged.
   <EarlierDesigns/>
 }

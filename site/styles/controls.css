@@ -113,7 +113,8 @@
 .key .amount { margin-inline-start: auto; color: var(--muted-foreground); white-space: nowrap }
 
 /* Printing. */
-.actions { display: grid; grid-template-columns: 1fr 1fr; gap: 0.5rem }
+.actions { display: flex; flex-wrap: wrap; gap: 0.5rem }
+.actions button { flex: 1 }
 .measurements { display: grid; grid-template-columns: repeat(3, 1fr); gap: 0.5rem }
 
 .measurements div {

@@ -1,7 +1,8 @@
 /* The stage fills the window, beside a column that scrolls by itself. */
 .studio {
   display: grid;
-  grid-template: "stage masthead" auto "stage controls" minmax(0, 1fr) / minmax(0, 1fr) 25rem;
+  grid-template:
+    "stage masthead" auto "stage controls" minmax(0, 1fr) / minmax(0, 1fr) min(25rem, 60%);
   height: 100dvh;
 }
 
@@ -12,29 +13,40 @@
 .stage {
   grid-area: stage;
   display: grid;
-  grid-template: auto minmax(0, 1fr) auto / minmax(0, 1fr);
+  grid-template: auto minmax(7.5rem, 1fr) auto auto / minmax(0, 1fr);
+  min-height: min-content;
   color: #f6eefe;
   background: radial-gradient(circle at 50% 45%, #46296b, var(--night) 75%);
   position: relative;
   overflow: hidden;
 }
 
-/* The parasol is round, so the stage's words and buttons go in its corners. */
+/* The caption and the notice each have a row. The picture takes what's left, down to the least that
+   holds its buttons, and after that the page scrolls. */
+.zoomer, .twirl-view, .cutting-table { contain: size }
+
 .caption {
   grid-row: 3;
   margin: 0;
-  padding: 0 1rem 0.75rem;
+  padding: 0 1rem 0.25rem;
   text-align: center;
   font-size: 0.875rem;
 }
 
-.notice {
-  position: absolute;
-  inset: 0.75rem auto auto 0.75rem;
-  max-width: 15rem;
-  pointer-events: none;
+/* It keeps room for one line, so that the parasol doesn't jump as nudges come and go. */
+.notice { grid-row: 4; min-height: 1.5rem }
+
+.notice p {
+  margin: 0;
+  padding: 0.25rem 0.5rem;
+  color: #3b2800;
+  background: #ffe9b0;
+  font-size: 0.8125rem;
+  line-height: 1rem;
+  text-align: center;
 }
 
+/* The parasol is round, so the stage's buttons go in its corners. */
 .toolbar {
   position: absolute;
   inset: 0.75rem 0.75rem auto auto;
@@ -43,16 +55,6 @@
   gap: 0.25rem;
   border-radius: var(--radius);
   background: #1a1030c0;
-}
-
-.notice p {
-  margin: 0;
-  padding: 0.5rem 0.75rem;
-  border-radius: var(--radius);
-  color: #3b2800;
-  background: #ffe9b0;
-  font-size: 0.8125rem;
-  line-height: 1.35;
 }
 
 /* The column of controls. */

@@ -69,7 +69,8 @@
   display: block;
   grid-row: 2;
   width: 100%;
-  height: 100%;
+  /* At full tilt the handle hangs out below, and has to clear the caption. */
+  height: 97%;
   cursor: grab;
   touch-action: pan-y;
   overflow: visible;
