@@ -12,7 +12,7 @@ pub view EarlierDesigns() {
   <section class="earlier" aria-labelledby="earlier" tabindex="-1">
     <h2 id="earlier">"Earlier designs"</h2>
     <ul>
-      for design in studio.earlier_designs key design { <Entry design={design}/> }
+      for design in studio.earlier_designs key design row_height 60 { <Entry design={design}/> }
     </ul>
   </section>
 }

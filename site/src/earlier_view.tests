@@ -1,4 +1,6 @@
+import json
 import test_tabs { BrowserTab, css, open_tab }
+import ./frame { Frame, Tenths }
 import ./helpers { all_tiles, at_hub, copied_address, drawn, set_rib_length }
 
 with test_tabs
@@ -204,4 +206,17 @@ test "one's own design isn't saved over until the list has it" {
   tab.type("Fineness", "13")
   tab.reload()
   expect caption(tab) == "704 diamonds · 14-fold symmetry" and listed(tab) == [plume]
+}
+
+test "the keys reach the far end of a long list, which is drawn a part at a time" {
+  set_time_limit(120s)
+  designs = List.filled_by(100, i => Design { frame: Frame { rib_length: Tenths.units(500 + i) } })
+  tab = open_tab("/")
+  tab.store(:local, "earlier", "\{\"designs\":{json.encode(designs)}}")
+  expect tab.bounding_boxes(css(".earlier .pick")).size < 50
+  tab.press_in("Fineness", "tab")
+  for _ in 0..2 * 99 { tab.press("tab") }
+  expect tab.is_focused("10 ribs, 59.9 cm")
+  for key in ["enter", "tab", "enter", "tab", "enter"] { tab.press(key) }
+  expect listed(tab).last() == "10 ribs, 59.8 cm" and rib_length(tab) == "59.9"
 }
