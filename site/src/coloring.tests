@@ -47,3 +47,9 @@ test "where two colored ribbons cross, the one nearer the hub is on top" {
   expect scheme.ink(even, tile(first: 2, second: -2)) == :b
   expect scheme.ink(even, tile(first: 1, second: 2)) == :c
 }
+
+test "ribbons that are equally far from the hub share an ink" {
+  scheme = Scheme { mode: :ribbon, ribbon_spacing: 1, plain_families: [1] }
+  grid = Grid(:five, List.filled(5, 5000), 9 * gap)
+  expect [-2, -1, 0, 1].map(it => scheme.ink(grid, tile(first: it))) == [:d, :b, :b, :d]
+}

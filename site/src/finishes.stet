@@ -21,3 +21,9 @@ pub fn Finish.letters(self, pieces: [Piece]) -> List<Letter> {
     Letter { tile: piece.tile, text: piece.ink.letter, middle: polygon.middle(piece.outline), size }
   })
 }
+
+test "a pale piece has a letter unless it's under 9 mm²" {
+  (height, letters) = each((2.99, 0), (3.01, 1))
+  piece = Piece { tile: 0, ink: :a, outline: [Point {}, Point { x: 6.0 }, Point { y: height }] }
+  expect Finish.pale.letters([piece]).size == letters
+}
