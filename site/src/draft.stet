@@ -23,6 +23,7 @@ pub fn Draft.looking_at(self, link: Design) -> Draft {
 pub fn Draft.changed_to(self, design: Design) -> Draft {
   claim result.shown == design and result.own == design
   claim if @is_from_link { result.keeps(@own) } else { result.replaced is none }
+  claim result.is_from_link == (@is_from_link and design == @own)
 
   if not @is_from_link { return Draft.of(design) }
 
