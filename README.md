@@ -14,6 +14,7 @@ Penrose-style canopy, which you can color, twirl and print as wedges to trace on
   Both come in full color, or pale with a letter for each ink.
 
 Every change is kept in your browser. The buttons in the corner undo, redo and copy a link to it.
+If you change a link's design, your own goes under "Earlier designs", at the foot of the Lines tab.
 
     stet run --watch       # serves it at http://127.0.0.1:8080
     stet prove             # proves the claims
@@ -22,13 +23,6 @@ Every change is kept in your browser. The buttons in the corner undo, redo and c
 
 It's written in Stet, and needs Node 22.15 or later to build. Stet's pages are experimental, and
 this one has only been tried in Chromium.
-
-## Questions for the owner
-
-- **Should the browser keep more than one design?** It keeps one, for all its tabs. Once you change
-  a link's design, your own is only in that tab's Undo, and a reload or a change in another tab
-  loses it. A change in another tab also replaces a link that you're looking at. A list of saved
-  designs would end all that. Until then, "Copy a link" is the way to keep one.
 
 ## The rules that it keeps
 
@@ -55,11 +49,36 @@ It's also proved that coloring by shape gives each angle its own ink, and that c
 leaves just the tiles that are in no star as background. A palette is proved to give its colors
 solid, whatever a link says. Finding the angles, stars and ribbons is only tested. So are the
 measurements, the sheets, the twirl, the keys, saving, links and Undo. Every page test checks after
-each event that your own design is the one that's saved.
+each event that your own design is the one that's saved, unless the browser has refused a save.
 
 Page tests read the drawings and figures back. test/pages.mjs prints to PDF, and checks that each
 sheet has a page to itself on A4 and Letter. No template has been through a real printer or been
 sewn.
+
+The caption and the news of a nudge never cover each other, the parasol or a button. That's tested
+on every tab, in 60 windows from 280 by 240 to 1920 by 1100. One that's smaller than any phone may
+have to scroll.
+
+## Earlier designs
+
+Opening a link, changing it or picking an earlier design never loses a design of yours.
+
+- When a change to a link's design replaces your own, yours goes at the top of the list. Just looking
+  at a link adds nothing, and neither does ordinary editing. A link's design is still the link's if
+  it happens to be the same as yours.
+- Picking an entry makes it yours again, exactly as you left it, in one step for Undo. The design that
+  was yours goes on the list. A link that you were only looking at doesn't.
+- A design that's listed already keeps its place. The one that the page first opens with isn't listed.
+- An entry leaves only by its Remove button, once you confirm. Undo never changes the list. Redo lists
+  the design that it replaces again, if you've removed that since.
+- The list outlasts a reload, is the same in every tab, and is no part of a link. If the browser has
+  no room for it, the page says so, and doesn't save over your design until there's room.
+
+It's proved that looking at a link leaves your design alone, and that changing it or picking another
+either keeps yours or hands it over to be listed (draft.stet). It's proved too that adding and removing
+change the list just as above (earlier.stet), and that the page only calls `remove_earlier` after a
+yes. That what's handed over is listed and saved, and comes back the same, is only tested. So are
+Undo, Redo and other tabs.
 
 ## What the brief left open
 
@@ -86,12 +105,13 @@ sewn.
 
 It's all in site/src. The rules have no vars or views, and go in this order: grid, nudge (with its
 last resort in parting), diamonds, shapes, canopy, coloring, wedges, templates and sheets. The
-design that's open is in studio.stet, and the views start from app.stet.
+design that's open and the earlier ones are in studio.stet, with their rules in draft and earlier.
+The views start from app.stet.
 
 The longer proofs have files of their own, which share the geometry in sites.stet. That diamonds
 don't overlap is in overlap. That they leave no gaps goes through extents, search, nearness and
 gaps. That a nudge is always found rests on leeway, which has the build try every three directions.
 
-It uses Stet's look, tabs, toasts, shortcuts, icons, extra/undo and extra/zoomable. The twirl isn't
-in a zoomable, since dragging there spins it. There's no table, dialog or menu, so it has no use
-for those parts.
+It uses Stet's look, tabs, toasts, dialog, shortcuts, icons, extra/undo and extra/zoomable. The twirl
+isn't in a zoomable, since dragging there spins it. There's no table or menu, and no list to put in
+order, so it has no use for those parts.
