@@ -59,6 +59,27 @@ The caption and the news of a nudge never cover each other, the parasol or a but
 on every tab, in 60 windows from 280 by 240 to 1920 by 1100. One that's smaller than any phone may
 have to scroll.
 
+## Bowed ribs
+
+"Bow" is under "Slope", and goes from 0% to 100% in steps of 5. A bowed rib is an arc of a circle
+that curves downward. It's as long as the straight rib, and its tip is as far from the shaft. Bow is
+how much of the slope is gone where it leaves the hub, so it does nothing at a slope of 0°. To
+measure a frame, match "Tip to tip" with Slope, and then "Mid-rib gap" with Bow.
+
+- The cloth runs straight and level from rib to rib, and a template is that cloth laid flat. Each
+  side is as long as a rib, and it's as wide as the gap between two ribs all the way down.
+- From straight above, the sewn canopy shows the pattern on the Lines tab. Every line of a template
+  is within 0.2 mm of its true place, and a pale piece's letter is inside it.
+- The cutting line follows the curve at the allowance's distance, and is cut square above the hub.
+- Every template has three notches on each side, at each quarter of the rib's length, unless it has
+  no allowance. With those matched, a split diamond meets itself across every seam, in one color.
+- At 0%, a template is the plain triangle that it always was, apart from its notches.
+- The twirl shows the dome, and nothing behind the dome shows through it.
+- Bow is part of the frame, so it's saved, linked and undone with it, and the patterns leave it
+  alone. It changes no diamond, nudge, ink, caption or color key.
+- A link or a saved design that has no bow opens with 0%. A link whose bow the slider can't give is
+  refused, like any other bad link.
+
 ## Earlier designs
 
 Opening a link, changing it or picking an earlier design never loses a design of yours.
@@ -93,8 +114,8 @@ Undo, Redo and other tabs.
 - Ribbons that are equally far from the hub share an ink, even if that leaves some inks unused.
   Symmetry matters more when it spins, and saved designs must keep their colors.
 - The symmetry in the caption is that of the diamonds. Ribbons' colors may have less.
-- The canopy is a low pyramid with straight ribs, and not a curved dome. On a sloping frame each
-  wedge is stretched toward its hem, so that the diamonds look true from above.
+- On a sloping frame each wedge is stretched toward its hem, so that the diamonds look true from
+  above.
 - Wedges that are alike are printed once, and the template names them all.
 - A pale piece under 9 mm² has no letter, because a smaller letter can't be read.
 - Each sheet's name is repeated inside its frame, to outlast trimming. It may lie over the pattern.
