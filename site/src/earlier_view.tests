@@ -208,6 +208,55 @@ test "one's own design isn't saved over until the list has it" {
   expect caption(tab) == "704 diamonds · 14-fold symmetry" and listed(tab) == [plume]
 }
 
+// Chromium has room for 5 Mi characters. This leaves 250, some of which are taken by keys that a
+// test can't see, and a list of one design needs over 300.
+fn fill_storage(tab: BrowserTab) {
+  used = tab.stored_keys(:local).sum(key => key.size + (tab.stored(:local, key) else "").size)
+  tab.store(:local, "filler", "x".repeat(5 * 1024 * 1024 - used - 250))
+}
+
+test "one's own design isn't saved over when there's room for a design, but not for the list" {
+  set_time_limit(120s)
+  link = link_to("Dahlia")
+  tab = open_tab("/")
+  tab.click("Plume")
+
+  // Only a real browser runs out of room, and asking for a size takes the test to one.
+  expect tab.bounding_box(css(".stage")).width > 0.0
+  fill_storage(tab)
+
+  // There's still room to save over it.
+  for fineness in ["15", "14"] {
+    tab.type("Fineness", fineness)
+    expect json.decode<Design>(tab.stored(:local, "design") else "").radius == fineness.to_int()
+  }
+
+  expect not tab.is_visible(css("#notices"))
+  tab.visit(link)
+  for fineness in ["13", "11"] {
+    tab.type("Fineness", fineness)
+    expect tab.has_text(css("#notices"), "Your changes couldn't be saved on this device.")
+    expect caption(open_tab("/")) == "782 diamonds · 18-fold symmetry"
+  }
+
+  tab.store(:local, "filler", none)
+  tab.type("Fineness", "13")
+  tab.reload()
+  expect caption(tab) == "704 diamonds · 14-fold symmetry" and listed(tab) == ["10 ribs, 42.0 cm"]
+}
+
+test "a change that was held back is saved once removing an entry lets the list be stored" {
+  set_time_limit(120s)
+  tab = open_with_plume_listed()
+  tab.visit(link_to("Delft"))
+  tab.set_storage_full(true)
+  tab.type("Fineness", "9")
+  tab.set_storage_full(false)
+  remove(tab, plume)
+  tab.reload()
+  expect tab.value("Fineness") == "9" and listed(tab) == [dahlia]
+}
+
 test "the keys reach the far end of a long list, which is drawn a part at a time" {
   set_time_limit(120s)
   designs = List.filled_by(100, i => Design { frame: Frame { rib_length: Tenths.units(500 + i) } })

@@ -18,8 +18,14 @@ var draft = Draft.of(@saved.value)
 var history = History<Draft>.new(max_steps: 200)
 pub live design = @draft.shown
 
-// The page can be closed after any event, even in the middle of a drag, and nothing is lost.
-tested claim if not (@saved.has_failed or @saved_earlier.has_failed) { @saved.value == @draft.own }
+// What was saved when the list last had to change. Only the claim below reads it.
+var saved_before_listing = @saved.value
+
+// The page can be closed after any event, even in the middle of a drag, and nothing is lost. While
+// the list can't be stored, the design that was saved stays.
+tested claim if not @saved.has_failed {
+  @saved.value == if @saved_earlier.has_failed { @saved_before_listing } else { @draft.own }
+}
 
 // How things stood when the drag that's going on began.
 var before_gesture: Draft? = none
@@ -83,7 +89,13 @@ pub fn pick(design: Design) {
   save()
 }
 
-pub fn remove_earlier(design: Design) { @saved_earlier.change(it => it.remove(design)) }
+// This may make room for the list, and so for a change that was held back.
+pub fn remove_earlier(design: Design) {
+  was_held_back = @saved_earlier.has_failed
+  @saved_before_listing = @saved.value
+  @saved_earlier.change(it => it.remove(design))
+  if was_held_back { save() }
+}
 
 pub fn undo() {
   end_gesture()
@@ -99,7 +111,11 @@ pub fn redo() {
 }
 
 fn step_to(next: Draft) {
-  if next.replaced is some(design) { @saved_earlier.change(it => it.add(design)) }
+  if next.replaced is some(design) {
+    @saved_before_listing = @saved.value
+    @saved_earlier.change(it => it.add(design))
+  }
+
   @draft = next
 }
 
@@ -116,6 +132,7 @@ fn save() {
 // The history is dropped, or Undo would erase the other tab's work.
 fn follow_other_tab() {
   @draft = Draft.of(@saved.value)
+  @saved_before_listing = @saved.value
   @before_gesture = none
   @history.clear()
 }
