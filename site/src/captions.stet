@@ -68,7 +68,8 @@ fn numbered(indexes: [Size]) -> Text {
 }
 
 pub fn measurements(frame: Frame) -> Text {
-  "{frame.ribs} ribs, {centimeters(frame.rib_millimeters())}"
+  bow = if frame.bow == 0 { "" } else { ", {frame.bow}% bow" }
+  "{frame.ribs} ribs, {centimeters(frame.rib_millimeters())}{bow}"
 }
 
 pub fn centimeters(millimeters: F64) -> Text { "{(millimeters / 10.0).to_fixed(1)} cm" }

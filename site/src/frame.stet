@@ -1,4 +1,4 @@
-// The real parasol's frame. The canopy is a low pyramid on it, with a flat triangle between ribs.
+// The real parasol's frame. The canopy is a low pyramid on it, or a dome if the ribs bow.
 import ./canopy { Ribs }
 import ./point { Point }
 
@@ -8,7 +8,10 @@ pub type Centimeters = Tenths where 10 <= it <= 120
 // How far the ribs dip below level, in degrees.
 pub type Slope = Int where 0 <= it <= 35
 
-pub data Frame { ribs: Ribs = 10, rib_length: Centimeters = 42, slope: Slope = 20 }
+// What percent of the slope is gone where a rib leaves the hub. It's straight at 0.
+pub type Bow = Int where 0 <= it <= 100 and it % 5 == 0
+
+pub data Frame { ribs: Ribs = 10, rib_length: Centimeters = 42, slope: Slope = 20, bow: Bow = 0 }
 
 pub fn Frame.rib_millimeters(self) -> F64 { F64(@rib_length.units) }
 

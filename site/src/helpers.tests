@@ -44,6 +44,13 @@ pub fn set_rib_length(tab: BrowserTab, typed: Str) {
   tab.press("enter")
 }
 
+pub fn set_frame(tab: BrowserTab, ribs: Int, rib_length: Int, slope: Int, bow: Int) {
+  tab.type("Ribs", "{ribs}")
+  set_rib_length(tab, "{rib_length}")
+  tab.type("Slope", "{slope}")
+  tab.type("Bow", "{bow}")
+}
+
 // The copied link, without the site's name.
 pub fn copied_address(tab: BrowserTab) -> Text {
   tab.click("Copy a link")

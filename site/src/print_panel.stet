@@ -7,6 +7,7 @@ import ./finishes { Finish }
 import ./frame { Centimeters, Frame, Tenths }
 import ./slider { Slider }
 import ./studio
+import ./templates { gap_at }
 import ./twirl_panel { FrameSliders }
 import ./workroom
 
@@ -16,7 +17,7 @@ pub view PrintPanel() {
   <FrameSliders/>
   <Measurements/>
   <p class="hint">
-    "Open your frame and measure from one rib's tip to the next. Then change the slope until that matches."
+    "Open your frame, and measure between two neighboring ribs at their tips and halfway along. Match Tip to tip with Slope first, and then Mid-rib gap with Bow."
   </p>
   <h2>"The templates"</h2>
   <Slider
@@ -88,5 +89,6 @@ view Measurements() {
     <div><dt>"Tip to tip"</dt><dd>{centimeters(2.0 * workroom.gore.half_hem)}</dd></div>
     <div><dt>"Hub to hem"</dt><dd>{centimeters(workroom.gore.height)}</dd></div>
     <div><dt>"Spinning width"</dt><dd>{centimeters(@across)}</dd></div>
+    <div><dt>"Mid-rib gap"</dt><dd>{centimeters(gap_at(studio.frame, 0.5))}</dd></div>
   </dl>
 }

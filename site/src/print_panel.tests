@@ -16,7 +16,7 @@ test "the measurements and the template follow the frame" {
   tab.type("Allowance", "15")
 
   // The tips are 50 cos 30° from the shaft, and in a hexagon that's also their distance apart.
-  expect measurements(tab) == ["43.3 cm", "45.1 cm", "86.6 cm"]
+  expect measurements(tab) == ["43.3 cm", "45.1 cm", "86.6 cm", "21.7 cm"]
   stitching = drawn(tab, ".template .stitching")[0]
   expect stitching
     == [Point {}, Point { x: 216.506, y: 450.694 }, Point { x: -216.506, y: 450.694 }]
@@ -29,13 +29,13 @@ test "a rib can be measured to the millimeter, and is kept" {
   tab.type("Slope", "0")
   tab.reload()
   tab.click("Print")
-  expect measurements(tab) == ["26.3 cm", "40.4 cm", "85.0 cm"]
+  expect measurements(tab) == ["26.3 cm", "40.4 cm", "85.0 cm", "13.1 cm"]
 }
 
 test "a rib length that can't be used changes nothing" {
   tab = open_print()
   set_rib_length(tab, each("", "0", "9", "121", "4x", "-42"))
-  expect measurements(tab) == ["24.4 cm", "40.2 cm", "78.9 cm"]
+  expect measurements(tab) == ["24.4 cm", "40.2 cm", "78.9 cm", "12.2 cm"]
 }
 
 test "a rib that's too long is explained, and the field goes back to what's used" {

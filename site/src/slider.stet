@@ -1,5 +1,13 @@
 // A slider in a row, between its name and what it's set to.
-pub view Slider(label: Str, at: Int, low: Int, high: Int, reading: Str, on.slide: Int) {
+pub view Slider(
+  label: Str,
+  at: Int,
+  low: Int,
+  high: Int,
+  step: Int = 1,
+  reading: Str,
+  on.slide: Int,
+) {
   <label class="slider">
     <span>{label}</span>
     <input
@@ -8,6 +16,7 @@ pub view Slider(label: Str, at: Int, low: Int, high: Int, reading: Str, on.slide
       aria-valuetext={reading}
       min={low}
       max={high}
+      step={step}
       value={at}
       on.input={on.slide(value)}
     />

@@ -16,6 +16,8 @@ pub table Starter | label: Str | directions: Directions | offset: Percent | radi
 }
 
 pub fn Starter.applied_to(self, design: Design) -> Design {
+  claim result.frame == design.frame
+
   Design {
     ..design,
     lines: Lines.even(@directions, @offset),
@@ -27,6 +29,8 @@ pub fn Starter.applied_to(self, design: Design) -> Design {
 
 // It's always symmetric, since that looks best spinning.
 pub fn surprise(design: Design) -> Design {
+  claim result.frame == design.frame
+
   Design {
     ..design,
     lines: Lines.even(any_of(Directions.all), 1 + Random.below(99)),

@@ -1,6 +1,7 @@
 // The wedges laid flat at their real size, to trace onto fabric. Lengths are in millimeters. The
 // hub is at the origin and the hem is below it, with the right side of the fabric showing.
 import math { pi }
+import ./arc { Arc }
 import ./frame { Frame, Stretch }
 import ./grid { once_if }
 import ./point { Point }
@@ -9,6 +10,11 @@ import ./wedges { Piece, Wedge }
 
 // The fabric that's left outside the stitching.
 pub type Allowance = Int where 0 <= it <= 25
+
+// The straight distance between two neighboring ribs, this part of the way along them.
+pub fn gap_at(frame: Frame, along: F64) -> F64 {
+  2.0 * frame.rib_millimeters() * Arc(frame).out_at(along) * (pi / F64(frame.ribs)).sin()
+}
 
 // The triangle that every wedge of a frame is stitched along.
 pub data Gore { half_hem: F64, height: F64 }

@@ -73,6 +73,15 @@ pub view FrameSliders() {
       reading="{@frame.slope}°"
       on.slide={studio.adjust_frame(Frame { ..@frame, slope: value })}
     />
+    <Slider
+      label="Bow"
+      at={@frame.bow}
+      low={0}
+      high={100}
+      step={5}
+      reading="{@frame.bow}%"
+      on.slide={studio.adjust_frame(Frame { ..@frame, bow: value })}
+    />
   </div>
   if @frame.ribs % @count != 0 {
     <p class="hint">

@@ -115,7 +115,7 @@
 /* Printing. */
 .actions { display: flex; flex-wrap: wrap; gap: 0.5rem }
 .actions button { flex: 1 }
-.measurements { display: grid; grid-template-columns: repeat(3, 1fr); gap: 0.5rem }
+.measurements { display: grid; grid-template-columns: repeat(2, 1fr); gap: 0.5rem }
 
 .measurements div {
   display: block;
