@@ -1,4 +1,5 @@
-// Convex polygons, each a list of corners that go round clockwise.
+// Polygons, each a list of corners that go round clockwise. One that's asked what it contains, or
+// that another is clipped to, has to be convex.
 import ./point { Point, toward }
 
 // A scrap smaller than this is only rounding, as when a diamond's side lies along a cut.

@@ -5,9 +5,9 @@ import ./captions { centimeters }
 import ./design { Design }
 import ./finishes { Finish }
 import ./frame { Centimeters, Frame, Tenths }
+import ./gore { gap_at }
 import ./slider { Slider }
 import ./studio
-import ./templates { gap_at }
 import ./twirl_panel { FrameSliders }
 import ./workroom
 

@@ -1,5 +1,5 @@
 import test_tabs { BrowserTab, css }
-import ./helpers { drawn, open_print, set_rib_length }
+import ./helpers { drawn, open_print, set_frame, set_rib_length }
 import ./point { Point }
 import ./polygon
 
@@ -21,6 +21,47 @@ test "the measurements and the template follow the frame" {
   expect stitching
     == [Point {}, Point { x: 216.506, y: 450.694 }, Point { x: -216.506, y: 450.694 }]
   expect drawn(tab, ".template .cutting")[0].map(it => it.y) == [-15.0, 465.694, 465.694, -15.0]
+}
+
+test "the bow changes the mid-rib gap, but not the diamonds or the pages of the opening design" {
+  tab = open_print()
+  for (bow, gap) in [("0", "12.2 cm"), ("100", "12.8 cm")] {
+    tab.type("Bow", bow)
+    expect measurements(tab) == ["24.4 cm", "40.2 cm", "78.9 cm", gap]
+    expect tab.is_visible("Print 9 pages")
+    tab.click("Lines")
+    expect tab.texts(css(".caption"))[0].starts_with("680 diamonds")
+    tab.click("Print")
+  }
+
+  expect tab.texts(css(".measurements dt"))
+    == ["Tip to tip", "Hub to hem", "Spinning width", "Mid-rib gap"]
+  expect tab.has_text(css(".panel"), "Tip to tip with Slope first, and then Mid-rib gap with Bow")
+}
+
+test "the measurements of bowed frames" {
+  tab = open_print()
+  for (ribs, rib_length, slope, bow, expected) in [
+    (8, 48, 30, 0, "31.8 cm, 45.3 cm, 83.1 cm, 15.9 cm"),
+    (8, 48, 30, 50, "31.8 cm, 45.3 cm, 83.1 cm, 17.0 cm"),
+    (8, 48, 30, 100, "31.8 cm, 45.2 cm, 83.1 cm, 17.7 cm"),
+    (8, 48, 0, 0, "36.7 cm, 44.3 cm, 96.0 cm, 18.4 cm"),
+    (8, 48, 0, 100, "36.7 cm, 44.3 cm, 96.0 cm, 18.4 cm"),
+    (5, 120, 35, 100, "115.6 cm, 104.4 cm, 196.6 cm, 67.2 cm"),
+  ] {
+    set_frame(tab, ribs, rib_length, slope, bow)
+    expect measurements(tab).join(", ") == expected
+  }
+}
+
+test "with no slope, the bow changes no template" {
+  tab = open_print()
+  for bow in [0, 100] {
+    set_frame(tab, 8, 48, slope: 0, bow: bow)
+    tab.click("Download SVG")
+  }
+
+  expect tab.downloads()[0].text() == tab.downloads()[1].text()
 }
 
 test "a rib can be measured to the millimeter, and is kept" {

@@ -1,6 +1,5 @@
 import test_tabs { BrowserTab, css, open_tab }
-import ./helpers { drawn, open_print, set_rib_length }
-import ./point { Point }
+import ./helpers { drawn, open_print, set_rib_length, window_of }
 import ./polygon
 
 with test_tabs
@@ -98,18 +97,6 @@ test "the guide numbers the wedges clockwise from the top" {
   expect tab.texts(css(".guide .wedge-number")) == ["1", "2", "3", "4", "5", "6"]
   places = tab.bounding_boxes(css(".guide .wedge-number"))
   expect places[0].x > places[5].x and places[0].y < places[1].y < places[2].y
-}
-
-fn window_of(tab: BrowserTab, selector: Str) -> List<Point> {
-  view_box = tab.attribute(css(selector), "viewBox") else ""
-  [x, y, width, height] =
-    view_box.words().list().filter_map(it => it.to_float()) else panic("no viewBox")
-  [
-    Point { x, y },
-    Point { x: x + width, y },
-    Point { x: x + width, y: y + height },
-    Point { x, y: y + height },
-  ]
 }
 
 test "a sheet that's been trimmed to its frame still says which it is" {

@@ -1,5 +1,6 @@
 import ./frame { Frame }
-import ./templates { Allowance, Gore }
+import ./gore { Gore }
+import ./templates { Allowance }
 
 test "the sheets hold all of a template, and none of it twice" (
   frame: Frame,

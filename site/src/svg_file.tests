@@ -1,6 +1,7 @@
 import ./frame { Frame }
+import ./gore { Gore }
 import ./palettes { Swatch }
-import ./templates { Allowance, Gore }
+import ./templates { Allowance }
 
 // A file of blank templates, which take the wedges in turn.
 fn file_of(frame: Frame, allowance: Allowance, count: Int) -> Text {

@@ -1,6 +1,9 @@
 import ./canopy { Percent, grow }
 import ./coloring { Ink, Mode, Scheme }
+import ./frame { Frame }
 import ./grid { Directions }
+import ./helpers { encloses, point_along, sides_of }
+import ./point { Point }
 import ./wedges { cut, paint }
 
 fn wedges_of(
@@ -24,9 +27,12 @@ test "six flat wedges are equilateral, and sloping ones are narrower" {
   expect sloping.half_hem.is_near(216.51, 0.01) and sloping.height.is_near(450.69, 0.01)
 }
 
-test "the cutting line is the allowance away from each seam" (frame: Frame, allowance: Allowance) {
-  stitching = Gore(frame).stitching_line()
-  cutting = Gore(frame).cutting_line(allowance)
+test "the cutting line is the allowance away from each straight seam" (
+  frame: Frame,
+  allowance: Allowance,
+) {
+  gore = Gore(Frame { ..frame, bow: 0 })
+  (stitching, cutting) = (gore.stitching_line(), gore.cutting_line(allowance))
   for i, from in stitching {
     along = stitching[(i + 1) % 3] - from
     outside = cutting.map(corner => (corner - from).cross(along) / along.length())
@@ -35,42 +41,51 @@ test "the cutting line is the allowance away from each seam" (frame: Frame, allo
   }
 }
 
+fn area_of(gore: Gore) -> F64 { polygon.area(gore.stitching_line()) }
+
 test "the pieces fill the stitching line, and aren't mirrored" (frame: Frame, slid: [Percent; 7]) {
   gore = Gore(frame)
   for wedge in wedges_of(:seven, slid, frame) {
     inside =
       gore.lay_flat(wedge).filter_map(it => polygon.clip(it.outline, within: gore.stitching_line()))
-    expect (inside.sum(it => polygon.area(it)) / (gore.half_hem * gore.height)).is_near(1.0, 1e-5)
+    expect (inside.sum(it => polygon.area(it)) / area_of(gore)).is_near(1.0, 1e-5)
   }
 }
 
-// The inks just inside one side of a flat wedge, from the hub to the hem.
-fn inks_along(pieces: [Piece], tip: Point) -> List<Ink?> {
+// The inks just inside one side of a flat wedge, at equal distances along its stitching.
+fn inks_along(pieces: [Piece], side: [Point], rib: F64) -> List<Ink?> {
   List.filled_by(200, i => {
-    at = Point { x: tip.x * (1.0 - 1e-7), y: tip.y } * ((F64(i) + 0.5) / 200.0)
-    pieces.first_where(piece => polygon.contains(piece.outline, at))?.ink
+    stitch = point_along(side, rib * (F64(i) + 0.5) / 200.0)
+    at = Point { ..stitch, x: stitch.x * (1.0 - 1e-7) }
+    pieces.first_where(piece => encloses(piece.outline, at))?.ink
   })
 }
 
 test "the colors match across every seam when the templates are sewn together" {
-  frame = Frame { ribs: each(7, 12), slope: each(0, 35) }
+  frame = Frame { ribs: each(7, 12), slope: each(0, 35), bow: each(0, 45, 100) }
   gore = Gore(frame)
+  (right, left) = sides_of(gore.stitching_line())
   flat = wedges_of(:five, [31, 7, 88, 45, 62], frame).map(wedge => gore.lay_flat(wedge))
   for i, pieces in flat {
-    seam = inks_along(pieces, gore.tips().1)
-    expect seam == inks_along(flat[(i + 1) % flat.size], gore.tips().0) and not seam.has(none)
+    seam = inks_along(pieces, left, 420.0)
+    expect seam == inks_along(flat[(i + 1) % flat.size], right, 420.0) and not seam.has(none)
   }
 }
 
 test "wedges share a template only if they're alike" {
+  frame = each(Frame {}, Frame { bow: 5 }, Frame { rib_length: 120, slope: 35, bow: 100 })
   even: List<Percent> = [20, 20, 20, 20, 20]
-  expect sharing(even, Frame { ribs: 10 }) == [[0, 2, 4, 6, 8], [1, 3, 5, 7, 9]]
-  expect sharing(even, Frame { ribs: 5 }) == [[0, 1, 2, 3, 4]]
-  expect sharing(even, Frame { ribs: 8 }).size == 8
-  expect sharing([20, 20, 21, 20, 20], Frame { ribs: 10 }).size == 10
+  expect sharing(even, Frame { ..frame, ribs: 10 }) == [[0, 2, 4, 6, 8], [1, 3, 5, 7, 9]]
+  expect sharing(even, Frame { ..frame, ribs: 5 }) == [[0, 1, 2, 3, 4]]
+  expect sharing(even, Frame { ..frame, ribs: 8 }).size == 8
+  expect sharing([20, 20, 21, 20, 20], Frame { ..frame, ribs: 10 }).size == 10
 
   // Here the tiles are alike, but their colors aren't.
-  expect sharing(even, Frame { ribs: 5 }, Scheme { mode: :ribbon, plain_families: [0] }).size == 5
+  expect sharing(
+    even,
+    Frame { ..frame, ribs: 5 },
+    Scheme { mode: :ribbon, plain_families: [0] },
+  ).size == 5
 }
 
 // A wedge that's already flat, with a small triangle of each of these inks at each of these depths.
@@ -81,7 +96,8 @@ fn flat_wedge(index: Size, gore: Gore, marks: [(Ink, F64)]) -> Wedge {
     outline: [Point { y }, Point { x: 1.0, y: y + 5.0 }, Point { x: -1.0, y: y + 5.0 }],
   })
 
-  Wedge { index, tips: gore.tips(), pieces }
+  [_, right, left] = gore.stitching_line() else panic("its sides should be straight")
+  Wedge { index, tips: (right, left), pieces }
 }
 
 fn is_shared(first: [(Ink, F64)], second: [(Ink, F64)]) -> Bool {
@@ -140,4 +156,19 @@ test "a template that's laid over any wedge that it names has the same ink every
       expect agreed.is_near(gore.half_hem * gore.height, 0.01)
     }
   }
+}
+
+test "the same wedges share a template, whatever the bow" (
+  directions: Directions,
+  offset: Percent,
+  mode: Mode,
+  any_frame: Frame,
+  is_one_slid: Bool,
+) {
+  frame = Frame { ..any_frame, ribs: directions.count * (1 + any_frame.ribs % 2) }
+  var offsets = List.filled(directions.count, offset)
+  if is_one_slid { offsets[1] = (offset + 1) % 100 }
+  wedges = wedges_of(directions, offsets, frame, Scheme { mode })
+  expect templates_for(wedges, Gore(frame)).map(it => it.wedges)
+    == templates_for(wedges, Gore(Frame { ..frame, bow: 0 })).map(it => it.wedges)
 }

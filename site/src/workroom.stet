@@ -1,10 +1,11 @@
 // The templates for the open design, and how they're to be printed.
 import browser
 import ./finishes { Finish }
+import ./gore { Gore }
 import ./sheets { covering }
 import ./studio
 import ./svg_file
-import ./templates { Gore, templates_for }
+import ./templates { templates_for }
 
 pub var finish = Finish.bright
 pub var prints_all = true

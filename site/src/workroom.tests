@@ -1,6 +1,9 @@
 // Follows the colors from the picture of the canopy to what's traced, on paper and in the file.
 import test_tabs { BrowserTab, css, open_tab }
-import ./helpers { drawn, set_rib_length, shapes_in }
+import ./helpers {
+  distance_from, drawn, length_of, open_print, place_on, set_frame, set_rib_length, shapes_in,
+  sides_of, window_of,
+}
 import ./point { Point, toward }
 import ./polygon
 
@@ -141,4 +144,75 @@ test "in each finish, the file has the letters and the tint of the template that
   for patch in group.split_text("<path fill=").list()[1..] {
     expect (number_in(patch, "fill-opacity") else 1.0) == tint
   }
+}
+
+// The corners of pieces that are on one side of a template: how far each is along the stitching.
+fn corners_on(side: [Point], flat: [Patch]) -> List<F64> {
+  // A corner is where two pieces meet, and one piece's own bends aren't corners.
+  ends = flat.flat_map(patch => {
+    places = patch.outline.map(it => place_on(side, it)).filter(it => it.0 < 0.01).map(it => it.1)
+    [places.min(), places.max()].filter_map(it => it)
+  })
+
+  var corners = List<F64>()
+  for along in ends.sorted() {
+    if along > (corners.last() else 0.0) + 0.01 { corners.push(along) }
+  }
+
+  corners
+}
+
+// Every sheet of the template that's printed at this place in the order.
+fn printed(tab: BrowserTab, template: Int, of: Int) -> List<Text> {
+  count = tab.count(css(".sheet")) / of
+  List.filled_by(count, i => ".sheet:nth-of-type({2 + template * count + i})")
+}
+
+test "diamonds meet across a bowed seam, on the sheets and in the file" {
+  (bow, expected) = each((0, [36.9, 253.1, 469.2]), (100, [32.0, 226.1, 465.0]))
+  tab = open_print()
+  set_frame(tab, 8, 48, slope: 30, bow: bow)
+  groups = downloaded(tab)
+  tab.set_printing(true)
+  var seams = List<List<F64>>()
+  for wedge in [0, 7] {
+    pages = printed(tab, wedge, of: 8)
+    stitching = drawn(tab, "{pages[0]} .stitching")[0]
+    expect stitching == line_in(groups[wedge], "stitching")
+    (right, left) = sides_of(stitching)
+    side = if wedge == 0 { right } else { left }
+    expect length_of(side).is_near(480.0, 0.01)
+    seams.push(corners_on(side, pages.flat_map(page => patches(tab, page))))
+    seams.push(corners_on(side, patches_in(groups[wedge])))
+  }
+
+  for seam in seams {
+    // The last is the hem.
+    expect seam.size == 12 and seam[11].is_near(480.0, 0.01)
+    for i, corner in [seam[0], seam[5], seam[10]] { expect corner.is_near(expected[i], 0.1) }
+    for i, corner in seam { expect corner.is_near(seams[0][i], 0.01) }
+  }
+}
+
+test "the largest bowed template is filled to its sides, and all of it is on its sheets" {
+  set_time_limit(120s)
+  tab = open_tab("/")
+  tab.type("Fineness", "6")
+  tab.click("Print")
+  set_frame(tab, 5, 120, slope: 35, bow: 100)
+  tab.type("Allowance", "25")
+  (stitching, cutting) =
+    (drawn(tab, ".template .stitching")[0], drawn(tab, ".template .cutting")[0])
+  filled = patches(tab, ".template").sum(it => polygon.area(it.outline))
+  expect (filled / polygon.area(stitching)).is_near(1.0, 1e-5)
+  for stitch in stitching { expect distance_from(cutting, stitch).is_near(25.0, 0.1) }
+
+  tab.set_printing(true)
+  var on_paper = 0.0
+  for page in printed(tab, 0, of: 1) {
+    expect drawn(tab, "{page} .cutting") == [cutting]
+    on_paper += polygon.area(polygon.clip(cutting, within: window_of(tab, "{page} svg")) else [])
+  }
+
+  expect on_paper.is_near(polygon.area(cutting), 0.01)
 }
