@@ -4,6 +4,7 @@ import math { pi }
 import ./arc { Arc }
 import ./frame { Frame, Stretch }
 import ./point { Point }
+import ./polygon
 import ./templates { Allowance }
 import ./wedges { Piece, Wedge }
 
@@ -111,6 +112,15 @@ fn Gore.unroll(self, corners: [Point]) -> List<Point> {
   }
 
   outline
+}
+
+// A flat piece's middle as it's seen from above, where the piece is convex. So it's inside the
+// piece, even one that curves round the point that it would balance on.
+pub fn Gore.middle_of(self, outline: [Point]) -> Point {
+  from_above =
+    outline.map(corner => Point { ..corner, y: @side_where(it => it.y, equals: corner.y).x })
+  middle = polygon.middle(from_above)
+  Point { ..middle, y: @side_where(it => it.x, equals: middle.y).y }
 }
 
 // The point of the right side that has this x, or this y. Both grow all the way down.

@@ -3,11 +3,11 @@ import markup
 import ./captions
 import ./coloring { Ink }
 import ./finishes { Finish }
+import ./gore { Gore }
 import ./palettes { Palette }
 import ./paths
-import ./point { Point }
 import ./polygon
-import ./templates { Template }
+import ./templates { Allowance, Template }
 
 // In millimeters, as the whole file is.
 const margin = 15.0
@@ -18,11 +18,12 @@ const character_width = 2.5
 // The templates go side by side, each with its wedges' numbers under it.
 pub fn of(
   templates: [Template],
-  stitching: [Point],
-  cutting: [Point],
+  gore: Gore,
+  allowance: Allowance,
   palette: Palette,
   finish: Finish,
 ) -> Text {
+  (stitching, cutting) = (gore.stitching_line(), gore.cutting_line(allowance))
   (low, high) = polygon.bounds(cutting)
   longest_name = templates.map(it => captions.wedges(it.wedges).size).max() else 0
   step = max(high.x - low.x + 2.0 * margin, F64(longest_name) * character_width)
@@ -31,7 +32,7 @@ pub fn of(
     groups.push("""
       <g transform="translate({(F64(i) + 0.5) * step} {margin - low.y})">
       {patches(template, palette, finish)}
-      {letters(template, finish)}
+      {letters(template, gore, finish)}
       <path class="stitching" fill="none" stroke-width="0.7" d="{paths.closed(stitching)}"/>
       <path class="cutting" fill="none" stroke-width="0.7" stroke-dasharray="4 2.5" d="{paths.closed(cutting)}"/>
       <text y="{high.y + 8.0}" stroke="none" font-size="4" text-anchor="middle">{captions.wedges(template.wedges)}</text>
@@ -62,9 +63,9 @@ fn patches(template: Template, palette: Palette, finish: Finish) -> List<Html> {
   layers
 }
 
-fn letters(template: Template, finish: Finish) -> List<Html> {
+fn letters(template: Template, gore: Gore, finish: Finish) -> List<Html> {
   var texts = List<Html>()
-  for letter in finish.letters(template.pieces) {
+  for letter in finish.letters(template.pieces, gore) {
     texts.push("""
       <text x="{letter.middle.x}" y="{letter.middle.y}" font-size="{letter.size}" stroke="none"
         text-anchor="middle" dominant-baseline="central">{letter.text}</text>

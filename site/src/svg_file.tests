@@ -1,7 +1,5 @@
 import ./frame { Frame }
-import ./gore { Gore }
 import ./palettes { Swatch }
-import ./templates { Allowance }
 
 // A file of blank templates, which take the wedges in turn.
 fn file_of(frame: Frame, allowance: Allowance, count: Int) -> Text {
@@ -11,8 +9,7 @@ fn file_of(frame: Frame, allowance: Allowance, count: Int) -> Text {
     pieces: [],
   })
 
-  gore = Gore(frame)
-  of(templates, gore.stitching_line(), gore.cutting_line(allowance), Swatch.neon.palette(), :bright)
+  of(templates, Gore(frame), allowance, Swatch.neon.palette(), :bright)
 }
 
 fn after(text: Str, start: Str) -> Str { text.cut_text(start).1 else panic("there's no {start}") }

@@ -12,7 +12,7 @@ import ./workroom
 pub view Tracing(pieces: [Piece]) {
   <g class="tracing" fill-opacity={workroom.finish.opacity}>
     <Patchwork pieces={pieces} palette={studio.palette}/>
-    for letter in workroom.finish.letters(pieces) {
+    for letter in workroom.finish.letters(pieces, workroom.gore) {
       <text x={letter.middle.x} y={letter.middle.y} font-size={letter.size}>{letter.text}</text>
     }
     <path class="stitching" d={paths.closed(workroom.gore.stitching_line())}/>

@@ -1,5 +1,6 @@
 import ./canopy { Percent, grow }
 import ./coloring { Ink, Mode, Scheme }
+import ./finishes { Finish }
 import ./frame { Frame }
 import ./grid { Directions }
 import ./helpers { encloses, point_along, sides_of }
@@ -171,4 +172,33 @@ test "the same wedges share a template, whatever the bow" (
   wedges = wedges_of(directions, offsets, frame, Scheme { mode })
   expect templates_for(wedges, Gore(frame)).map(it => it.wedges)
     == templates_for(wedges, Gore(Frame { ..frame, bow: 0 })).map(it => it.wedges)
+}
+
+fn expect_letters_inside(frame: Frame, offsets: [Percent]) {
+  gore = Gore(frame)
+  for wedge in wedges_of(:five, offsets, frame) {
+    pieces = gore.lay_flat(wedge)
+    for letter in Finish.pale.letters(pieces, gore) {
+      piece = pieces.first_where(it => it.tile == letter.tile) else panic("it has no piece")
+      expect encloses(piece.outline, letter.middle)
+      if frame.bow == 0 {
+        expect (letter.middle - polygon.middle(piece.outline)).length() < 1e-6
+      }
+    }
+  }
+}
+
+test "a pale piece's letter is inside it" (frame: Frame, offsets: [Percent; 5]) {
+  expect_letters_inside(frame, offsets)
+}
+
+test "a sliver that curves round its own middle still has its letter inside it" {
+  frame = Frame { ribs: 5, rib_length: 120, slope: 35, bow: 100 }
+  offsets: List<Percent> = [93, 72, 60, 53, 76]
+  pieces = Gore(frame).lay_flat(wedges_of(:five, offsets, frame)[0])
+  expect pieces.any(it => {
+    polygon.area(it.outline) > 9.0 and not encloses(it.outline, polygon.middle(it.outline))
+  })
+
+  expect_letters_inside(frame, offsets)
 }

@@ -26,6 +26,6 @@ pub fn set_finish(finish: Finish) { @finish = finish }
 pub fn set_prints_all(prints_all: Bool) { @prints_all = prints_all }
 
 pub fn download() {
-  text = svg_file.of(@to_print, @gore.stitching_line(), @cutting_line, studio.palette, @finish)
+  text = svg_file.of(@to_print, @gore, studio.design.allowance, studio.palette, @finish)
   Files.download(File([text], "parasol-wedges.svg"))
 }

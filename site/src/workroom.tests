@@ -127,6 +127,7 @@ fn number_in(tag: Str, attribute: Str) -> F64? {
 
 test "in each finish, the file has the letters and the tint of the template that's shown" {
   (tab, _) = open_odd_parasol()
+  tab.type("Bow", each("0", "100"))
   tab.click(Finish.all[each(0..Finish.all.size)].label)
   tab.click("Wedge 5")
   group = downloaded(tab)[4]
