@@ -21,6 +21,7 @@ pub fn gap_at(frame: Frame, along: F64) -> F64 {
 
 // A place on the right side, and the direction that's square to the side there.
 data Stitch { at: Point, outward: Point }
+Stitch is vector
 
 // The right side goes from the hub to the hem in equal steps, and the left is its mirror image. A
 // straight side is one step.
@@ -77,6 +78,23 @@ pub fn Gore.cutting_line(self, allowance: Allowance) -> List<Point> {
 // Where the straight line that passes this far outside the stitch comes to the level `y`.
 fn Stitch.cut_at(self, y: F64, allowance: F64) -> Point {
   Point { x: @at.x + (allowance - (y - @at.y) * @outward.y) / @outward.x, y }
+}
+
+// Each goes square across the allowance, from the stitching line to the cutting line.
+pub fn Gore.notches(self, allowance: Allowance) -> List<(Point, Point)> {
+  claim result.size == if allowance == 0 { 0 } else { 6 }
+
+  var notches = List<(Point, Point)>()
+  if allowance == 0 { return notches }
+  for quarter in 1..=3 {
+    quarter_steps = quarter * (@side.size - 1)
+    (before, after) = (@side[quarter_steps / 4], @side[quarter_steps / 4 + 1])
+    stitch = before + (after - before) * (F64(quarter_steps % 4) / 4.0)
+    end = stitch.at + stitch.outward * F64(allowance)
+    notches.extend([(stitch.at, end), (mirrored(stitch.at), mirrored(end))])
+  }
+
+  notches
 }
 
 pub fn Gore.lay_flat(self, wedge: Wedge) -> List<Piece> {

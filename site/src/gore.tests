@@ -127,11 +127,34 @@ test "the cutting line follows the side, and is square above the hub and below t
   expect_even_allowance(frame, allowance)
 }
 
+fn expect_true_notches(frame: Frame, allowance: Allowance) {
+  (gore, truth) = (Gore(frame), true_side(frame))
+  notches = gore.notches(allowance)
+  expect notches.size == if allowance == 0 { 0 } else { 6 }
+  for i, (start, end) in notches {
+    (quarter, hand) = (1 + i / 2, if i % 2 == 0 { 1.0 } else { -1.0 })
+    expect (Point { ..start, x: start.x * hand } - truth[strides * quarter / 4]).length() < 0.1
+    expect distance_from(gore.stitching_line() + [Point {}], start) < 1e-6
+    expect distance_from(gore.cutting_line(allowance), end) < 0.1
+    expect (end - start).length().is_near(F64(allowance), 0.05)
+  }
+}
+
+test "a notch crosses the allowance at each quarter of each side" (
+  frame: Frame,
+  allowance: Allowance,
+) {
+  expect_true_notches(frame, allowance)
+}
+
 test "the most and the least bowed frames are drawn as truly" {
   frame = extremes[each(0..extremes.size)]
   expect_fit(frame)
   expect_true_lines(frame, [31, 7, 88, 45, 62], 1)
-  for allowance in [1, 25] { expect_even_allowance(frame, allowance) }
+  for allowance in [1, 25] {
+    expect_even_allowance(frame, allowance)
+    expect_true_notches(frame, allowance)
+  }
 }
 
 test "what's halfway to the hem from above is nearer the hub on a bowed template" {

@@ -1,5 +1,6 @@
 // What goes to the printer: a guide, and then the sheets of each template at their real size.
 import ./captions { centimeters }
+import ./gore { gap_at }
 import ./sheets { Sheet }
 import ./studio
 import ./template_view { Tracing }
@@ -25,6 +26,7 @@ view Guide() {
     <h1>"The Never-Repeating Parasol"</h1>
     <p class="particulars">
       "{@frame.ribs} ribs of {@frame.rib_length} cm, {centimeters(2.0 * workroom.gore.half_hem)} from tip to tip, with {studio.design.allowance} mm of seam allowance."
+      " The bow is {@frame.bow}%, and the mid-rib gap is {centimeters(gap_at(@frame, 0.5))}."
     </p>
     <svg viewBox="-126 -126 252 252" role="img" aria-label="The order of the wedges">
       for wedge in studio.wedges key wedge.index { <LooseWedge wedge={wedge}/> }
@@ -47,6 +49,7 @@ view Guide() {
       <li>"Trace a template onto the fabric's right side, once for each wedge that it names."</li>
       <li>
         "Cut on the dashed line. Stitch on the solid one, with the wedges in the order above."
+        if not workroom.notches.is_empty() { " Match the notches across each seam." }
       </li>
     </ol>
   </section>

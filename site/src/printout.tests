@@ -1,5 +1,5 @@
 import test_tabs { BrowserTab, css, open_tab }
-import ./helpers { drawn, open_print, set_rib_length, window_of }
+import ./helpers { drawn, open_print, set_frame, set_rib_length, window_of }
 import ./polygon
 
 with test_tabs
@@ -14,8 +14,9 @@ test "the printout has the pages that the button promises" {
   expect tab.is_visible("Print 9 pages") and not tab.is_visible(css(".guide"))
   tab.set_printing(true)
   expect tab.is_visible(css(".guide")) and not tab.is_visible(css(".stage"))
-  expect tab.texts(css(".particulars"))
-    == ["10 ribs of 42.0 cm, 24.4 cm from tip to tip, with 10 mm of seam allowance."]
+  expect tab.texts(css(".particulars")) == [
+    "10 ribs of 42.0 cm, 24.4 cm from tip to tip, with 10 mm of seam allowance. The bow is 0%, and the mid-rib gap is 12.2 cm.",
+  ]
   expect tab.texts(css(".sheet h2"))
     == ["1, 3, 5, 7 and 9", "2, 4, 6, 8 and 10"].flat_map(wedges => {
       ["A1", "A2", "B1", "B2"].map(name => "Wedges {wedges} · sheet {name}")
@@ -88,6 +89,21 @@ test "the guide has the same color key as the page" {
   expect tab.texts(css(".guide .key b")) == ["A", "B", "C", "E"]
   expect tab.texts(css(".guide .key b + span"))[1] == "6-pointed stars (#ff3d7f)"
   expect tab.texts(css(".guide .amount")) == amounts
+}
+
+test "the guide gives the bow and the mid-rib gap, tells of any notches, and fits its page" {
+  tab = open_tab("/")
+
+  // Its key has all five inks.
+  tab.click("Sparkler")
+  tab.click("Print")
+  set_frame(tab, 8, 48, slope: 30, bow: 60)
+  allowance = each("10", "0")
+  tab.type("Allowance", allowance)
+  tab.set_printing(true)
+  expect tab.has_text(css(".particulars"), "The bow is 60%, and the mid-rib gap is 17.2 cm.")
+  expect tab.has_text(css(".guide ol"), "Match the notches") == (allowance != "0")
+  expect tab.bounding_box(css(".guide")).height / pixels_a_millimeter < 255.0
 }
 
 test "the guide numbers the wedges clockwise from the top" {

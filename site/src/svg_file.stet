@@ -35,6 +35,7 @@ pub fn of(
       {letters(template, gore, finish)}
       <path class="stitching" fill="none" stroke-width="0.7" d="{paths.closed(stitching)}"/>
       <path class="cutting" fill="none" stroke-width="0.7" stroke-dasharray="4 2.5" d="{paths.closed(cutting)}"/>
+      {notches(gore, allowance)}
       <text y="{high.y + 8.0}" stroke="none" font-size="4" text-anchor="middle">{captions.wedges(template.wedges)}</text>
       </g>
       """)
@@ -61,6 +62,15 @@ fn patches(template: Template, palette: Palette, finish: Finish) -> List<Html> {
   }
 
   layers
+}
+
+fn notches(gore: Gore, allowance: Allowance) -> List<Html> {
+  path = paths.segments(gore.notches(allowance))
+  if path.is_empty() {
+    []
+  } else {
+    ["<path class='notches' fill='none' stroke-width='0.7' d='{path}'/>"]
+  }
 }
 
 fn letters(template: Template, gore: Gore, finish: Finish) -> List<Html> {

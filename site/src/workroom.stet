@@ -13,6 +13,7 @@ var picked: Size = 0
 
 pub live gore = Gore(studio.frame)
 pub live cutting_line = @gore.cutting_line(studio.design.allowance)
+pub live notches = @gore.notches(studio.design.allowance)
 pub live sheets = covering(@cutting_line)
 pub live templates = templates_for(studio.wedges, @gore)
 

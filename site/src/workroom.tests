@@ -84,9 +84,11 @@ fn patches_in(group: Str) -> List<Patch> {
   })
 }
 
-fn line_in(group: Str, class: Str) -> List<Point> {
-  shapes_in(between(between(group, "class=\"{class}\"", ">"), " d=\"", "\""))[0]
+fn lines_in(group: Str, class: Str) -> List<List<Point>> {
+  shapes_in(between(between(group, "class=\"{class}\"", ">"), " d=\"", "\""))
 }
+
+fn line_in(group: Str, class: Str) -> List<Point> { lines_in(group, class)[0] }
 
 test "each wedge in the file has the colors of its place on the canopy" {
   (tab, canopy) = open_odd_parasol()
@@ -216,4 +218,36 @@ test "the largest bowed template is filled to its sides, and all of it is on its
   }
 
   expect on_paper.is_near(polygon.area(cutting), 0.01)
+}
+
+test "the preview, the sheets and the file have the same notches, where the ribs need them" {
+  (bow, label, widths, depths) = each(
+    (0, "Full color", [79.5, 159.1, 238.6], [113.2, 226.4, 339.7]),
+    (50, "Pale, lettered", [87.0, 169.9, 247.3], [111.8, 224.4, 338.0]),
+    (100, "Full color", [91.0, 177.3, 254.4], [111.0, 223.0, 336.6]),
+  )
+  tab = open_print()
+  set_frame(tab, 8, 48, slope: 30, bow: bow)
+  tab.click(label)
+  shown = drawn(tab, ".template .notches")
+  expect shown.size == 6
+  for i, pair in shown.chunks(2) {
+    expect (pair[0][0].x - pair[1][0].x).is_near(widths[i], 0.15)
+    expect pair.all(notch => notch[0].y.is_near(depths[i], 0.15))
+    expect pair.all(notch => length_of(notch).is_near(10.0, 0.01))
+  }
+
+  (right, left) = sides_of(drawn(tab, ".template .stitching")[0])
+  expect [right, left].all(side => length_of(side).is_near(480.0, 0.01))
+  if bow == 100 { expect right[right.size - 1].y.is_near(452.3, 0.1) }
+  for group in downloaded(tab) { expect lines_in(group, "notches") == shown }
+  tab.set_printing(true)
+  for page in printed(tab, 7, of: 8) { expect drawn(tab, "{page} .notches") == shown }
+}
+
+test "with no allowance there are no notches" {
+  tab = open_print()
+  tab.type("Bow", each("0", "100"))
+  tab.type("Allowance", "0")
+  expect tab.count(css(".notches")) == 0 and not downloaded(tab)[0].contains("notches")
 }

@@ -157,5 +157,5 @@
 
 .tracing .patchwork { stroke: #000; stroke-width: 0.35 }
 .tracing text { fill: #000; fill-opacity: 1; text-anchor: middle; dominant-baseline: central }
-.stitching, .cutting { fill: none; stroke: #000; stroke-width: 0.7; stroke-linejoin: round }
+.stitching, .cutting, .notches { fill: none; stroke: #000; stroke-width: 0.7; stroke-linejoin: round }
 .cutting { stroke-dasharray: 4 2.5 }
