@@ -27,3 +27,9 @@ pub fn Arc.out_at(self, along: F64) -> F64 {
   chord = if half == 0.0 { along } else { along * half.sin() / half }
   chord * (@start + half).cos()
 }
+
+// How far below the hub it is, this far from the shaft.
+pub fn Arc.depth_at(self, out: F64) -> F64 {
+  angle = (@start.sin() + @bend * out).asin()
+  out * ((@start + angle) / 2.0).tan()
+}

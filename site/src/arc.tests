@@ -17,9 +17,12 @@ test "every rib curves downward, and its tip is as far out as a straight one's" 
 
 test "walking along a rib in small steps comes to the same places" (slope: Slope, bow: Bow) {
   arc = Arc(Frame { slope, bow })
-  var out = 0.0
+  var out = 0.0, depth = 0.0
   for step in 1..=1000 {
-    out += arc.angle_at((F64(step) - 0.5) / 1000.0).cos() / 1000.0
+    angle = arc.angle_at((F64(step) - 0.5) / 1000.0)
+    out += angle.cos() / 1000.0
+    depth += angle.sin() / 1000.0
+    expect arc.depth_at(out).is_near(depth, 1e-6)
     expect arc.out_at(F64(step) / 1000.0).is_near(out, 1e-7)
   }
 }

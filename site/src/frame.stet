@@ -15,9 +15,8 @@ pub data Frame { ribs: Ribs = 10, rib_length: Centimeters = 42, slope: Slope = 2
 
 pub fn Frame.rib_millimeters(self) -> F64 { F64(@rib_length.units) }
 
-// How far out a rib's tip is, and how far down, as parts of the rib's length.
+// How far out a rib's tip is, as a part of the rib's length.
 pub fn Frame.spread(self) -> F64 { F64(@slope).to_radians().cos() }
-pub fn Frame.drop(self) -> F64 { F64(@slope).to_radians().sin() }
 
 // Stretches and turns the plane about the hub. It says where a step along each axis goes.
 pub data Stretch { across: Point, down: Point }

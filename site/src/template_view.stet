@@ -17,7 +17,9 @@ pub view Tracing(pieces: [Piece]) {
     }
     <path class="stitching" d={paths.closed(workroom.gore.stitching_line())}/>
     <path class="cutting" d={paths.closed(workroom.cutting_line)}/>
-    if not workroom.notches.is_empty() { <path class="notches" d={paths.segments(workroom.notches)}/> }
+    if not workroom.notches.is_empty() {
+      <path class="notches" d={paths.segments(workroom.notches)}/>
+    }
   </g>
 }
 

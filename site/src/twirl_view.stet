@@ -1,6 +1,9 @@
-// The parasol in the round. Each wedge is flat, so it's drawn once and then only stretched.
+// The parasol in the round. Each band of a wedge is flat, so it's drawn once and then only
+// stretched.
+import ./arc { Arc }
 import ./blur
 import ./coloring { Ink }
+import ./dome { Band }
 import ./frame { Stretch }
 import ./patchwork { Patchwork }
 import ./paths
@@ -13,7 +16,16 @@ import ./wedges { Wedge }
 // A rib's length in the picture.
 const size = 100.0
 
-live pose = Pose { frame: studio.frame, spin: turntable.spin, tilt: F64(turntable.tilt) }
+live arc = Arc(studio.frame)
+live bands = dome.bands_on(@arc)
+live drop = @arc.depth_at(studio.frame.spread())
+
+live pose = Pose {
+  frame: studio.frame,
+  drop: @drop,
+  spin: turntable.spin,
+  tilt: F64(turntable.tilt),
+}
 
 // It's raised as it leans, to make room for the handle.
 live lift = -60.0 * F64(turntable.tilt).to_radians().sin()
@@ -90,37 +102,51 @@ view Tassel(rib: Int) {
 }
 
 view Panel(wedge: Wedge) {
+  live in_sight = @pose.bands_in_sight(@bands, wedge.index)
+  live outline = paths.closed(@pose.outline(@bands[..@in_sight], wedge.index).map(it => it * size))
   live tips = (@pose.tip(wedge.index) * size, @pose.tip(wedge.index + 1) * size)
-  live stretch = Stretch.taking(wedge.tips, to: @tips)
 
-  // A wedge that faces away is hidden behind the others.
-  <g class="panel-of-cloth" data-wedge={wedge.index + 1} class.away={@tips.0.cross(@tips.1) <= 0.0}>
-    <g transform="matrix({@stretch.across.x} {@stretch.across.y} {@stretch.down.x} {@stretch.down.y} 0 0)">
-      <Patchwork pieces={wedge.pieces} palette={studio.palette}/>
-    </g>
-    <path
-      class="shade"
-      fill-opacity={@pose.shade(wedge.index)}
-      d={paths.closed([Point {}, @tips.0, @tips.1])}
-    />
-    <path class="hem" d={paths.segments([@tips])}/>
+  // Cloth that faces away is hidden behind the rest.
+  <g class="panel-of-cloth" data-wedge={wedge.index + 1} class.away={@in_sight == 0}>
+    <path class="lining" d={@outline}/>
+    for i, band in @bands key i {
+      is_in_sight = i < @in_sight
+      <g
+        class="facet"
+        class.away={not is_in_sight}
+        transform={if is_in_sight { placing(wedge, band) } else { none }}
+      >
+        <Cloth wedge={wedge} band={band}/>
+      </g>
+    }
+    <path class="shade" fill-opacity={@pose.shade(wedge.index)} d={@outline}/>
+    <path class="hem" class.away={@in_sight < @bands.size} d={paths.segments([@tips])}/>
   </g>
 }
 
-// The rings are discs on the cone that the ribs sweep out, with the widest at the bottom.
+fn placing(wedge: Wedge, band: Band) -> Text {
+  (hub, tips) = @pose.spread_on(band, wedge.index)
+  Stretch { across, down } = Stretch.taking(wedge.tips, to: (tips.0 * size, tips.1 * size))
+  "matrix({across.x} {across.y} {down.x} {down.y} 0 {hub.y * size})"
+}
+
+// It's a view of its own, so that turning doesn't draw it again.
+view Cloth(wedge: Wedge, band: Band) {
+  live facet = band.facet(wedge, studio.frame.spread())
+
+  <Patchwork pieces={@facet.pieces} palette={studio.palette}/>
+  <path class="lines" d={paths.segments(@facet.lines)}/>
+}
+
+// The rings are discs on the dome that the ribs sweep out, with the widest at the bottom.
 view Blur() {
   live squash = F64(turntable.tilt).to_radians().cos()
 
   <g class="blur" opacity={@blurring}>
     for i, color in reverse studio.rings key i {
-      along = F64(i + 1) / F64(studio.rings.size)
-      radius = along * studio.frame.spread() * size
-      <ellipse
-        cy={down_shaft(along * studio.frame.drop())}
-        rx={radius}
-        ry={radius * @squash}
-        fill={color}
-      />
+      out = F64(i + 1) / F64(studio.rings.size) * studio.frame.spread()
+      radius = out * size
+      <ellipse cy={down_shaft(@arc.depth_at(out))} rx={radius} ry={radius * @squash} fill={color}/>
     }
   </g>
 }

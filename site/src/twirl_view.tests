@@ -1,5 +1,5 @@
 import test_tabs { BrowserTab, css, open_blank_tab, open_tab, wait }
-import ./helpers { drawn, tiles_of }
+import ./helpers { drawn, encloses, open_print, set_frame, tiles_of }
 import ./polygon
 
 with test_tabs
@@ -96,9 +96,13 @@ test "the twirling wedges have the colors of the canopy between them" {
   }
 }
 
-fn stretch_of(tab: BrowserTab, selector: Str) -> Stretch {
+fn matrix_of(tab: BrowserTab, selector: Str) -> List<F64> {
   matrix = (tab.attribute(css(selector), "transform") else "").replace("matrix(", "")
-  [a, b, c, d, ..] = matrix.words().list().filter_map(it => it.to_float()) else panic("no matrix")
+  matrix.replace(")", "").words().list().filter_map(it => it.to_float())
+}
+
+fn stretch_of(tab: BrowserTab, selector: Str) -> Stretch {
+  [a, b, c, d, ..] = matrix_of(tab, selector) else panic("no matrix")
   Stretch { across: Point { x: a, y: b }, down: Point { x: c, y: d } }
 }
 
@@ -123,4 +127,96 @@ test "the arrow keys flick it either way" {
 
   // A flick of 0.4 turns a second dies down in 0.6 seconds.
   expect (angle(tab) - before).floor_mod(360.0).is_near(turned, 1.0)
+}
+
+fn open_dome(bow: Int, tilt: Int) -> BrowserTab {
+  tab = open_print()
+  tab.set_frame_rate(10)
+  set_frame(tab, 8, 48, slope: 30, bow: bow)
+  tab.click("Twirl")
+  wait(500ms)
+  tab.click("Pause")
+  tab.type("Tilt", "{tilt}")
+  tab
+}
+
+// The pieces of a wedge that aren't hidden, where they are in the picture.
+fn pieces_shown(tab: BrowserTab, wedge: Int) -> List<(Ink, List<Point>)> {
+  var shown = List<(Ink, List<Point>)>()
+  for band in 1..=tab.count(css("[data-wedge='{wedge}'] .facet:not(.away)")) {
+    facet = "[data-wedge='{wedge}'] .facet:nth-of-type({band}):not(.away)"
+    [_, _, _, _, x, y] = matrix_of(tab, facet) else panic("no matrix")
+    stretch = stretch_of(tab, facet)
+    for ink in Ink.all {
+      for piece in drawn(tab, "{facet} [data-ink={ink.letter}]") {
+        shown.push((ink, piece.map(it => stretch.apply(it) + Point { x, y })))
+      }
+    }
+  }
+
+  shown
+}
+
+fn ink_at(shown: [(Ink, List<Point>)], point: Point) -> Ink? {
+  shown.last_where(((_, outline)) => encloses(outline, point))?.0
+}
+
+test "from straight above, the pattern lies in the same places whatever the bow" {
+  tab = open_dome(0, tilt: 0)
+  straight = List.filled_by(8, i => pieces_shown(tab, i + 1))
+  tab.type("Bow", "100")
+  for i, pieces in straight {
+    bowed = pieces_shown(tab, i + 1)
+    expect bowed.size > pieces.size > 50
+    for (ink, outline) in pieces.filter(it => polygon.area(it.1) > 0.5) {
+      middle = polygon.middle(outline)
+      for corner in outline {
+        expect ink_at(bowed, middle + (corner - middle) * 0.9) == ink
+      }
+    }
+  }
+}
+
+test "the tips, their tassels and the widest ring hang less far below the hub of a dome" {
+  (bow, centimeters) = each((0, 24.0), (100, 20.5))
+  tab = open_dome(bow, tilt: 55)
+  scale = 100.0 / 48.0 * 55.0.to_radians().sin()
+  tips = List.filled_by(8, i => drawn(tab, "[data-wedge='{i + 1}'] .hem")[0][0])
+  expect (tips.sum(it => it.y) / 8.0 / scale).is_near(centimeters, 0.05)
+  for i, tip in tips {
+    expect drawn(tab, ".tassel:nth-of-type({i + 1}) .cord")[0][0] == tip
+  }
+
+  tab.type("Speed", "150")
+  wait(3s)
+  [widest, halfway] = [1, 14].filter_map(ring => {
+    tab.attribute(css(".blur ellipse:nth-of-type({ring})"), "cy")?.to_float()
+  }) else panic("there are no rings")
+
+  expect (widest / scale).is_near(centimeters, 0.05)
+
+  // The bowed rib is on a circle of 52.4 cm, and 20.8 cm out that has fallen by 4.3.
+  expect (halfway / scale).is_near(if bow == 0 { 12.0 } else { 4.3 }, 0.05)
+}
+
+test "a dome that leans away hides its far side, and its near side is whole" {
+  tab = open_dome(100, tilt: 55)
+  expect 0 < tab.count(css(".hem.away")) < 8 and tab.count(css(".facet.away")) > 0
+  for wedge in 1..=8 {
+    shown = pieces_shown(tab, wedge)
+
+    // Cloth that's seen from behind would be mirrored.
+    expect shown.all(it => polygon.area(it.1) > -0.01)
+    outline = drawn(tab, "[data-wedge='{wedge}'] .lining")[0]
+    (down, up) = (outline, [outline[0]] + outline[1..].reversed())
+    for band in 0..outline.size / 2 {
+      (right, left) = ((down[band] + down[band + 1]) / 2.0, (up[band] + up[band + 1]) / 2.0)
+      for across in [0.03, 0.41, 0.97] {
+        expect ink_at(shown, right + (left - right) * across) is not none
+      }
+    }
+
+    tips = drawn(tab, "[data-wedge='{wedge}'] .hem")[0]
+    expect tab.is_visible(css("[data-wedge='{wedge}'] .hem")) == tips.all(tip => outline.has(tip))
+  }
 }

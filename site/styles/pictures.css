@@ -81,6 +81,11 @@
 .twirl-view:focus-visible { outline: 2px solid var(--brass); outline-offset: -4px }
 .twirl-view .away { visibility: hidden }
 
+/* Without it, what's behind would glint between the diamonds. */
+.lining { fill: var(--night) }
+.facet .patchwork { stroke: none }
+.facet .lines { fill: none; stroke: var(--night); stroke-width: 0.045; stroke-linecap: butt }
+
 .shade {
   fill: var(--night);
   stroke: #fff;
