@@ -61,6 +61,7 @@ test "the browser's own Print works from any tab, at the real size" {
 
 test "a template's sheets hold all of each of its inks between them" {
   tab = open_print()
+  tab.type("Bow", each("0", "100"))
   tab.click("Wedge 2")
   for letter in ["A", "B", "C", "E"] {
     var printed = 0.0
