@@ -9,9 +9,9 @@ Penrose-style canopy, which you can color, twirl and print as wedges to trace on
 - **Colors.** Color by shape, ribbon or star, from a palette or with your own colors.
 - **Twirl.** Watch it spin, flick it by dragging or with ← and →, and see the rings that it melts
   into at speed.
-- **Print.** Enter your frame's measurements. Each wedge prints at its real size, with a seam
-  allowance, on A4 or Letter sheets to tape together. The wedges also download as one SVG file.
-  Both come in full color, or pale with a letter for each ink.
+- **Print.** Enter your frame's measurements, with any bow in its ribs. Each wedge prints at its real
+  size, with a seam allowance and notches, on A4 or Letter sheets to tape together. The wedges also
+  download as one SVG file. Both come in full color, or pale with a letter for each ink.
 
 Every change is kept in your browser. The buttons in the corner undo, redo and copy a link to it.
 If you change a link's design, your own goes under "Earlier designs", at the foot of the Lines tab.
@@ -49,7 +49,8 @@ It's also proved that coloring by shape gives each angle its own ink, and that c
 leaves just the tiles that are in no star as background. A palette is proved to give its colors
 solid, whatever a link says. Finding the angles, stars and ribbons is only tested. So are the
 measurements, the sheets, the twirl, the keys, saving, links and Undo. Every page test checks after
-each event that your own design is the one that's saved, unless the browser has refused a save.
+each event that your own design is the one that's saved, or, while the list of earlier designs can't
+be stored, that the saved one hasn't changed. Only a refusal to save the design itself is excused.
 
 Page tests read the drawings and figures back. test/pages.mjs prints to PDF, and checks that each
 sheet has a page to itself on A4 and Letter. No template has been through a real printer or been
@@ -80,6 +81,18 @@ measure a frame, match "Tip to tip" with Slope, and then "Mid-rib gap" with Bow.
 - A link or a saved design that has no bow opens with 0%. A link whose bow the slider can't give is
   refused, like any other bad link.
 
+It's proved that the patterns and "Surprise me" leave the frame alone (starters.stet), that there
+are six notches, or none with no allowance (`Gore.notches`), and that curving a piece keeps its ink
+(`lay_flat`). Every length and place is only tested. For generated frames and the most extreme ones,
+the sides, the pattern's lines, the cutting line and the notches are compared with a slow model that
+walks down a rib (gore.tests). The dome is only tested too.
+
+- A curve is drawn as short straight steps, and the twirl's dome as up to 13 flat bands to a wedge.
+- A notch is square to the stitching. With no allowance, the guide doesn't mention notches.
+- Past the hub and the hem, the cutting line runs straight on, in the direction that the side ends in.
+- A pale piece's letter is where the piece's middle is when it's seen from above.
+- An earlier design names its bow even at a slope of 0°.
+
 ## Earlier designs
 
 Opening a link, changing it or picking an earlier design never loses a design of yours.
@@ -99,7 +112,8 @@ It's proved that looking at a link leaves your design alone, and that changing i
 either keeps yours or hands it over to be listed (draft.stet). It's proved too that adding and removing
 change the list just as above (earlier.stet), and that the page only calls `remove_earlier` after a
 yes. That what's handed over is listed and saved, and comes back the same, is only tested. So are
-Undo, Redo and other tabs.
+Undo, Redo and other tabs. One test fills Chromium's storage until a design fits and the list
+doesn't.
 
 ## What the brief left open
 
@@ -125,9 +139,9 @@ Undo, Redo and other tabs.
 ## The code
 
 It's all in site/src. The rules have no vars or views, and go in this order: grid, nudge (with its
-last resort in parting), diamonds, shapes, canopy, coloring, wedges, templates and sheets. The
-design that's open and the earlier ones are in studio.stet, with their rules in draft and earlier.
-The views start from app.stet.
+last resort in parting), diamonds, shapes, canopy, coloring, wedges, gore, templates and sheets.
+A rib's curve is in arc, and the twirl's bands are in dome. The design that's open and the earlier
+ones are in studio.stet, with their rules in draft and earlier. The views start from app.stet.
 
 The longer proofs have files of their own, which share the geometry in sites.stet. That diamonds
 don't overlap is in overlap. That they leave no gaps goes through extents, search, nearness and
