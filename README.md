@@ -12,6 +12,7 @@ Penrose-style canopy, which you can color, twirl and print as wedges to trace on
 - **Print.** Enter your frame's measurements, with any bow in its ribs. Each wedge prints at its real
   size, with a seam allowance and notches, on A4 or Letter sheets to tape together. The wedges also
   download as one SVG file. Both come in full color, or pale with a letter for each ink.
+  Click a piece of the template to touch it up in another ink.
 
 Every change is kept in your browser. The buttons in the corner undo, redo and copy a link to it.
 If you change a link's design, your own goes under "Earlier designs", at the foot of the Lines tab.
@@ -92,6 +93,26 @@ walks down a rib (gore.tests). The dome is only tested too.
 - Past the hub and the hem, the cutting line runs straight on, in the direction that the side ends in.
 - A pale piece's letter is where the piece's middle is when it's seen from above.
 - An earlier design names its bow even at a slope of 0°.
+
+## Touch-ups
+
+On the Print tab, clicking or tapping a piece of the picked wedge's template moves it on to the next
+ink: A, B, C, D, E, and then A again. From the keyboard, Tab to the template, go to a piece with the
+arrow keys, and press Enter or Space. A click in the allowance or on bare paper does nothing.
+
+- A touch-up changes only color, and never jumps to another part of the pattern. With none, the
+  pattern and the templates are just as they were.
+- It shows wherever the pattern does. The color key counts it under its new ink, and lists an ink
+  that only touch-ups use as "Touch-ups".
+- A piece that's clicked round to the ink that it would have anyway is no longer a touch-up.
+- "Clear touch-ups" removes them all, and is only there when there are some.
+- They're saved and linked with the design. Each click is one step for Undo, and so is clearing. Old
+  links and designs have none.
+- They keep their inks when the coloring, the palette, the frame, the allowance or Fineness changes.
+  One that ends up beyond the hem comes back when there's room.
+- Sliding any lines, changing the directions, choosing a pattern or "Surprise me" clears them, in the
+  same step for Undo.
+- A design can have 100. One more is refused, with a message that says why.
 
 ## Earlier designs
 
