@@ -1,21 +1,26 @@
 // What each ink stands for, and how much of the canopy it covers.
+import ./canopy { Canopy }
 import ./coloring { Ink, Mode, brights, fewest_points, ground }
 import ./grid { Directions }
 import ./polygon
 import ./shapes
+import ./touch_ups { TouchUps }
 import ./wedges { Piece }
 
 // `share` is a part of the canopy's area, from 0 to 1.
 pub data Entry { key ink: Ink, meaning: Text, tiles: Int, share: F64 }
 
 // It lists just the inks that are used.
-pub fn entries(painted: [Piece], mode: Mode, directions: Directions) -> List<Entry> {
+pub fn entries(canopy: Canopy, painted: [Piece], mode: Mode, touch_ups: TouchUps) -> List<Entry> {
   whole = painted.sum(piece => polygon.area(piece.outline))
   Ink.all.filter_map(ink => {
     pieces = painted.filter(piece => piece.ink == ink)
     if pieces.is_empty() { return none }
     share = pieces.sum(piece => polygon.area(piece.outline)) / whole
-    Entry { ink, meaning: meaning(ink, mode, directions), tiles: pieces.size, share }
+    is_by_hand =
+      pieces.all(piece => touch_ups.ink_of(canopy.tiles[piece.tile].crossing) is not none)
+    name = if is_by_hand { "Touch-ups" } else { meaning(ink, mode, canopy.settled.grid.directions) }
+    Entry { ink, meaning: name, tiles: pieces.size, share }
   })
 }
 

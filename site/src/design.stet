@@ -6,6 +6,7 @@ import ./frame { Frame }
 import ./grid { Directions }
 import ./palettes { Palette, Swatch }
 import ./templates { Allowance }
+import ./touch_ups { TouchUps }
 
 pub data Lines { directions: Directions, offsets: List<Percent> }
   where offsets.size == directions.count
@@ -46,6 +47,7 @@ pub data Design {
   allowance: Allowance = 10,
   scheme: Scheme = Scheme {},
   palette: Palette = Swatch.carnival.palette(),
+  touch_ups: TouchUps = TouchUps(),
 }
 
 pub Design is Json

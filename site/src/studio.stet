@@ -41,11 +41,12 @@ pub live frame = @design.frame
 live ribs = @frame.ribs
 pub live scheme = @design.scheme
 pub live palette = @design.palette
+pub live touch_ups = @design.touch_ups
 
 pub live canopy = canopies.grow(@lines.directions, @lines.offsets, @radius, @ribs)
-pub live painted = paint(@canopy, @scheme)
+pub live painted = paint(@canopy, @scheme, @touch_ups)
 pub live wedges = cut(@painted, @canopy.hem)
-pub live color_key = color_keys.entries(@painted, @scheme.mode, @lines.directions)
+pub live color_key = color_keys.entries(@canopy, @painted, @scheme.mode, @touch_ups)
 pub live rings = blur.rings(@painted, @palette, @canopy.radius, count: 2 * @radius)
 
 // Shows one moment of a drag. The whole drag is one step for Undo, once `end_gesture` is called.

@@ -4,6 +4,7 @@ import ./coloring { Ink, Scheme }
 import ./grid { once_if }
 import ./point { Point }
 import ./polygon
+import ./touch_ups { TouchUps }
 
 // A tile, or the part of one that's on a wedge. `tile` is its position among the canopy's tiles.
 pub data Piece { tile: Size, ink: Ink, outline: List<Point> }
@@ -11,18 +12,22 @@ pub data Piece { tile: Size, ink: Ink, outline: List<Point> }
 // The wedges go clockwise, and the first is just to the right of the rib that points up.
 pub data Wedge { index: Size, tips: (Point, Point), pieces: List<Piece> }
 
-// The canopy before it's cut, with one piece for each tile.
-pub fn paint(canopy: Canopy, scheme: Scheme) -> List<Piece> {
+// The canopy before it's cut, with one piece for each tile. A touch-up changes only its own tile's
+// ink.
+pub fn paint(canopy: Canopy, scheme: Scheme, touch_ups: TouchUps = TouchUps()) -> List<Piece> {
   claim result.size == canopy.tiles.size
   claim every i, piece in result {
     piece.tile == i
-      and piece.ink == scheme.ink(canopy.settled.grid, canopy.tiles[i])
+      and piece.ink
+        == (touch_ups.ink_of(canopy.tiles[i].crossing)
+          else scheme.ink(canopy.settled.grid, canopy.tiles[i]))
       and identical(piece.outline, canopy.tiles[i].outline)
   }
 
   List.filled_by(canopy.tiles.size, i => {
     tile = canopy.tiles[i]
-    Piece { tile: i, ink: scheme.ink(canopy.settled.grid, tile), outline: tile.outline }
+    ink = touch_ups.ink_of(tile.crossing) else scheme.ink(canopy.settled.grid, tile)
+    Piece { tile: i, ink, outline: tile.outline }
   })
 }
 

@@ -36,3 +36,19 @@ test "the first of eight wedges is between twelve o'clock and half past one" {
     expect 0.0 < middle.x < -middle.y
   }
 }
+
+test "a touched-up tile has its new ink on each wedge that it's on, and no other piece changes" (
+  directions: Directions,
+  slid: [Percent; 9],
+  ribs: Ribs,
+  choice: u8,
+) {
+  canopy = grow(directions, slid[..directions.count], 6, ribs)
+  tile = choice % canopy.tiles.size
+  var touch_ups = TouchUps()
+  _ = touch_ups.advance(canopy.tiles[tile].crossing, usual: :c)
+  scheme = Scheme { mode: :shape }
+  plain = cut(paint(canopy, scheme), canopy.hem).flat_map(wedge => wedge.pieces)
+  touched = cut(paint(canopy, scheme, touch_ups), canopy.hem).flat_map(wedge => wedge.pieces)
+  expect touched == plain.map(it => Piece { ..it, ink: if it.tile == tile { :d } else { it.ink } })
+}
