@@ -108,7 +108,7 @@ view Stage() {
           if workroom.chosen_template is some(template) { <TemplatePreview template={template}/> }
         </div>
         <p class="caption">
-          "Pick a wedge to see its template. Stitch on the solid line, and cut on the dashed one."
+          "Pick a wedge, and click or tap a piece of its template for the next ink. Stitch on the solid line, and cut on the dashed one."
         </p>
       }
     }

@@ -114,6 +114,36 @@ pub fn set_frame(tab: BrowserTab, ribs: Int, rib_length: Int, slope: Int, bow: I
   tab.type("Bow", "{bow}")
 }
 
+// The design that the cases for touch-ups start from.
+pub fn open_eight_ribs() -> BrowserTab {
+  tab = open_print()
+  set_frame(tab, 8, 48, slope: 30, bow: 0)
+  tab
+}
+
+// A place on the template is in millimeters, to the right of its middle line and below the hub.
+pub fn click_template(tab: BrowserTab, x: F64, y: F64, times: Int = 1) {
+  tab.point_at(css(".template svg"), x, y)
+  for _ in 0..times {
+    tab.pointer_down()
+    tab.pointer_up()
+  }
+}
+
+// The ink of the piece at that place, in a drawing of a template.
+pub fn ink_at(tab: BrowserTab, x: F64, y: F64, within: Str = ".template") -> Text {
+  letters: List<Text> = ["A", "B", "C", "D", "E"]
+  letters.filter(letter => drawn(tab, "{within} [data-ink={letter}]").any(it => encloses(it, Point { x, y }))).join("")
+}
+
+// Fetches the color key from the Colors tab, as in "147 A, 120 B", and goes on to Print.
+pub fn key_counts(tab: BrowserTab) -> Text {
+  tab.click("Colors")
+  (letters, amounts) = (tab.texts(css(".panel .key b")), tab.texts(css(".panel .key .amount")))
+  tab.click("Print")
+  List.filled_by(letters.size, i => "{amounts[i].cut(' ').0} {letters[i]}").join(", ")
+}
+
 // The copied link, without the site's name.
 pub fn copied_address(tab: BrowserTab) -> Text {
   tab.click("Copy a link")

@@ -47,6 +47,18 @@ pub fn contains(corners: [Point], point: Point) -> Bool {
   true
 }
 
+// Unlike `contains`, this takes a polygon of any shape, such as a piece that curves.
+pub fn surrounds(corners: [Point], point: Point) -> Bool {
+  var windings = 0
+  for i, from in corners {
+    to = corners[(i + 1) % corners.size]
+    if from.y <= point.y < to.y and depth(point, from, to) > 0.0 { windings += 1 }
+    if to.y <= point.y < from.y and depth(point, from, to) < 0.0 { windings -= 1 }
+  }
+
+  windings != 0
+}
+
 // The part of a polygon that's inside another, or none if they don't overlap.
 pub fn clip(corners: [Point], within: [Point]) -> List<Point>? {
   var kept: List<Point> = corners

@@ -8,6 +8,7 @@ import ./frame { Centimeters, Frame, Tenths }
 import ./gore { gap_at }
 import ./slider { Slider }
 import ./studio
+import ./touch_ups { TouchUps }
 import ./twirl_panel { FrameSliders }
 import ./workroom
 
@@ -36,6 +37,11 @@ pub view PrintPanel() {
     }
   </div>
   <Printing/>
+  if not studio.touch_ups.list.is_empty() {
+    <button on.click={studio.change(Design { ..studio.design, touch_ups: TouchUps() })}>
+      <Icon name={icons.eraser}/>"Clear touch-ups"
+    </button>
+  }
 }
 
 view RibLength() {

@@ -72,6 +72,16 @@ pub fn change(design: Design) {
   end_gesture()
 }
 
+// Moves one of the canopy's tiles on to its next ink, as one step. Returns false if that would make
+// too many touch-ups.
+pub fn touch_up(index: Size) -> Bool {
+  tile = @canopy.tiles[index]
+  var next = @touch_ups
+  if not next.advance(tile.crossing, usual: @scheme.ink(@canopy.settled.grid, tile)) { return false }
+  change(Design { ..@design, touch_ups: next })
+  true
+}
+
 // Opens someone else's design, which only replaces the saved one once it's changed. Returns false
 // if it was open already.
 pub fn look_at(design: Design) -> Bool {

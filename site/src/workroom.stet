@@ -20,6 +20,10 @@ pub live templates = templates_for(studio.wedges, @gore)
 // The wedge that's being looked at. The one that was picked may have gone with its rib.
 pub live chosen: Size = if @picked < studio.frame.ribs { @picked } else { 0 }
 pub live chosen_template = @templates.first_where(it => it.wedges.has(@chosen))
+
+// Its template may be drawn from another wedge that's alike, whose pieces are of other tiles.
+pub live chosen_pieces = @gore.lay_flat(studio.wedges[@chosen])
+
 pub live to_print = @templates.filter(it => @prints_all or it.wedges.has(@chosen))
 
 pub fn choose(wedge: Size) { @picked = wedge }

@@ -1,8 +1,8 @@
 // Follows the colors from the picture of the canopy to what's traced, on paper and in the file.
 import test_tabs { BrowserTab, css, open_tab }
 import ./helpers {
-  distance_from, drawn, length_of, open_print, place_on, set_frame, set_rib_length, shapes_in,
-  sides_of, window_of,
+  click_template, encloses, ink_at, key_counts, open_eight_ribs, distance_from, drawn, length_of,
+  open_print, place_on, set_frame, set_rib_length, shapes_in, sides_of, window_of,
 }
 import ./point { Point, toward }
 import ./polygon
@@ -250,4 +250,32 @@ test "with no allowance there are no notches" {
   tab.type("Bow", each("0", "100"))
   tab.type("Allowance", "0")
   expect tab.count(css(".notches")) == 0 and not downloaded(tab)[0].contains("notches")
+}
+
+test "a touched-up piece has its new ink in the preview, on the sheets and in the file" {
+  set_time_limit(120s)
+  tab = open_eight_ribs()
+  is_pale = each(false, true)
+  if is_pale { tab.click("Pale, lettered") }
+  expect ink_at(tab, 78.0, 268.0) == "A"
+  click_template(tab, 78.0, 268.0)
+  expect ink_at(tab, 78.0, 268.0) == "B" and key_counts(tab) == "146 A, 121 B, 261 C, 124 E"
+  expect tab.is_visible("Print 49 pages")
+
+  group = downloaded(tab)[0]
+  [patch] = patches_in(group).filter(it => encloses(it.outline, Point { x: 78.0, y: 268.0 }))
+    else panic("one piece is there")
+  expect patch.color == "#ff3d7f"
+  letters = group.split_text("<text").list()[1..].filter(tag => {
+    encloses(patch.outline, Point {
+      x: number_in(tag, "x") else 0.0,
+      y: number_in(tag, "y") else 0.0,
+    })
+  })
+
+  expect letters.map(it => Text(between(it, ">", "<"))).join("") == if is_pale { "B" } else { "" }
+
+  tab.set_printing(true)
+  expect Set.of(printed(tab, 0, of: 8).map(page => ink_at(tab, 78.0, 268.0, within: page)))
+    == Set.of(["", "B"])
 }

@@ -146,8 +146,21 @@
   margin: 0;
 }
 
-.template svg { width: 100%; min-height: 0 }
-.template figcaption { color: inherit; font-weight: 600; text-align: center }
+/* Quick clicks on a piece mustn't zoom the page or select its letters. */
+.template svg { width: 100%; min-height: 0; touch-action: manipulation; user-select: none }
+
+/* A touch-up can change the name, and the piece has to stay under the pointer for the next click. */
+.template figcaption {
+  flex: none;
+  height: 2lh;
+  overflow-y: auto;
+  color: inherit;
+  font-weight: 600;
+  line-height: 1.25;
+  text-align: center;
+}
+
+.template .tracing .patchwork, .template .tracing text { cursor: pointer }
 .paper { fill: #fff }
 .join { fill: none; stroke: #a99fb8; vector-effect: non-scaling-stroke }
 
