@@ -10,7 +10,7 @@ import ./print_panel { PrintPanel }
 import ./printout { Printout }
 import ./spotlight
 import ./studio
-import ./template_view { TemplatePreview }
+import ./template_view { KeyBrush, TemplatePreview }
 import ./toolbar { Toolbar }
 import ./top_view { TopView }
 import ./twirl_panel { TwirlPanel }
@@ -107,6 +107,7 @@ view Stage() {
           <WedgeMap/>
           if workroom.chosen_template is some(template) { <TemplatePreview template={template}/> }
         </div>
+        <KeyBrush/>
         <p class="caption">
           "Pick a wedge, and click or tap a piece of its template for the next ink. Stitch on the solid line, and cut on the dashed one."
         </p>

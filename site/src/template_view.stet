@@ -1,5 +1,6 @@
 // A wedge laid flat, as it's printed. The drawing's units are millimeters.
 import widgets/toasts
+import ./arrow_keys
 import ./captions
 import ./patchwork { Patchwork }
 import ./paths
@@ -11,6 +12,18 @@ import ./templates { Template }
 import ./touch_ups
 import ./wedges { Piece }
 import ./workroom
+
+// Where the keyboard is on the template, while it's there.
+var key_place: Point? = none
+
+live middles = workroom.chosen_pieces.map(piece => workroom.gore.middle_of(piece.outline))
+
+// The pieces can change under it, as when a change to the frame is undone.
+live key_piece = if @key_place is some(place) {
+  workroom.chosen_pieces.min_by(it => (workroom.gore.middle_of(it.outline) - place).length())
+} else {
+  none
+}
 
 pub view Tracing(pieces: [Piece]) {
   <g class="tracing" fill-opacity={workroom.finish.opacity}>
@@ -47,6 +60,7 @@ pub view TemplatePreview(template: Template) {
   (low, high) = polygon.bounds(workroom.sheets.flat_map(sheet => sheet.window()))
 
   <figure class="template">
+    // allow(a11y): KeyBrush does for the keyboard what a click does here.
     <svg
       viewBox="{low.x} {low.y} {high.x - low.x} {high.y - low.y}"
       role="img"
@@ -74,7 +88,47 @@ pub view TemplatePreview(template: Template) {
           {sheet.name()}
         </text>
       }
+      if @key_piece is some(piece) {
+        <g class="key-piece">
+          <path class="casing" d={paths.closed(piece.outline)}/>
+          <path class="thread" d={paths.closed(piece.outline)}/>
+        </g>
+      }
     </svg>
     <figcaption>{captions.wedges(template.wedges)}</figcaption>
   </figure>
+}
+
+// The keyboard's way to touch up a piece. It's a stop of its own, which shows when focused.
+pub view KeyBrush() {
+  var place = Point {}
+
+  fn go_to(found: Point?) {
+    @place = found else @place
+    @key_place = @place
+  }
+
+  <div
+    class="key-pointer"
+    role="application"
+    tabindex="0"
+    aria-label="Touch up a piece with the arrow keys and Enter"
+    on.focus={go_to(arrow_keys.nearest(@middles, to: @place))}
+    on.blur={@key_place = none}
+    on.keydown={
+      if arrow_keys.direction_of(event.key) is some(direction) {
+        event.prevent_default()
+        from = arrow_keys.nearest(@middles, to: @place) else return
+        go_to(arrow_keys.next(@middles, from, direction))
+      } else if event.key is "Enter" | " " {
+        event.prevent_default()
+        touch_up(@key_piece else return)
+      }
+    }
+  >
+    "Arrow keys pick a piece. Enter changes its ink."
+    <b aria-live="polite">
+      if @key_piece is some(piece) { "This one is {piece.ink.letter}." }
+    </b>
+  </div>
 }

@@ -4,8 +4,11 @@ import test_tabs { BrowserTab, css, open_tab }
 import ./canopy { grow }
 import ./design { Design }
 import ./helpers {
-  click_template, copied_address, drawn, ink_at, key_counts, open_eight_ribs, open_print, tiles_of,
+  click_template, copied_address, drawn, encloses, ink_at, key_counts, open_eight_ribs, open_print,
+  tiles_of,
 }
+import ./point { Point }
+import ./polygon
 import ./touch_ups { TouchUps }
 
 with test_tabs
@@ -138,5 +141,43 @@ test "the 101st is refused with a reason, though the others are beyond the hem" 
   for ink in ["B", "A", "E"] {
     expect ink_at(tab, 40.0, 342.0) == ink
     tab.click("Undo")
+  }
+}
+
+const brush = "Touch up a piece with the arrow keys and Enter"
+
+fn outlined(tab: BrowserTab) -> List<Point> { drawn(tab, ".key-piece .thread")[0] }
+
+test "the keyboard touches up the piece that it has gone to, just as a click does" {
+  set_time_limit(120s)
+  (keyboard, mouse) = (open_eight_ribs(), open_tab("/", browser: "friend"))
+  keyboard.type("Bow", each("0", "100"))
+  keyboard.click("Pale, lettered")
+  mouse.visit(copied_address(keyboard))
+  mouse.click("Print")
+  expect keyboard.count(css(".key-piece")) == 0
+  keyboard.press_in("Wedge 8", "tab")
+  expect keyboard.is_focused(brush) and encloses(outlined(keyboard), Point { y: 12.0 })
+  for key in ["down", "down", "down", "down", "down", "down", "right", "enter", "space"] {
+    keyboard.press(key)
+  }
+
+  place = polygon.middle(outlined(keyboard))
+  expect place.x > 0.0 and place.y > 100.0
+  expect keyboard.has_text(css(".key-pointer"), "This one is {ink_at(keyboard, place.x, place.y)}.")
+  click_template(mouse, place.x, place.y, times: 2)
+  expect mouse.is_visible("Clear touch-ups") and copied_address(keyboard) == copied_address(mouse)
+  expect keyboard.count(css(".key-piece")) == 0
+
+  keyboard.press_in("Clear touch-ups", "enter")
+  expect keyboard.is_focused(css(".panel")) and key_counts(keyboard) == untouched
+}
+
+test "the keyboard's hint doesn't cover the template" {
+  tab = open_print()
+  tab.focus(brush)
+  for (width, height) in [(320, 568), (568, 320), (1280, 800)] {
+    tab.resize(width, height)
+    expect not tab.bounding_box(brush).overlaps(tab.bounding_box(css(".template")))
   }
 }

@@ -109,7 +109,7 @@
 
 /* The wedges, pulled apart. */
 .cutting-table {
-  grid-row: 2;
+  grid-area: 2 / 1;
   display: grid;
   grid-template: minmax(0, 1fr) / 6fr 5fr;
   gap: 1rem;
@@ -161,6 +161,13 @@
 }
 
 .template .tracing .patchwork, .template .tracing text { cursor: pointer }
+
+/* The keyboard's hint keeps to the map's side, clear of the template. */
+.cutting-table + .key-pointer { max-width: min(11rem, 42%); margin: 0.25rem }
+.key-pointer b { display: block; min-height: 1lh }
+.key-piece path { fill: none; stroke-linejoin: round; vector-effect: non-scaling-stroke }
+.key-piece .casing { stroke: var(--night); stroke-width: 6 }
+.key-piece .thread { stroke: #fff; stroke-width: 2.5 }
 .paper { fill: #fff }
 .join { fill: none; stroke: #a99fb8; vector-effect: non-scaling-stroke }
 
