@@ -51,3 +51,11 @@ pub data Design {
 }
 
 pub Design is Json
+
+// On any other lines, a touch-up would land on another part of the pattern.
+pub fn Design.with_lines(self, lines: Lines) -> Design {
+  claim result == Design { ..self, lines, touch_ups: result.touch_ups }
+  claim if lines == @lines { result == self } else { result.touch_ups.list.is_empty() }
+
+  if lines == @lines { self } else { Design { ..self, lines, touch_ups: TouchUps() } }
+}

@@ -1,6 +1,9 @@
-// The bow is part of the design, wherever that goes.
+// The bow and the touch-ups are part of the design, wherever that goes.
 import test_tabs { BrowserTab, css, open_blank_tab, open_tab }
-import ./helpers { copied_address, open_print, set_frame }
+import ./helpers {
+  copied_address, drawn, ink_at, key_counts, open_print, open_touched_up, set_frame, set_rib_length,
+  tiles_of,
+}
 
 with test_tabs
 
@@ -105,4 +108,92 @@ test "the bow changes no diamond, nudge, ink, caption or color key" {
   })
 
   expect seen[0] == seen[1] and seen[0].1.size > 3
+}
+
+fn set_fineness(tab: BrowserTab, fineness: Str) {
+  tab.click("Lines")
+  tab.type("Fineness", fineness)
+  tab.click("Print")
+}
+
+fn expect_only_d_at(tab: BrowserTab, x: F64, y: F64) {
+  expect ink_at(tab, x, y) == "D" and drawn(tab, ".template [data-ink=D]").size == 1
+  expect key_counts(tab).contains(", 1 D, ")
+}
+
+test "a touch-up stays on its diamond when the frame, the allowance or Fineness changes" {
+  set_time_limit(120s)
+  tab = open_touched_up()
+  for (slider, to, x, y) in [
+    ("Bow", "100", 78.0, 239.0), ("Ribs", "7", 90.0, 265.0), ("Allowance", "0", 78.0, 268.0),
+  ] {
+    tab.type(slider, to)
+    expect_only_d_at(tab, x, y)
+    tab.click("Undo")
+  }
+
+  set_fineness(tab, "20")
+  expect_only_d_at(tab, 51.0, 174.0)
+  set_fineness(tab, "6")
+  expect not key_counts(tab).contains("D") and tab.is_visible("Clear touch-ups")
+  tab.reload()
+  set_fineness(tab, "13")
+  expect_only_d_at(tab, 78.0, 268.0)
+  set_rib_length(tab, "24")
+  expect_only_d_at(tab, 39.0, 134.0)
+}
+
+test "a touch-up keeps its ink when the coloring or the palette changes" {
+  set_time_limit(120s)
+  tab = open_touched_up()
+  tab.click("Colors")
+  tab.click("Shape")
+  tab.click("Neon")
+  expect key_counts(tab) == "253 A, 398 B, 1 D" and ink_at(tab, 78.0, 268.0) == "D"
+}
+
+test "a touch-up outlasts a coloring that would give it the same ink anyway" {
+  set_time_limit(120s)
+  tab = open_touched_up()
+  for _ in 0..2 { tab.click("Undo") }
+  tab.click("Colors")
+  tab.click("Shape")
+  expect key_counts(tab) == "253 A, 399 B"
+  tab.click("Colors")
+  tab.click("Star")
+  expect key_counts(tab) == "146 A, 121 B, 261 C, 124 E"
+}
+
+fn with_touch_ups(rows: Str) -> Text {
+  design = old_design.replace(`"radius"`, "\"touch_ups\":\{\"list\":[{rows}]},\"radius\"")
+  "/?design={design.percent_encode()}"
+}
+
+test "an old link has no touch-ups, whatever one's own design has" {
+  tab = open_tab(with_touch_ups(`[0,0,1,0,"e"]`))
+  tab.type("Fineness", "13")
+  expect tiles_of(tab, "E").size == 1
+  tab.visit("/?design={old_design.percent_encode()}")
+  expect tiles_of(tab, "E").is_empty()
+  tab.click("Print")
+  expect not tab.is_visible("Clear touch-ups")
+}
+
+test "a link with too many touch-ups, two on one diamond or an unknown ink is refused" {
+  tab = open_tab(
+    with_touch_ups(
+      each(
+        List.filled_by(101, i => "[0,0,1,{i},\"e\"]").join(","),
+        `[0,0,1,0,"e"],[0,0,1,0,"d"]`,
+        `[0,0,1,0,"f"]`,
+        `[0,0,1]`,
+      )
+    )
+  )
+  expect tab.is_visible("That link's design couldn't be read.") and tab.value("Fineness") == "13"
+}
+
+test "a link's touch-up on lines that aren't there shows nowhere" {
+  tab = open_tab(with_touch_ups(`[0,9000000000000,40,-9000000000000,"e"]`))
+  expect tab.value("Fineness") == "12" and tiles_of(tab, "E").is_empty()
 }

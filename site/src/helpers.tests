@@ -130,6 +130,13 @@ pub fn click_template(tab: BrowserTab, x: F64, y: F64, times: Int = 1) {
   }
 }
 
+// The piece at 78, 268 is the only one of ink D.
+pub fn open_touched_up() -> BrowserTab {
+  tab = open_eight_ribs()
+  click_template(tab, 78.0, 268.0, times: 3)
+  tab
+}
+
 // The ink of the piece at that place, in a drawing of a template.
 pub fn ink_at(tab: BrowserTab, x: F64, y: F64, within: Str = ".template") -> Text {
   letters: List<Text> = ["A", "B", "C", "D", "E"]

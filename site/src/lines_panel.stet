@@ -20,10 +20,9 @@ pub view LinesPanel() {
         <button
           aria-label="{directions.count} directions"
           aria-pressed={directions == studio.lines.directions}
-          on.click={studio.change(Design {
-            ..studio.design,
-            lines: studio.lines.with_directions(directions),
-          })}
+          on.click={studio.change(
+            studio.design.with_lines(studio.lines.with_directions(directions))
+          )}
         >
           "{directions.count}"
         </button>

@@ -4,6 +4,7 @@ import ./coloring { Mode, Scheme }
 import ./design { Design, Lines }
 import ./grid { Directions }
 import ./palettes { Swatch }
+import ./touch_ups { TouchUps }
 
 pub table Starter | label: Str | directions: Directions | offset: Percent | radius: Radius
     | mode: Mode | swatch: Swatch {
@@ -17,6 +18,7 @@ pub table Starter | label: Str | directions: Directions | offset: Percent | radi
 
 pub fn Starter.applied_to(self, design: Design) -> Design {
   claim result.frame == design.frame
+  claim result.touch_ups.list.is_empty()
 
   Design {
     ..design,
@@ -24,18 +26,21 @@ pub fn Starter.applied_to(self, design: Design) -> Design {
     radius: @radius,
     scheme: Scheme { mode: @mode },
     palette: @swatch.palette(),
+    touch_ups: TouchUps(),
   }
 }
 
 // It's always symmetric, since that looks best spinning.
 pub fn surprise(design: Design) -> Design {
   claim result.frame == design.frame
+  claim result.touch_ups.list.is_empty()
 
   Design {
     ..design,
     lines: Lines.even(any_of(Directions.all), 1 + Random.below(99)),
     scheme: Scheme { mode: any_of(Mode.all) },
     palette: any_of(Swatch.all).palette(),
+    touch_ups: TouchUps(),
   }
 }
 

@@ -57,7 +57,12 @@ pub fn adjust(design: Design) {
   save()
 }
 
-pub fn adjust_lines(lines: Lines) { adjust(Design { ..@design, lines }) }
+// Lines that are dragged back to where they began have their touch-ups again.
+pub fn adjust_lines(lines: Lines) {
+  began = (@before_gesture else @draft).shown
+  adjust(Design { ..@design, lines: began.lines, touch_ups: began.touch_ups }.with_lines(lines))
+}
+
 pub fn adjust_frame(frame: Frame) { adjust(Design { ..@design, frame }) }
 
 pub fn end_gesture() {
@@ -77,7 +82,10 @@ pub fn change(design: Design) {
 pub fn touch_up(index: Size) -> Bool {
   tile = @canopy.tiles[index]
   var next = @touch_ups
-  if not next.advance(tile.crossing, usual: @scheme.ink(@canopy.settled.grid, tile)) { return false }
+  if not next.advance(tile.crossing, usual: @scheme.ink(@canopy.settled.grid, tile)) {
+    return false
+  }
+
   change(Design { ..@design, touch_ups: next })
   true
 }

@@ -1,5 +1,5 @@
 import test_tabs { BrowserTab, css, open_blank_tab, open_tab }
-import ./helpers { all_tiles }
+import ./helpers { all_tiles, ink_at, open_touched_up, tiles_of }
 
 with test_tabs
 
@@ -148,4 +148,49 @@ test "a change that can't be saved is told of, and is saved with the next one th
   tab.set_storage_full(false)
   tab.type("Family 2", "44")
   expect readings(open_tab("/")) == ["33%", "44%", "20%", "20%", "20%"]
+}
+
+fn has_touch_ups(tab: BrowserTab) -> Bool {
+  tab.click("Print")
+  is_offered = tab.is_visible("Clear touch-ups")
+  tab.click("Lines")
+  is_offered
+}
+
+test "new lines or a pattern clear the touch-ups, in the same step" {
+  set_time_limit(120s)
+  tab = open_touched_up()
+  tab.click("Lines")
+  touched = tiles_of(tab, "D")
+  for control in [
+    "Family 1", "All together", "loom", "7 directions", "Penrose", "Dahlia", "Surprise me",
+  ] {
+    match control {
+      "Family 1" | "All together" => tab.type(control, "25")
+      "loom" => {
+        tab.point_at(css(".loom"), 0.0, -112.0)
+        tab.pointer_down()
+        for y in [-110.0, -107.45] { tab.point_at(css(".loom"), 0.0, y) }
+        tab.pointer_up()
+      }
+      else => tab.click(control)
+    }
+
+    expect not has_touch_ups(tab)
+    tab.click("Undo")
+    expect readings(tab) == List.filled(5, "20%") and tiles_of(tab, "D") == touched
+    expect touched.size == 1 and has_touch_ups(tab)
+  }
+}
+
+test "lines that end where they began keep their touch-ups, and make no step" {
+  set_time_limit(120s)
+  tab = open_touched_up()
+  tab.click("Lines")
+  tab.click("5 directions")
+  for slider in ["All together", "Family 1"] { drag_and_return(tab, slider) }
+  expect tiles_of(tab, "D").size == 1
+  tab.click("Print")
+  tab.click("Undo")
+  expect ink_at(tab, 78.0, 268.0) == "C"
 }

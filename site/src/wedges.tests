@@ -52,3 +52,24 @@ test "a touched-up tile has its new ink on each wedge that it's on, and no other
   touched = cut(paint(canopy, scheme, touch_ups), canopy.hem).flat_map(wedge => wedge.pieces)
   expect touched == plain.map(it => Piece { ..it, ink: if it.tile == tile { :d } else { it.ink } })
 }
+
+test "touch-ups stay where they are when a greater Fineness brings in a nudge" {
+  (near, far) = (
+    grow(:seven, [72, 35, 61, 82, 89, 99, 51], 13, 8),
+    grow(:seven, [72, 35, 61, 82, 89, 99, 51], 20, 8),
+  )
+  expect near.settled.nudges != far.settled.nudges
+  var touch_ups = TouchUps()
+  for tile in near.tiles.sorted_by(it => it.origin.length())[..100] {
+    _ = touch_ups.advance(tile.crossing, usual: :d)
+  }
+
+  [before, after] = [near, far].map(canopy => {
+    paint(canopy, Scheme { mode: :shape }, touch_ups)
+      .filter(it => it.ink == :e)
+      .map(it => polygon.middle(it.outline))
+  }) else panic("there are two")
+
+  expect before.size == 100 and after.size == 100
+  for i, middle in before { expect (middle - after[i]).length() < 0.001 }
+}
