@@ -18,7 +18,7 @@ pub view EarlierDesigns() {
 }
 
 view Entry(design: Design) {
-  live pieces = middle_of(design)
+  live middle = middle_of(design)
   live name = captions.measurements(design.frame)
 
   action ask_to_remove() {
@@ -35,7 +35,7 @@ view Entry(design: Design) {
 
   <li>
     <button class="plain pick" on.click={studio.pick(design)}>
-      <Thumbnail pieces={@pieces} palette={design.palette}/>
+      <Thumbnail middle={@middle} palette={design.palette}/>
       {@name}
     </button>
     <button class="ghost" aria-label="Remove {@name}" on.click={ask_to_remove()}>"Remove"</button>

@@ -1,7 +1,10 @@
 import json
 import test_tabs { BrowserTab, css, open_tab }
 import ./frame { Frame, Tenths }
-import ./helpers { all_tiles, at_hub, copied_address, drawn, set_rib_length }
+import ./helpers {
+  all_tiles, at_hub, copied_address, drawn, key_counts, open_touched_up, set_rib_length, tiles_of,
+  window_of,
+}
 
 with test_tabs
 
@@ -268,4 +271,23 @@ test "the keys reach the far end of a long list, which is drawn a part at a time
   expect tab.is_focused("10 ribs, 59.9 cm")
   for key in ["enter", "tab", "enter", "tab", "enter"] { tab.press(key) }
   expect listed(tab).last() == "10 ribs, 59.8 cm" and rib_length(tab) == "59.9"
+}
+
+test "an earlier design shows its touch-up, however far out that is, and comes back with it" {
+  set_time_limit(120s)
+  tab = open_touched_up()
+  tab.click("Lines")
+  touched = tiles_of(tab, "D")
+  expect drawn(tab, ".starters button:first-child [data-ink=D]").is_empty()
+  tab.visit(link_to("Dahlia"))
+  tab.type("Fineness", "13")
+
+  // The picture is round, and a plain design's reaches 6 from the hub.
+  radius = window_of(tab, ".earlier .pick svg")[2].x
+  expect drawn(tab, ".earlier [data-ink=D]") == touched and 7.0 < radius < 10.0
+  expect touched[0].all(corner => corner.length() < radius + 0.001)
+
+  tab.click("8 ribs, 48.0 cm")
+  expect window_of(tab, ".earlier li:nth-of-type(1) .pick svg")[2].x == 6.0
+  expect key_counts(tab) == "146 A, 120 B, 261 C, 1 D, 124 E"
 }

@@ -13,7 +13,7 @@ pub view Starters() {
     for i, starter in Starter.all key i {
       design = starter.applied_to(studio.design)
       <button class="plain" aria-pressed={design == studio.design} on.click={studio.change(design)}>
-        <Thumbnail pieces={@thumbnails[i]} palette={design.palette}/>
+        <Thumbnail middle={@thumbnails[i]} palette={design.palette}/>
         {starter.label}
       </button>
     }
