@@ -42,7 +42,7 @@ pub view Tracing(pieces: [Piece]) {
 fn touch_up(piece: Piece) {
   if not studio.touch_up(piece.tile) {
     toasts.show(
-      "A design can have {touch_ups.most} touch-ups, and this one already does. Take one off, or clear them, to make room.",
+      "A design can have {touch_ups.most} touch-ups, counting any beyond the hem. Take one off, or clear them, to make room.",
       kind: :error,
     )
   }
