@@ -42,16 +42,17 @@ proof says what a view draws, or that the page passes each rule the right values
 | Diamonds don't overlap. | Any two have a straight line between them (overlap.stet). | That they still don't once they're trimmed for drawing. |
 | Diamonds leave no gaps. | Every point of the circle round the ribs' tips, to 13 decimal places of a side, is in a diamond (`grow`, gaps.stet). | That the tips are on that circle, and that the trimmed tiles still cover the canopy, for each fineness and number of ribs. |
 | If three lines meet, they're nudged, and the page says so. | No diamond is laid while three lines meet. There's a nudge if and only if some met, it's at most 0.5% of a gap, and one is always found (`settle`, parting.stet). | Which families are nudged, the amber marks, the message, and that a symmetric pattern stays symmetric. |
-| A tile that's split between wedges keeps its color. | Each tile has the ink that the scheme gives it (`paint`). A wedge has one piece of each tile that lies on it, and no others (`cut`). Every piece has its tile's ink, there and when it's laid flat (`lay_flat`). | Where the pieces lie, that they fill the wedge, and that colors match across each seam. |
+| A tile that's split between wedges keeps its color. | Each tile has its touch-up's ink, or else the one that the scheme gives it (`paint`). A wedge has one piece of each tile that lies on it, and no others (`cut`). Every piece has its tile's ink, there and when it's laid flat (`lay_flat`). | Where the pieces lie, that they fill the wedge, and that colors match across each seam. |
 | Each wedge can be traced from one template. | Each wedge is named by exactly one template. The template is that wedge's own drawing, or else each piece of either has one in the other with the same ink, whose middle is within 0.01 mm (`templates_for`). | That those pieces have the same outlines, that alike wedges do share, and that the sheets and the SVG file have the canopy's colors. |
 | There's no repeating block. | | For random offsets and fineness in 5, 7 and 9 directions, no shift of up to about half a rib lands the inner part on itself. |
 
-It's also proved that coloring by shape gives each angle its own ink, and that coloring by star
-leaves just the tiles that are in no star as background. A palette is proved to give its colors
-solid, whatever a link says. Finding the angles, stars and ribbons is only tested. So are the
-measurements, the sheets, the twirl, the keys, saving, links and Undo. Every page test checks after
-each event that your own design is the one that's saved, or, while the list of earlier designs can't
-be stored, that the saved one hasn't changed. Only a refusal to save the design itself is excused.
+Touch-ups aside, it's also proved that coloring by shape gives each angle its own ink, and that
+coloring by star leaves just the tiles that are in no star as background. A palette is proved to
+give its colors solid, whatever a link says. Finding the angles, stars and ribbons is only tested.
+So are the measurements, the sheets, the twirl, the keys, saving, links and Undo. Every page test
+checks after each event that your own design is the one that's saved, or, while the list of earlier
+designs can't be stored, that the saved one hasn't changed. Only a refusal to save the design itself
+is excused.
 
 Page tests read the drawings and figures back. test/pages.mjs prints to PDF, and checks that each
 sheet has a page to itself on A4 and Letter. No template has been through a real printer or been
@@ -97,7 +98,7 @@ walks down a rib (gore.tests). The dome is only tested too.
 ## Touch-ups
 
 On the Print tab, clicking or tapping a piece of the picked wedge's template moves it on to the next
-ink: A, B, C, D, E, and then A again. From the keyboard, Tab to the template, go to a piece with the
+ink: A, B, C, D, E, and then A again. From the keyboard, Tab past the wedges, go to a piece with the
 arrow keys, and press Enter or Space. A click in the allowance or on bare paper does nothing.
 
 - A touch-up changes only color, and never jumps to another part of the pattern. With none, the
@@ -113,6 +114,27 @@ arrow keys, and press Enter or Space. A click in the allowance or on bare paper 
 - Sliding any lines, changing the directions, choosing a pattern or "Surprise me" clears them, in the
   same step for Undo.
 - A design can have 100. One more is refused, with a message that says why.
+
+It's proved that touching up a diamond moves it on by one ink and changes no other, that it's no
+touch-up once it's back at its usual ink, and that it's refused only if it would be the 101st
+(touch_ups.stet). No design has more than 100, or two on one diamond. It's proved too that touch-ups
+change no outline and no other tile's ink (`paint`), and that other lines, a pattern or a surprise
+leave none (`Design.with_lines`, starters.stet). That the controls go through those rules is only
+tested. So are finding the piece that was clicked, the keys, the color key, the small pictures,
+saving, links and Undo, and that a touch-up stays in place when the frame or Fineness changes.
+
+- A touch-up belongs to the whole diamond, which is known by the two lines that cross to make it. One
+  that's split by a seam changes on both wedges, and counts once.
+- On a shared template only the picked wedge changes, so it gets its own, which takes more pages. A
+  template's name has room for two lines and then scrolls, so that the picture stays still.
+- A touch-up stays one under a coloring that would give it the same ink anyway.
+- Those beyond the hem count toward the 100, and "Clear touch-ups" removes them too. With 100, each of
+  them can still be changed.
+- Lines that are dragged back to where they began, without letting go, keep their touch-ups. So does
+  choosing the directions that are already chosen. Choosing the same pattern again clears them.
+- Very rarely, Fineness changes a nudge. If that shifts a diamond, its touch-up goes with it.
+- An earlier design's picture widens from the middle as far as it must to show every touch-up.
+- A link with 100 is about 4 KB long. One with more, or with two on one diamond, is refused.
 
 ## Earlier designs
 
@@ -160,14 +182,16 @@ doesn't.
 ## The code
 
 It's all in site/src. The rules have no vars or views, and go in this order: grid, nudge (with its
-last resort in parting), diamonds, shapes, canopy, coloring, wedges, gore, templates and sheets.
-A rib's curve is in arc, and the twirl's bands are in dome. The design that's open and the earlier
-ones are in studio.stet, with their rules in draft and earlier. The views start from app.stet.
+last resort in parting), diamonds, shapes, canopy, coloring, touch_ups, wedges, gore, templates and
+sheets. A rib's curve is in arc, and the twirl's bands are in dome. The design that's open and the
+earlier ones are in studio.stet, with their rules in draft and earlier. The views start from
+app.stet.
 
 The longer proofs have files of their own, which share the geometry in sites.stet. That diamonds
 don't overlap is in overlap. That they leave no gaps goes through extents, search, nearness and
 gaps. That a nudge is always found rests on leeway, which has the build try every three directions.
 
 It uses Stet's look, tabs, toasts, dialog, shortcuts, icons, extra/undo and extra/zoomable. The twirl
-isn't in a zoomable, since dragging there spins it. There's no table or menu, and no list to put in
-order, so it has no use for those parts.
+isn't in a zoomable, since dragging there spins it. Nor is the template, since a double click there
+moves a piece on by two inks. There's no table or menu, and no list to put in order, so it has no use
+for those parts.
