@@ -140,7 +140,10 @@ pub fn open_touched_up() -> BrowserTab {
 // The ink of the piece at that place, in a drawing of a template.
 pub fn ink_at(tab: BrowserTab, x: F64, y: F64, within: Str = ".template") -> Text {
   letters: List<Text> = ["A", "B", "C", "D", "E"]
-  letters.filter(letter => drawn(tab, "{within} [data-ink={letter}]").any(it => encloses(it, Point { x, y }))).join("")
+  letters
+    .filter(letter => drawn(tab, "{within} [data-ink={letter}]")
+      .any(it => encloses(it, Point { x, y })))
+    .join("")
 }
 
 // Fetches the color key from the Colors tab, as in "147 A, 120 B", and goes on to Print.

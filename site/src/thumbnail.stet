@@ -13,7 +13,9 @@ pub data Middle { pieces: List<Piece>, radius: F64 = F64(least_radius) }
 pub fn middle_of(design: Design) -> Middle {
   (lines, touch_ups) = (design.lines, design.touch_ups)
   if touch_ups.list.is_empty() {
-    return Middle { pieces: paint(grow(lines.directions, lines.offsets, least_radius, 18), design.scheme) }
+    return Middle {
+      pieces: paint(grow(lines.directions, lines.offsets, least_radius, 18), design.scheme),
+    }
   }
 
   canopy = grow(lines.directions, lines.offsets, design.radius, design.frame.ribs)
