@@ -27,32 +27,40 @@ this one has only been tried in Chromium.
 
 ## The rules that it keeps
 
-The lines and the diamonds' corners are worked out in whole numbers, with each direction rounded to
-a billionth. The proofs of the tiling are about those numbers, and hold for any offsets and
-fineness. Nudging the lines and laying the diamonds are proved never to panic. The other proofs are
-about calls that return.
+Here a "gap" is the distance from one line of a family to the next, and a "side" is a diamond's side.
+A "tile" is a diamond as it lies on the canopy, trimmed at the hem. An "ink" is one of the five
+colors, A to E.
 
-Trimming, cutting and laying flat use floats. There the proofs say which pieces there are and which
-ink each has, and they take the shapes that `polygon.clip` and `polygon.middle` give on trust. No
-proof says what a view draws, or that the page passes each rule the right values.
+Every proof in this file has these limits:
+
+- The proofs are about the rules. That each control uses the right rule with the right values, and
+  that the page draws, prints and saves the answer, is only tested.
+- Each direction is rounded to a billionth. For those directions, the proofs of the tiling hold at
+  any offsets and fineness.
+- Once the diamonds are trimmed, cut into wedges and laid flat, the proofs say which pieces there are
+  and which ink each has. Working out a piece's shape and middle, and so whether it's on a wedge at
+  all, is only tested.
+- Nudging the lines and laying the diamonds are proved never to crash. The other proofs say what's
+  true of a step if it finishes.
 
 | Rule | Proved | Only tested |
 |-|-|-|
-| Each crossing makes exactly one diamond. | Any two lines that cross within a set distance of the hub make one diamond, and there are no others. Only the last 0.01% of a gap of that distance may go either way (`Grid.has_crossing`, `lay_diamonds`). The canopy's tiles are just those diamonds, trimmed at the hem, from the lines that you chose and their nudges (`grow`). | That the rounded directions are the true ones, and that trimming keeps the right part. It drops scraps under a millionth of a square side. |
+| Each crossing makes exactly one diamond. | Any two lines that cross within a set distance of the hub make one diamond, and there are no others. A crossing within 0.01% of a gap of that limit may be left out (`Grid.has_crossing`, `lay_diamonds`). The canopy's tiles are just those diamonds, trimmed at the hem, from the lines that you chose and their nudges (`grow`). | That the rounded directions are the true ones, and that trimming keeps the right part. It drops scraps under a millionth of a square side. |
 | Diamonds don't overlap. | Any two have a straight line between them (overlap.stet). | That they still don't once they're trimmed for drawing. |
-| Diamonds leave no gaps. | Every point of the circle round the ribs' tips, to 13 decimal places of a side, is in a diamond (`grow`, gaps.stet). | That the tips are on that circle, and that the trimmed tiles still cover the canopy, for each fineness and number of ribs. |
+| Diamonds leave no gaps. | Every point within the circle through the ribs' tips, to 13 decimal places of a side, is in a diamond (`grow`, gaps.stet). | That the tips are on that circle, and that the trimmed tiles still cover the canopy, for each fineness and number of ribs. |
 | If three lines meet, they're nudged, and the page says so. | No diamond is laid while three lines meet. There's a nudge if and only if some met, it's at most 0.5% of a gap, and one is always found (`settle`, parting.stet). | Which families are nudged, the amber marks, the message, and that a symmetric pattern stays symmetric. |
-| A tile that's split between wedges keeps its color. | Each tile has its touch-up's ink, or else the one that the scheme gives it (`paint`). A wedge has one piece of each tile that lies on it, and no others (`cut`). Every piece has its tile's ink, there and when it's laid flat (`lay_flat`). | Where the pieces lie, that they fill the wedge, and that colors match across each seam. |
-| Each wedge can be traced from one template. | Each wedge is named by exactly one template. The template is that wedge's own drawing, or else each piece of either has one in the other with the same ink, whose middle is within 0.01 mm (`templates_for`). | That those pieces have the same outlines, that alike wedges do share, and that the sheets and the SVG file have the canopy's colors. |
+| A tile that's split between wedges keeps its color. | Each tile has its touch-up's ink, or else the one that the coloring gives it (`paint`). A wedge has one piece of each tile that lies on it, and no others (`cut`). Every piece has its tile's ink, there and when it's laid flat (`lay_flat`). | Where the pieces lie, that they fill the wedge, and that colors match across each seam. |
+| Each wedge can be traced from one template. | Each wedge is named by exactly one template. The template is that wedge's own drawing, or matches it: for each piece in one, the other has a piece of the same ink whose middle is within 0.01 mm (`templates_for`). | That those pieces have the same outlines, that alike wedges do share, and that the sheets and the SVG file have the canopy's colors. |
 | There's no repeating block. | | For random offsets and fineness in 5, 7 and 9 directions, no shift of up to about half a rib lands the inner part on itself. |
 
 Touch-ups aside, it's also proved that coloring by shape gives each angle its own ink, and that
-coloring by star leaves just the tiles that are in no star as background. A palette is proved to
-give its colors solid, whatever a link says. Finding the angles, stars and ribbons is only tested.
-So are the measurements, the sheets, the twirl, the keys, saving, links and Undo. Every page test
-checks after each event that your own design is the one that's saved, or, while the list of earlier
-designs can't be stored, that the saved one hasn't changed. Only a refusal to save the design itself
-is excused.
+coloring by star gives the background to just the tiles that are in no star. It's proved that no
+color is see-through, whatever a link says. Finding the angles, stars and ribbons is only tested. So
+are the measurements, the sheets, the twirl, the keys, links, Undo and Redo.
+
+After each event, every page test checks that your own design is the one that's saved, unless the
+browser refused to save it. While there's no room for the list of earlier designs, it checks instead
+that the saved design hasn't changed.
 
 Page tests read the drawings and figures back. test/pages.mjs prints to PDF, and checks that each
 sheet has a page to itself on A4 and Letter. No template has been through a real printer or been
@@ -101,8 +109,8 @@ On the Print tab, clicking or tapping a piece of the picked wedge's template mov
 ink: A, B, C, D, E, and then A again. From the keyboard, Tab past the wedges, go to a piece with the
 arrow keys, and press Enter or Space. A click in the allowance or on bare paper does nothing.
 
-- A touch-up changes only color, and never jumps to another part of the pattern. With none, the
-  pattern and the templates are just as they were.
+- A touch-up changes only color, and never jumps to another part of the pattern (but see Fineness,
+  below). With none, the pattern and the templates are just as they were.
 - It shows wherever the pattern does. The color key counts it under its new ink, and lists an ink
   that only touch-ups use as "Touch-ups".
 - A piece that's clicked round to the ink that it would have anyway is no longer a touch-up.
@@ -115,13 +123,21 @@ arrow keys, and press Enter or Space. A click in the allowance or on bare paper 
   same step for Undo.
 - A design can have 100. One more is refused, with a message that says why.
 
-It's proved that touching up a diamond moves it on by one ink and changes no other, that it's no
-touch-up once it's back at its usual ink, and that it's refused only if it would be the 101st
-(touch_ups.stet). No design has more than 100, or two on one diamond. It's proved too that touch-ups
-change no outline and no other tile's ink (`paint`), and that other lines, a pattern or a surprise
-leave none (`Design.with_lines`, starters.stet). That the controls go through those rules is only
-tested. So are finding the piece that was clicked, the keys, the color key, the small pictures,
-saving, links and Undo, and that a touch-up stays in place when the frame or Fineness changes.
+This much is proved:
+
+- Touching up a diamond moves it on by one ink, and it's no longer a touch-up once it's back at its
+  usual ink (touch_ups.stet).
+- A touch-up changes no outline, and no other diamond's ink (`paint`).
+- Only a 101st is refused. No design has more than 100, or two on one diamond.
+- Changing the lines, choosing a pattern or "Surprise me" clears them (`Design.with_lines`,
+  starters.stet).
+
+Finding the piece that was clicked, the color key and the earlier designs' pictures are only tested.
+So is keeping a touch-up, in its place, when anything else changes. Fineness is a known exception.
+Very rarely it changes a nudge, which can move a diamond by a side, and its touch-up goes with it.
+REVIEWS.md has an example.
+
+Where the ticket was silent:
 
 - A touch-up belongs to the whole diamond, which is known by the two lines that cross to make it. One
   that's split by a seam changes on both wedges, and counts once.
@@ -132,7 +148,6 @@ saving, links and Undo, and that a touch-up stays in place when the frame or Fin
   them can still be changed.
 - Lines that are dragged back to where they began, without letting go, keep their touch-ups. So does
   choosing the directions that are already chosen. Choosing the same pattern again clears them.
-- Very rarely, Fineness changes a nudge. If that shifts a diamond, its touch-up goes with it.
 - An earlier design's picture widens from the middle as far as it must to show every touch-up.
 - A link with 100 is about 4 KB long. One with more, or with two on one diamond, is refused.
 
@@ -151,12 +166,17 @@ Opening a link, changing it or picking an earlier design never loses a design of
 - The list outlasts a reload, is the same in every tab, and is no part of a link. If the browser has
   no room for it, the page says so, and doesn't save over your design until there's room.
 
-It's proved that looking at a link leaves your design alone, and that changing it or picking another
-either keeps yours or hands it over to be listed (draft.stet). It's proved too that adding and removing
-change the list just as above (earlier.stet), and that the page only calls `remove_earlier` after a
-yes. That what's handed over is listed and saved, and comes back the same, is only tested. So are
-Undo, Redo and other tabs. One test fills Chromium's storage until a design fits and the list
-doesn't.
+This much is proved:
+
+- Looking at a link leaves your design alone. If changing the link's design or picking an earlier one
+  replaces yours, yours is set aside for the list (draft.stet).
+- Adding a design puts it at the top, unless it's listed already or is the opening design. Removing
+  one takes out just that one. Neither loses or reorders the others (earlier.stet).
+- The Remove button removes nothing until you've confirmed (app.stet).
+
+It's only tested that a design that's set aside does get listed and comes back the same, that Remove
+takes the entry that you chose, that nothing else takes one off, and that other tabs keep up. One
+test fills Chromium's storage until a design fits and the list doesn't.
 
 ## What the brief left open
 
