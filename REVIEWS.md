@@ -45,3 +45,69 @@ right of its middle line and then below the hub.
   seconds, and each download held the touched-up template.
 - 400 random steps, with no panic. Outside the browser, the arrow keys' rule reached every piece of 852
   templates of the six patterns.
+
+## 2027-01-09, a second review, at 0ded165
+
+Two bugs, neither in the pattern or its geometry. This review looked where the first didn't: at
+scrolling by touch, the browser's history and settings, the printed pages and the colorings.
+
+### Bug 1: on a phone, scrolling the controls changes the design
+
+- **Input.** A touch screen of 390 by 800, with the opening design. On the Print tab, swipe straight up
+  by 150 pixels to scroll toward the Print button. Start on Slope's track, three quarters of the way
+  along it and clear of its knob.
+- **Right answer.** The controls scroll, and the frame stays as it was measured. The swipe has no
+  sideways movement, and Print and Download can't be reached without scrolling.
+- **What it did.** The controls scrolled, and Slope went from 20° to 27° and was saved, with no
+  message. Each wedge is then 23.1 cm from tip to tip, and not 24.4, so the canopy would be 13 cm too
+  small round the hem. The template looks much the same, and the button still says "Print 9 pages". A
+  second swipe, from Allowance, took that from 10 mm to 2. Of 15 swipes spread over the middle of the
+  controls, all scrolled and 5 changed the frame.
+- **It loses touch-ups too.** Touch up a piece, go to Lines, and scroll by a swipe that starts on
+  Family 2's track. That went from 20% to 59%, and the touch-up was cleared. Undo takes a swipe back,
+  but only if she notices. After a reload the touch-up was gone for good.
+- This was Chromium's emulated touch screen, and not a real phone. A bare slider on an empty page does
+  the same there.
+
+### Bug 2, a small one: printing while Remove asks its question gives blank pages
+
+- **Input.** Choose Dahlia, open a link to the opening design, and move Fineness to 10. Press Remove on
+  the earlier design. Before answering, use the browser's own Print, here to a PDF.
+- **Right answer.** The guide and 8 sheets, as the browser's Print gives at any other time. At the
+  least, no run of empty pages.
+- **What it did.** It gave 9 pages. The first has only "Remove this earlier design?" with its text and
+  buttons, and the other 8 are blank. Printing is right again once the question is closed.
+
+### For the owner to decide
+
+- **Should the page say when it clears touch-ups?** The ticket asks for the clearing, but it's silent
+  and easy to set off. A click on the picture of the lines that slips by one pixel does it. Undo also
+  stops after 200 steps, which README.md doesn't say, and each press of an arrow key is a step. Take
+  "All together" by the keys from 20% to 99%, to 0% and up to 23%, and Undo can't bring them back.
+- **May a sheet's name hide a letter?** README.md lets it lie over the pattern. Choose Dahlia, with 8
+  ribs of 60 cm, a slope of 30°, a bow of 60% and the pale finish. On sheet B2 of "Wedges 2 and 6", the
+  name covers all but the feet of the A at -86, 230, so the piece is known only by its faint tint. A
+  letter was under a name in 2 of 18 printouts, and in none on the opening frame.
+- **Do tied ribbons share an ink only when both are colored?** README.md says that ribbons equally far
+  from the hub share one. With five families at 50%, color by ribbon, and leave only family 1 on. At
+  the usual spacing of 1 in 3, the ribbon just below the hub is A and its twin just above is
+  background. Saved designs must keep their colors, so it may be the sentence that should change.
+
+### What was tried, on the built page in Chromium
+
+- 150 generated designs, in all three colorings, against a separate model that uses plain
+  trigonometry. All 108,255 tiles had the model's outline and ink. The page told of a nudge in just
+  the 36 whose lines met, and none met afterward. A design's worst twirl ring was typically 7 of 255
+  from the true average in one channel, and 53 at most.
+- Back and Forward around an edited link, with the browser's page cache on and off, and a tab that was
+  frozen while another made changes. No saved design was lost. Blocked storage gives a warning.
+- Printing from Lines, Twirl and Print, in dark mode, in high contrast, with large type and from a
+  phone. The page counts were right, and the bar measured 5 cm in the plain, dark and phone PDFs. In
+  dark high contrast, with backgrounds on, the pages have black margins. On screen in high contrast,
+  the palettes that aren't chosen show no colors.
+- The letters of the six patterns on three frames. Each lay mostly on its own ink. One download was
+  parsed, and is well-formed XML.
+- A list of 300 earlier designs, all of which could be scrolled to, in large type too. On the largest
+  frames the twirl kept 60 frames a second, and a slider's step took about 0.1 seconds at most.
+- A line that's let go outside its picture, and Ctrl+Z after a click on the template, after "Clear
+  touch-ups" and in Rib length. Each did what it should.
