@@ -1,5 +1,5 @@
 // Reads the page's drawings back, for the page tests.
-import test_tabs { BrowserTab, css, open_tab }
+import test_tabs { BrowserTab, css, open_blank_tab, open_tab }
 import ./point { Point }
 
 // The polygons or segments in a path such as "M0 0L1 0L0 1Z".
@@ -102,6 +102,14 @@ pub fn open_print() -> BrowserTab {
   tab
 }
 
+pub fn open_phone(address: Str, browser: Str = "tab") -> BrowserTab {
+  tab = open_blank_tab(browser)
+  tab.add_touch_screen()
+  tab.resize(390, 800)
+  tab.visit(address)
+  tab
+}
+
 pub fn set_rib_length(tab: BrowserTab, typed: Str) {
   tab.type("Rib length", typed)
   tab.press("enter")
@@ -128,6 +136,11 @@ pub fn click_template(tab: BrowserTab, x: F64, y: F64, times: Int = 1) {
     tab.pointer_down()
     tab.pointer_up()
   }
+}
+
+pub fn tap_template(tab: BrowserTab, x: F64, y: F64) {
+  tab.finger_down(css(".template svg"), x, y)
+  tab.finger_up()
 }
 
 // The piece at 78, 268 is the only one of ink D.
