@@ -1,4 +1,5 @@
 // The sliders under a finger, which may only mean to scroll.
+import random
 import test_tabs { BrowserTab, css }
 import ./helpers { copied_address, ink_at, open_phone, tap_template }
 
@@ -62,4 +63,110 @@ test "a swipe from a family's track keeps the touch-ups, and doesn't make a link
   swipe(tab, "Family 2", 0.2, down: -150.0)
   expect tab.value("Family 2") == "50" and tab.count(css(".earlier")) == 0
   expect tab.stored(:local, "design") == saved
+}
+
+// Every slider that the tab has, so that one that's added later is tried too.
+fn sliders_on(tab: BrowserTab, step: Str) -> List<Text> {
+  tab.click(step)
+  if step == "Colors" { tab.click("Ribbon") }
+  if step == "Twirl" { tab.click("Pause") }
+  fields = tab.screen().split('<').list()[1..].map(it => Text(it.cut(':').0))
+  sliders = fields.filter(it => tab.attribute(it, "type") == "range")
+  expect sliders.size == tab.count(css("[type=range]")) > 0
+  sliders
+}
+
+// This has every slider's value and reading, and whether there's anything to undo.
+fn all_about(tab: BrowserTab) -> (Text, Text?) { (tab.screen(), tab.stored(:local, "design")) }
+
+// Few windows are so low that every tab scrolls.
+fn open_small_phone(browser: Str = "tab") -> BrowserTab {
+  tab = open_phone("/", browser)
+  tab.resize(390, 560)
+  tab.type("Fineness", "6")
+  tab.type("Family 2", "47")
+  tab.reload()
+  tab
+}
+
+type Scrolling = swipe | swipe_and_return | second_finger | stopping_a_glide
+
+test "no touch that's part of scrolling changes anything, on any slider of any tab" {
+  set_time_limit(180s)
+  tab = open_small_phone()
+  sliders = sliders_on(tab, each("Lines", "Colors", "Twirl", "Print"))
+  before = all_about(tab)
+  var rng = random.new(sliders.size)
+  for slider in sliders {
+    for scrolling in Scrolling.all {
+      along = 0.05 + 0.9 * rng.float()
+      down = (30.0 + 40.0 * rng.float()) * if rng.below(2) == 0 { 1.0 } else { -1.0 }
+      right = down * (1.4 * rng.float() - 0.7)
+      tab.focus(slider)
+      match scrolling {
+        :swipe => swipe(tab, slider, along, right: right, down: down)
+        :swipe_and_return => {
+          (x, y) = land_on(tab, slider, along)
+          tab.finger_move(slider, x, y + down)
+          expect all_about(tab) == before
+          tab.finger_move(slider, x + 60.0, y - down)
+          tab.finger_up()
+        }
+        :second_finger => {
+          tab.finger_down(css(".panel"), 4.0, 80.0, finger: 2)
+          tab.finger_move(css(".panel"), 4.0, 60.0, finger: 2)
+          tap(tab, slider, along)
+          tab.finger_up(finger: 2)
+        }
+        :stopping_a_glide => {
+          // A test's swipe never glides on, so this stands for the glide's last frame.
+          tab.fire_event(css(".panel"), "scroll")
+          tap(tab, slider, along)
+          tab.fire_event(css(".panel"), "scrollend")
+        }
+      }
+
+      expect all_about(tab) == before
+    }
+  }
+}
+
+test "a finger's tap or sideways drag does what the mouse does, in one step, on any slider" {
+  set_time_limit(180s)
+  (finger, mouse) = (open_small_phone(), open_small_phone(browser: "friend"))
+  step = each("Lines", "Colors", "Twirl", "Print")
+  _ = sliders_on(mouse, step)
+  for slider in sliders_on(finger, step) {
+    before = finger.value(slider)
+    x = (finger.bounding_box(slider).width * 0.9).round()
+    for tab in [finger, mouse] { tab.focus(slider) }
+    for drag in [0.0, -80.0] {
+      finger.finger_down(slider, x, 18.0)
+      mouse.point_at(slider, x, 18.0)
+      mouse.pointer_down()
+      if drag != 0.0 {
+        finger.finger_move(slider, x + drag, 24.0)
+        mouse.point_at(slider, x + drag, 24.0)
+        expect all_about(finger) == all_about(mouse)
+      }
+
+      finger.finger_up()
+      mouse.pointer_up()
+      expect all_about(finger) == all_about(mouse)
+      if drag == 0.0 { expect finger.value(slider) != before }
+    }
+
+    for _ in 0..2 {
+      for tab in [finger, mouse] { tab.press("ctrl+z") }
+      expect all_about(finger) == all_about(mouse)
+    }
+  }
+}
+
+test "the keys work on a slider that a swipe has just begun on" {
+  tab = open_phone("/")
+  tab.click("Print")
+  swipe(tab, "Slope", 0.75, down: -50.0)
+  tab.press_in("Slope", "right")
+  expect tab.value("Slope") == "21" and tip_to_tip(tab) == "24.2 cm"
 }
