@@ -151,6 +151,15 @@ Where the ticket was silent:
 - An earlier design's picture widens from the middle as far as it must to show every touch-up.
 - A link with 100 is about 4 KB long. One with more, or with two on one diamond, is refused.
 
+## Sliders and scrolling
+
+Scrolling never changes the design. A finger moves a slider only by tapping it, or by dragging it
+sideways. Until it has done one or the other, only the knob follows it, and that goes back if the
+controls scroll. A finger that lands while they're scrolling, or that stops their glide, isn't a tap.
+
+This is only tested, on every slider of every tab, with Chromium's emulated touch screen. It hasn't
+been tried on a real phone.
+
 ## Earlier designs
 
 Opening a link, changing it or picking an earlier design never loses a design of yours.

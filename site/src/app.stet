@@ -8,6 +8,7 @@ import ./colors_panel { ColorsPanel }
 import ./lines_panel { LinesPanel }
 import ./print_panel { PrintPanel }
 import ./printout { Printout }
+import ./slider
 import ./spotlight
 import ./studio
 import ./template_view { KeyBrush, TemplatePreview }
@@ -131,7 +132,13 @@ view Controls() {
     >
       view label(step) { {step.label} }
     </tabs.Tabs>
-    <tabs.Panel id="steps" class="panel" key={@step}>
+    <tabs.Panel
+      id="steps"
+      class="panel"
+      key={@step}
+      on.scroll={slider.hear_scroll()}
+      on.scrollend={slider.hear_scroll_end()}
+    >
       match @step {
         :lines => <LinesPanel/>
         :colors => <ColorsPanel/>

@@ -6,7 +6,7 @@ import ./earlier_view { EarlierDesigns }
 import ./families
 import ./grid { Directions }
 import ./loom_view { Loom }
-import ./slider { Slider }
+import ./slider { Slider, Track }
 import ./spotlight
 import ./starters_view { Starters, Surprise }
 import ./studio
@@ -66,15 +66,12 @@ view AllTogether() {
 
   <label class="slider together">
     <span>"All together"</span>
-    <input
-      type="range"
+    <Track
       aria-label="All together"
-      min="0"
-      max="99"
-      value={@shown}
-      on.input={studio.adjust_lines(Lines.even(studio.lines.directions, value))}
-      // It sends no change if it ends where it began, though it may have evened out the families.
-      on.pointerup={studio.end_gesture()}
+      low={0}
+      high={99}
+      at={@shown}
+      on.slide={studio.adjust_lines(Lines.even(studio.lines.directions, value))}
     />
     <span class="reading">
       if @common is some(offset) { "{offset}%" } else { "mixed" }
@@ -92,13 +89,12 @@ view FamilySlider(family: Size, offset: Percent) {
     on.pointerleave={spotlight.light_family(none)}
   >
     <span>"Family " <families.Badge family={family} count={@count}/></span>
-    <input
-      type="range"
+    <Track
       aria-label="Family {family + 1}"
-      min="0"
-      max="99"
-      value={offset}
-      on.input={studio.adjust_lines(studio.lines.slid(family, to: value))}
+      low={0}
+      high={99}
+      at={offset}
+      on.slide={studio.adjust_lines(studio.lines.slid(family, to: value))}
       // A click gives it the focus too, and the lines would then stay over the canopy.
       on.keyup={
         if event.key == "Tab" or event.key.starts_with("Arrow") { spotlight.light_family(family) }

@@ -99,17 +99,19 @@ test "no touch that's part of scrolling changes anything, on any slider of any t
   var rng = random.new(sliders.size)
   for slider in sliders {
     for scrolling in Scrolling.all {
-      along = 0.05 + 0.9 * rng.float()
-      down = (30.0 + 40.0 * rng.float()) * if rng.below(2) == 0 { 1.0 } else { -1.0 }
-      right = down * (1.4 * rng.float() - 0.7)
       tab.focus(slider)
+      along = 0.05 + 0.9 * rng.float()
+      has_room_below = tab.bounding_box(slider).y < 460.0
+      way = if has_room_below and rng.below(2) == 0 { 1.0 } else { -1.0 }
+      down = (30.0 + 40.0 * rng.float()) * way
+      right = down * (1.4 * rng.float() - 0.7)
       match scrolling {
         :swipe => swipe(tab, slider, along, right: right, down: down)
         :swipe_and_return => {
           (x, y) = land_on(tab, slider, along)
           tab.finger_move(slider, x, y + down)
           expect all_about(tab) == before
-          tab.finger_move(slider, x + 60.0, y - down)
+          tab.finger_move(slider, x + 60.0, y)
           tab.finger_up()
         }
         :second_finger => {

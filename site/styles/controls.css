@@ -12,6 +12,7 @@
 }
 
 .slider > * { grid-column: auto }
+.slider .track { display: contents }
 .slider input { width: 100%; height: 1.6rem; min-height: 0; margin: 0 }
 .slider.family { font-weight: 400 }
 .slider.together { font-weight: 600 }
