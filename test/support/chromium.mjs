@@ -70,11 +70,36 @@ async function openTab(chromium, url) {
     assert.fail(`no button says "${text}"`);
   }
 
+  async function evaluate(expression) {
+    const { result, exceptionDetails } = await send("Runtime.evaluate", {
+      expression,
+      awaitPromise: true,
+      returnByValue: true,
+    });
+    assert.equal(exceptionDetails, undefined, result.description);
+    return result.value;
+  }
+
+  // Waits for the page to answer what's been done, and to draw.
+  const settle = () => evaluate("new Promise((done) => requestAnimationFrame(() => setTimeout(done, 50)))");
+
   return {
+    send,
+    evaluate,
+    settle,
     see: (text) => withButton(text, "(it) => it"),
     click: (text) => withButton(text, "(it) => it.click()"),
-    async evaluate(expression) {
-      return (await send("Runtime.evaluate", { expression })).result.value;
+    // The page can redraw while the button is down, as it can for a person.
+    async clickWithMouse(selector) {
+      const place = await evaluate(`(it => {
+        it.scrollIntoView({ block: "nearest" });
+        const { x, y, width } = it.getBoundingClientRect();
+        return { x: x + width / 2, y: y + 3 };
+      })(document.querySelector(${JSON.stringify(selector)}))`);
+      for (const type of ["mousePressed", "mouseReleased"]) {
+        await send("Input.dispatchMouseEvent", { type, ...place, button: "left", clickCount: 1 });
+        await settle();
+      }
     },
     async pagesOn([width, height]) {
       const inches = { paperWidth: width / 25.4, paperHeight: height / 25.4 };
