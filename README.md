@@ -70,6 +70,21 @@ The caption and the news of a nudge never cover each other, the parasol or a but
 on every tab, in 60 windows from 280 by 240 to 1920 by 1100. One that's smaller than any phone may
 have to scroll.
 
+## Rib length
+
+A length that you enter is used or plainly refused. It can have a point or a comma, any number of
+decimals, and "cm" after it. It's rounded to the nearest millimeter, with halves going up, and then has
+to be from 10 to 120 cm. The field shows the length that was taken.
+
+- Anything else stays in the field, with a message under it, and the design keeps its length. The
+  Print and Download buttons then only take you back to the field.
+- The message stays until you enter a length, or Undo, Redo, an earlier design or another browser tab
+  brings a different one. Going to Lines, Colors or Twirl doesn't end it, and the page says so as you go.
+- The page can't stop the browser's own Print, which then prints for the old length.
+
+It's proved that the page starts no printing or download unless it has just asked the field, and been
+told that nothing is refused (app.stet). Reading, rounding and refusing a length are only tested.
+
 ## Bowed ribs
 
 "Bow" is under "Slope", and goes from 0% to 100% in steps of 5. A bowed rib is an arc of a circle

@@ -41,4 +41,8 @@ await withPage(async (tab) => {
 
   await typeLength(tab, "48");
   assert.deepEqual(await print(tab, click), ["48.0 cm on 13 pages"]);
+
+  // In some browsers a button doesn't take the focus, so the field is never left.
+  await typeLength(tab, "42");
+  assert.deepEqual(await print(tab, () => tab.click("Print 13 pages")), ["42.0 cm on 9 pages"]);
 });

@@ -8,6 +8,7 @@ import ./colors_panel { ColorsPanel }
 import ./lines_panel { LinesPanel }
 import ./print_panel { PrintPanel }
 import ./printout { Printout }
+import ./rib_length
 import ./slider
 import ./spotlight
 import ./studio
@@ -21,6 +22,10 @@ import ./workroom
 
 claim before studio.remove_earlier(_) { dialog.confirm returned true }
 
+// Nothing is printed or downloaded past a rib length that's been typed and not used.
+claim before Window.print() { rib_length.allows_going_ahead returned true }
+claim before Files.download(_) { rib_length.allows_going_ahead returned true }
+
 table Step | label: Str {
   lines    | "Lines"
   colors   | "Colors"
@@ -33,6 +38,7 @@ var step = Step.lines
 // The last step's pictures go away without hearing the pointer leave or let go.
 fn go_to(step: Step) {
   studio.end_gesture()
+  if @step == :print and step != :print { rib_length.leave() }
   @step = step
   spotlight.light_family(none)
   spotlight.point_at(none)
@@ -44,6 +50,7 @@ var is_printing = false
 task hear_printing {
   loop {
     await Window.wait_for(["beforeprint"])
+    _ = rib_length.enter()
     @is_printing = true
     await Window.wait_for(["afterprint"])
     @is_printing = false

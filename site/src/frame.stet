@@ -1,9 +1,22 @@
 // The real parasol's frame. The canopy is a low pyramid on it, or a dome if the ribs bow.
+import unicode
 import ./canopy { Ribs }
 import ./point { Point }
 
 pub type Tenths = Decimal(1)
 pub type Centimeters = Tenths where 10 <= it <= 120
+
+// Reads a length such as "53.34" or "48,5 cm" to the nearest millimeter, with halves going up.
+pub fn read_length(typed: Str) -> Centimeters? {
+  text = unicode.trim(typed).lower_ascii().replace(",", ".")
+  (whole, after_point) = unicode.trim(text.strip_suffix("cm") else text).cut('.')
+  decimals = "{after_point else ""}00"
+  if not decimals.bytes.all(it => it.is_digit()) { return none }
+
+  // No decimal after the second can take it past a half.
+  hundredths = try "{whole}{decimals.first_bytes(2)}".bytes.parse_digits(10)
+  Centimeters.of(Tenths.units(hundredths / 10 + if hundredths % 10 >= 5 { 1 } else { 0 }))
+}
 
 // How far the ribs dip below level, in degrees.
 pub type Slope = Int where 0 <= it <= 35
@@ -37,4 +50,35 @@ test "a stretch takes each tip where it was asked to" {
   to = (Point { x: -5.0, y: 7.0 }, Point { x: 4.0, y: 0.5 })
   stretch = Stretch.taking(from, to)
   expect stretch.apply(from.0) == to.0 and stretch.apply(from.1) == to.1
+}
+
+test "a length is read to the millimeter, however many digits it has" {
+  for (typed, millimeters) in [
+    ("120.04999999999999999999999", 1200),
+    ("48.", 480),
+    ("0048,25", 483),
+    ("\u{a0}48\u{a0}Cm", 480),
+  ] {
+    expect read_length(typed)?.units == millimeters
+  }
+}
+
+test "what isn't plainly a length is refused" {
+  expect read_length(
+    each(
+      "cm",
+      ".",
+      ".48",
+      "1,000",
+      "48.5.1",
+      "4 8",
+      "48. 5",
+      "48 cm cm",
+      "48.5é",
+      "+48",
+      "NaN",
+      "99999999999999999999",
+      "92233720368547758.07",
+    )
+  ) is none
 }

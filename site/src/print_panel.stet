@@ -1,11 +1,10 @@
 // The controls for making the real thing.
 import icons { Icon }
-import widgets/toasts
 import ./captions { centimeters }
 import ./design { Design }
 import ./finishes { Finish }
-import ./frame { Centimeters, Frame, Tenths }
 import ./gore { gap_at }
+import ./rib_length { RibLength }
 import ./slider { Slider }
 import ./studio
 import ./touch_ups { TouchUps }
@@ -44,23 +43,14 @@ pub view PrintPanel() {
   }
 }
 
-view RibLength() {
-  live shown: Tenths = studio.frame.rib_length
+action print() {
+  skip if running
 
-  fn set(typed: Tenths) {
-    rib_length = Centimeters.of(typed) else {
-      toasts.show("A rib can be from 10 to 120 cm long.", kind: :error)
-      return
-    }
+  if not rib_length.allows_going_ahead() { return }
 
-    studio.change(Design { ..studio.design, frame: Frame { ..studio.frame, rib_length } })
-  }
-
-  <label class="slider">
-    <span>"Rib length"</span>
-    <input inputmode="decimal" aria-label="Rib length" value={@shown} on.change={set(value)}/>
-    <span class="reading">"cm"</span>
-  </label>
+  // The length may only just have changed.
+  await next_draw()
+  Window.print()
 }
 
 view Printing() {
@@ -81,10 +71,10 @@ view Printing() {
     " Print at 100%, on A4 or Letter."
   </p>
   <div class="actions">
-    <button class="primary" on.click={Window.print()}>
+    <button class="primary" on.click={print()}>
       <Icon name={icons.printer}/>"Print {@pages} pages"
     </button>
-    <button on.click={workroom.download()}><Icon name={icons.download}/>"Download SVG"</button>
+    <button on.click={if rib_length.allows_going_ahead() { workroom.download() }}><Icon name={icons.download}/>"Download SVG"</button>
   </div>
 }
 

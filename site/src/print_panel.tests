@@ -79,11 +79,10 @@ test "a rib length that can't be used changes nothing" {
   expect measurements(tab) == ["24.4 cm", "40.2 cm", "78.9 cm", "12.2 cm"]
 }
 
-test "a rib that's too long is explained, and the field goes back to what's used" {
+test "a rib that's too long is explained, and stays in the field to be put right" {
   tab = open_print()
   set_rib_length(tab, "420")
-  expect tab.is_visible("A rib can be from 10 to 120 cm long.")
-    and tab.value("Rib length") == "42.0"
+  expect tab.is_visible("Enter 10 to 120 cm, such as 48.5.") and tab.value("Rib length") == "420"
 }
 
 test "picking a wedge shows its template, and names the wedges that share it" {

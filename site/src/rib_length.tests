@@ -3,16 +3,16 @@ import json
 import random
 import test_tabs { BrowserTab, css, open_tab, wait }
 import ./design { Design }
-import ./helpers { open_print, set_rib_length }
+import ./helpers { open_phone, open_print, set_rib_length }
 
 with test_tabs
 
 fn tip_to_tip(tab: BrowserTab) -> Text { tab.texts(css(".measurements dd"))[0] }
 
-fn is_refused(tab: BrowserTab) -> Bool { tab.has_text(css(".panel"), "10 to 120 cm") }
+fn shows_refusal(tab: BrowserTab) -> Bool { tab.has_text(css(".panel"), "10 to 120 cm") }
 
 test "a length can have a point or a comma, any decimals and its unit" {
-  (typed, shown, gap) = each(
+  (entry, shown, gap) = each(
     ("53.34", "53.3", "31.0 cm"),
     ("48,5", "48.5", "28.2 cm"),
     ("60.50", "60.5", "35.1 cm"),
@@ -21,9 +21,9 @@ test "a length can have a point or a comma, any decimals and its unit" {
     ("9.95", "10.0", "5.8 cm"),
   )
   tab = open_print()
-  tab.type("Rib length", typed)
+  tab.type("Rib length", entry)
   tab.click("Download SVG")
-  expect tab.value("Rib length") == shown and tip_to_tip(tab) == gap and not is_refused(tab)
+  expect tab.value("Rib length") == shown and tip_to_tip(tab) == gap and not shows_refusal(tab)
   tab.click("Download SVG")
   expect tab.downloads()[0].text() == tab.downloads()[1].text()
 }
@@ -33,13 +33,13 @@ test "anything else is refused, and nothing downloads until there's a length" {
   tab.type("Rib length", each("21 in", "9.94", "120.05", ""))
   for _ in 0..2 {
     tab.click("Download SVG")
-    expect is_refused(tab) and tab.downloads().is_empty()
+    expect shows_refusal(tab) and tab.downloads().is_empty()
     expect tip_to_tip(tab) == "24.4 cm" and tab.is_disabled("Undo")
   }
 
   set_rib_length(tab, "48")
   tab.click("Download SVG")
-  expect not is_refused(tab) and tab.downloads().size == 1 and tab.is_visible("Print 13 pages")
+  expect not shows_refusal(tab) and tab.downloads().size == 1 and tab.is_visible("Print 13 pages")
 }
 
 // Something that could be typed, and the millimeters that it stands for, if it should be taken.
@@ -73,32 +73,74 @@ test "whatever is entered, and however the field is left, it's used or it's plai
   leaving = Leaving.all[each(0..Leaving.all.size)]
   var rng = random.new(Int(leaving)), used = "42.0", downloads = 0
   for _ in 0..16 {
-    (typed, millimeters) = draw_entry(edit rng)
-    tab.type("Rib length", typed)
+    (entry, millimeters) = draw_entry(edit rng)
+    tab.type("Rib length", entry)
     match leaving {
       :enter => tab.press("enter")
       :tab_key => tab.press("tab")
       :download => {}
       :another_step => {
-        told = tab.count(css(".toast"))
         tab.click("Colors")
-        expect tab.count(css(".toast")) > told or millimeters is not none
-        tab.click("Print")
+        expect tab.count(css(".toast"), showing: "10 to 120 cm")
+          == if millimeters is none { 1 } else { 0 }
         wait(1m)
+        tab.click("Print")
       }
     }
 
-    if leaving != :download { expect is_refused(tab) == (millimeters is none) }
+    if leaving != :download { expect shows_refusal(tab) == (millimeters is none) }
     tab.click("Download SVG")
     if millimeters is some(length) {
       used = "{length / 10}.{length % 10}"
       downloads += 1
     }
 
-    expect is_refused(tab) == (millimeters is none) and tab.downloads().size == downloads
-    expect tab.value("Rib length") == if millimeters is none { typed } else { used }
+    expect shows_refusal(tab) == (millimeters is none) and tab.downloads().size == downloads
+    expect tab.value("Rib length") == if millimeters is none { entry } else { used }
     expect json.decode<Design>(tab.stored(:local, "design") else "").frame.rib_length.text() == used
+
+    // Chromium would drop an eleventh download in one second.
+    wait(1s)
   }
 
   expect 2 < downloads < 14
+}
+
+test "the length that's in use ends a refusal too, and so does one that Undo brings back" {
+  tab = open_print()
+  set_rib_length(tab, "48")
+  for ending in ["48.04", "Undo"] {
+    set_rib_length(tab, "21 in")
+    expect shows_refusal(tab) and tab.attribute("Rib length", "aria-invalid") == "true"
+    if ending == "Undo" { tab.click("Undo") } else { set_rib_length(tab, ending) }
+    expect not shows_refusal(tab)
+    expect tab.value("Rib length") == if ending == "Undo" { "42.0" } else { "48.0" }
+  }
+
+  expect tab.is_disabled("Undo")
+}
+
+test "a length that's still being typed outlasts a slider, and the browser's own Print uses it" {
+  tab = open_print()
+  tab.type("Rib length", "53.34")
+  tab.tap("Slope")
+  expect tab.is_focused("Rib length") and tab.value("Slope") == "18"
+  tab.set_printing(true)
+  expect tab.has_text(css(".particulars"), "10 ribs of 53.3 cm, 31.3 cm from tip to tip")
+}
+
+test "on a phone a refusal moves no button, and a button that it holds back brings it into sight" {
+  tab = open_phone("/")
+  tab.resize(each(280, 390), 640)
+  tab.click("Print")
+  height = tab.bounding_box("Download SVG").y - tab.bounding_box("Rib length").y
+  tab.type("Rib length", "21 in")
+  tab.tap("Download SVG")
+  (message, panel) = (tab.bounding_box(css(".refusal")), tab.bounding_box(css(".panel")))
+  expect shows_refusal(tab) and tab.is_focused("Rib length") and tab.downloads().is_empty()
+  expect panel.y < message.y and message.y + message.height <= panel.y + panel.height + 0.5
+  expect (tab.bounding_box("Download SVG").y - tab.bounding_box("Rib length").y).is_near(
+    height,
+    0.1,
+  )
 }

@@ -42,6 +42,11 @@
 .segmented.wide button { flex: 1 }
 .slider input[inputmode] { height: 2.1rem; text-align: end }
 
+/* A refusal has its room already, or a button would move away in the middle of the click that
+   leaves the field. */
+.panel > .entry { margin-bottom: -0.9rem }
+.refusal { min-height: 1lh; margin: 0; font-size: 0.8125rem; line-height: 1.4; text-align: end }
+
 /* Patterns to start from. */
 .starters { display: grid; grid-template-columns: repeat(6, minmax(0, 1fr)); gap: 0.5rem }
 
