@@ -1,5 +1,5 @@
-import test_tabs { BrowserTab, css, open_blank_tab, open_tab }
-import ./helpers { all_tiles, ink_at, open_touched_up, tiles_of }
+import test_tabs { BrowserTab, css, open_blank_tab, open_tab, wait }
+import ./helpers { all_tiles, click_template, ink_at, open_eight_ribs, open_touched_up, tiles_of }
 
 with test_tabs
 
@@ -193,4 +193,49 @@ test "lines that end where they began keep their touch-ups, and make no step" {
   tab.click("Print")
   tab.click("Undo")
   expect ink_at(tab, 78.0, 268.0) == "C"
+}
+
+// What the page has said since this was last asked.
+fn news(tab: BrowserTab) -> List<Text> {
+  said = tab.texts(css(".toast")).map(it => Text(it.replace("×", "").trim()))
+  tab.hover("Copy a link")
+  wait(1m)
+  said
+}
+
+test "the page says once how many touch-ups it cleared, and that Undo brings them back" {
+  set_time_limit(120s)
+  tab = open_eight_ribs()
+  click_template(tab, 78.0, 268.0)
+  click_template(tab, -73.0, 282.0)
+  tab.click("Lines")
+  touched = tiles_of(tab, "B")
+  drag_and_return(tab, "Family 1")
+  expect news(tab) == []
+
+  step = (tab.bounding_box("Family 1").width - 16.0) / 99.0
+  tab.point_at("Family 1", 8.0 + 20.0 * step, 12.0)
+  tab.pointer_down()
+  for offset in 21..=25 { tab.point_at("Family 1", 8.0 + F64(offset) * step, 12.0) }
+  tab.pointer_up()
+  expect tab.value("Family 1") == "25"
+  expect news(tab) == ["That cleared 2 touch-ups. Undo brings them back."]
+  tab.click("Undo")
+  expect tiles_of(tab, "B") == touched and news(tab) == []
+
+  tab.click("Dahlia")
+  expect news(tab) == ["That cleared 2 touch-ups. Undo brings them back."]
+  tab.click("Plume")
+  expect news(tab) == []
+}
+
+test "a click on the lines that slips by a pixel says what it cleared" {
+  set_time_limit(120s)
+  tab = open_touched_up()
+  tab.click("Lines")
+  tab.point_at(css(".loom"), 0.0, -112.0)
+  tab.pointer_down()
+  tab.point_at(css(".loom"), 0.0, -111.0)
+  tab.pointer_up()
+  expect news(tab) == ["That cleared 1 touch-up. Undo brings it back."]
 }
