@@ -110,6 +110,14 @@ pub fn open_phone(address: Str, browser: Str = "tab") -> BrowserTab {
   tab
 }
 
+// Every slider that shows, so that one that's added later is tried too.
+pub fn sliders_in(tab: BrowserTab) -> List<Text> {
+  fields = tab.screen().split('<').list()[1..].map(it => Text(it.cut(':').0))
+  sliders = fields.filter(it => tab.attribute(it, "type") == "range")
+  expect sliders.size == tab.count(css("[type=range]")) > 0
+  sliders
+}
+
 pub fn set_rib_length(tab: BrowserTab, typed: Str) {
   tab.type("Rib length", typed)
   tab.press("enter")

@@ -1,7 +1,7 @@
 // The sliders under a finger, which may only mean to scroll.
 import random
 import test_tabs { BrowserTab, css }
-import ./helpers { copied_address, ink_at, open_phone, tap_template }
+import ./helpers { copied_address, ink_at, open_phone, sliders_in, tap_template }
 
 with test_tabs
 
@@ -65,15 +65,11 @@ test "a swipe from a family's track keeps the touch-ups, and doesn't make a link
   expect tab.stored(:local, "design") == saved
 }
 
-// Every slider that the tab has, so that one that's added later is tried too.
 fn sliders_on(tab: BrowserTab, step: Str) -> List<Text> {
   tab.click(step)
   if step == "Colors" { tab.click("Ribbon") }
   if step == "Twirl" { tab.click("Pause") }
-  fields = tab.screen().split('<').list()[1..].map(it => Text(it.cut(':').0))
-  sliders = fields.filter(it => tab.attribute(it, "type") == "range")
-  expect sliders.size == tab.count(css("[type=range]")) > 0
-  sliders
+  sliders_in(tab)
 }
 
 // This has every slider's value and reading, and whether there's anything to undo.

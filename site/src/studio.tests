@@ -1,5 +1,9 @@
+import json
 import test_tabs { BrowserTab, css, open_blank_tab, open_tab, wait }
-import ./helpers { all_tiles, click_template, ink_at, open_eight_ribs, open_touched_up, tiles_of }
+import ./canopy { grow }
+import ./helpers {
+  sliders_in, all_tiles, click_template, ink_at, open_eight_ribs, open_touched_up, tiles_of,
+}
 
 with test_tabs
 
@@ -238,4 +242,59 @@ test "a click on the lines that slips by a pixel says what it cleared" {
   tab.point_at(css(".loom"), 0.0, -111.0)
   tab.pointer_up()
   expect news(tab) == ["That cleared 1 touch-up. Undo brings it back."]
+}
+
+fn saved_touch_ups(tab: BrowserTab) -> Int {
+  json.decode<Design>(tab.stored(:local, "design") else "").touch_ups.list.size
+}
+
+// From the last up, since a choice may change what's below it.
+fn buttons_under_the_steps(tab: BrowserTab) -> List<Text> {
+  (_, some(below)) = tab.screen().cut_text("[Print") else panic("there are no steps")
+  below.split('[').list()[1..].map(it => it.cut(']').0.replace(", on", "")).reversed()
+}
+
+// Returns whether the last step took the touch-ups away, and if so, undoes it.
+fn accounts_for(tab: BrowserTab, count: Int, was_asked_to_clear: Bool = false) -> Bool {
+  lost = count - saved_touch_ups(tab)
+  said = news(tab)
+  if lost == 0 or was_asked_to_clear {
+    expect said == []
+  } else {
+    expect said == ["That cleared {lost} touch-ups. Undo brings them back."]
+  }
+
+  if lost > 0 { tab.click("Undo") }
+  expect saved_touch_ups(tab) == count and tab.count(css(".toast")) == 0
+  lost > 0
+}
+
+test "whichever control takes touch-ups away says how many, and no other speaks of them" {
+  set_time_limit(180s)
+  (step, count, expected) = each(("Lines", 100, 15), ("Colors", 2, 0), ("Print", 3, 1))
+
+  // Some of these are beyond the hem.
+  var touched = Design { radius: 6 }
+  for tile in grow(:five, touched.lines.offsets, 13, 10).tiles[..count] {
+    _ = touched.touch_ups.advance(tile.crossing, usual: :c)
+  }
+
+  tab = open_blank_tab()
+  tab.store(:local, "design", json.encode(touched))
+  tab.visit("/")
+  tab.click(step)
+  if step == "Colors" { tab.click("Ribbon") }
+  var clearing = 0
+  for slider in sliders_in(tab) {
+    tab.press_in(slider, "right")
+    if accounts_for(tab, count) { clearing += 1 }
+  }
+
+  for button in buttons_under_the_steps(tab) {
+    tab.click(button)
+    if accounts_for(tab, count, was_asked_to_clear: button == "Clear touch-ups") { clearing += 1 }
+  }
+
+  // Lines has six patterns, two other directions, Surprise me, and six sliders for the lines.
+  expect clearing == expected
 }
