@@ -135,7 +135,9 @@ arrow keys, and press Enter or Space. A click in the allowance or on bare paper 
 - They keep their inks when the coloring, the palette, the frame, the allowance or Fineness changes.
   One that ends up beyond the hem comes back when there's room.
 - Sliding any lines, changing the directions, choosing a pattern or "Surprise me" clears them, in the
-  same step for Undo.
+  same step for Undo. The page then says how many it cleared, and that Undo brings them back. For a
+  drag it says so once, as you let go. It says nothing if none were cleared, or for "Clear touch-ups"
+  or Redo.
 - A design can have 100. One more is refused, with a message that says why.
 
 This much is proved:
@@ -147,8 +149,8 @@ This much is proved:
 - Changing the lines, choosing a pattern or "Surprise me" clears them (`Design.with_lines`,
   starters.stet).
 
-Finding the piece that was clicked, the color key and the earlier designs' pictures are only tested.
-So is keeping a touch-up, in its place, when anything else changes. Fineness is a known exception.
+Finding the piece that was clicked, the color key, the earlier designs' pictures and the news that
+touch-ups were cleared are only tested. So is keeping a touch-up, in its place, when anything else changes. Fineness is a known exception.
 Very rarely it changes a nudge, which can move a diamond by a side, and its touch-up goes with it.
 REVIEWS.md has an example.
 

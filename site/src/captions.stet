@@ -51,6 +51,11 @@ pub fn nudge(nudges: [Int]) -> Text? {
   "Three lines met at a point, so {who} were nudged by {amount} of a gap."
 }
 
+pub fn cleared(touch_ups: Int) -> Text {
+  them = if touch_ups == 1 { "it" } else { "them" }
+  "That cleared {touch_ups.with_noun("touch-up", "touch-ups")}. Undo brings {them} back."
+}
+
 pub fn wedges(indexes: [Size]) -> Text {
   is_run = indexes.size > 3 and indexes[indexes.size - 1] - indexes[0] == indexes.size - 1
   if is_run {

@@ -37,7 +37,7 @@ pub view PrintPanel() {
   </div>
   <Printing/>
   if not studio.touch_ups.list.is_empty() {
-    <button on.click={studio.change(Design { ..studio.design, touch_ups: TouchUps() })}>
+    <button on.click={studio.set_touch_ups(TouchUps())}>
       <Icon name={icons.eraser}/>"Clear touch-ups"
     </button>
   }

@@ -1,13 +1,16 @@
 // The design that's open, and what follows from it.
 import storage
 import extra/undo { History }
+import widgets/toasts
 import ./blur
 import ./canopy as canopies
+import ./captions
 import ./color_key as color_keys
 import ./design { Design, Lines }
 import ./draft { Draft }
 import ./earlier { Earlier }
 import ./frame { Frame }
+import ./touch_ups { TouchUps }
 import ./wedges { cut, paint }
 
 live saved = storage.slot("design", Design {}, on.outside_change: follow_other_tab())
@@ -65,7 +68,14 @@ pub fn adjust_lines(lines: Lines) {
 
 pub fn adjust_frame(frame: Frame) { adjust(Design { ..@design, frame }) }
 
+// It tells of any touch-ups that the gesture has cleared, whichever control it was on.
 pub fn end_gesture() {
+  had = @before_gesture?.shown.touch_ups.list.size else 0
+  if had > 0 and @touch_ups.list.is_empty() { toasts.show(captions.cleared(had), duration: 10s) }
+  record_gesture()
+}
+
+fn record_gesture() {
   before = @before_gesture.take() else return
   if before != @draft { @history.record(before) }
 }
@@ -77,16 +87,23 @@ pub fn change(design: Design) {
   end_gesture()
 }
 
+// Changes the touch-ups on purpose, as one step, so nothing is said of any that go.
+pub fn set_touch_ups(touch_ups: TouchUps) {
+  end_gesture()
+  adjust(Design { ..@design, touch_ups })
+  record_gesture()
+}
+
 // Moves one of the canopy's tiles on to its next ink, as one step. Returns false if that would make
 // too many touch-ups.
 pub fn touch_up(index: Size) -> Bool {
   tile = @canopy.tiles[index]
-  var next = @touch_ups
+  var next = copy @touch_ups
   if not next.advance(tile.crossing, usual: @scheme.ink(@canopy.settled.grid, tile)) {
     return false
   }
 
-  change(Design { ..@design, touch_ups: next })
+  set_touch_ups(next)
   true
 }
 
@@ -117,7 +134,7 @@ pub fn remove_earlier(design: Design) {
 }
 
 pub fn undo() {
-  end_gesture()
+  record_gesture()
   if @history.undo(edit @draft) { save() }
 }
 

@@ -298,3 +298,21 @@ test "whichever control takes touch-ups away says how many, and no other speaks 
   // Lines has six patterns, two other directions, Surprise me, and six sliders for the lines.
   expect clearing == expected
 }
+
+test "a finger's drag tells of the touch-ups as it ends, even if it's interrupted" {
+  set_time_limit(120s)
+  tab = open_touched_up()
+  tab.click("Lines")
+  tab.finger_down("Family 1", 50.0, 12.0)
+  tab.finger_move("Family 1", 120.0, 12.0)
+  expect tab.value("Family 1") != "20" and tab.count(css(".toast")) == 0
+  if each(false, true) { tab.cancel_touch() } else { tab.finger_up() }
+  expect news(tab) == ["That cleared 1 touch-up. Undo brings it back."]
+}
+
+test "nothing is said of the last touch-up when it's clicked round to its usual ink" {
+  set_time_limit(120s)
+  tab = open_touched_up()
+  click_template(tab, 78.0, 268.0, times: 2)
+  expect saved_touch_ups(tab) == 0 and news(tab) == []
+}
