@@ -1,0 +1,69 @@
+// A sheet's name and the letters that it mustn't hide, as the browser lays them out.
+import json
+import test_tabs { BoundingBox, BrowserTab, css, open_tab }
+import ./design { Design }
+import ./frame { Frame }
+import ./helpers { window_of }
+import ./point { Point }
+import ./starters { Starter }
+
+with test_tabs
+
+const pixels_a_millimeter = 96.0 / 25.4
+
+fn open_pale(design: Design) -> BrowserTab {
+  tab = open_tab("/?design={json.encode(design).percent_encode()}")
+  tab.click("Print")
+  tab.click("Pale, lettered")
+  tab
+}
+
+fn grown(box: BoundingBox, by: F64) -> BoundingBox {
+  BoundingBox {
+    x: box.x - by,
+    y: box.y - by,
+    width: box.width + 2.0 * by,
+    height: box.height + 2.0 * by,
+  }
+}
+
+fn is_inside(part: BoundingBox, whole: BoundingBox) -> Bool {
+  whole.x < part.x
+    and part.x + part.width < whole.x + whole.width
+    and whole.y < part.y
+    and part.y + part.height < whole.y + whole.height
+}
+
+fn letters_in(tab: BrowserTab, within: Str) -> List<BoundingBox> {
+  letters = css("{within} .tracing text")
+  if tab.count(letters) == 0 { [] } else { tab.bounding_boxes(letters) }
+}
+
+// The guide is page 1. A name has half a millimeter of white round it.
+fn expect_clear_name(tab: BrowserTab, page: Int) {
+  sheet = ".sheet:nth-of-type({page})"
+  name = grown(tab.bounding_box(css("{sheet} .sheet-tag")), by: 0.5 * pixels_a_millimeter)
+  expect is_inside(name, tab.bounding_box(css("{sheet} svg")))
+  expect letters_in(tab, sheet).filter(it => it.overlaps(name)) == []
+}
+
+test "the names on a pale Dahlia's sheets hide neither the A nor the C" {
+  set_time_limit(120s)
+  frame = Frame { ribs: 8, rib_length: 60, slope: 30, bow: 60 }
+  tab = open_pale(Starter.dahlia.applied_to(Design { frame }))
+  expect tab.is_visible("Print 37 pages")
+  tab.set_printing(true)
+  for (heading, letter, x, y) in [
+    ("Wedges 2 and 6 · sheet B2", "A", -86.0, 230.0),
+    ("Wedges 1 and 5 · sheet C2", "C", -91.0, 461.0),
+  ] {
+    page = 2 + (tab.texts(css(".sheet h2")).find(heading) else panic("there's no {heading}"))
+    sheet = ".sheet:nth-of-type({page})"
+    (corner, paper) = (window_of(tab, "{sheet} svg")[0], tab.bounding_box(css("{sheet} svg")))
+    place = (Point { x, y } - corner) * pixels_a_millimeter
+    spot = BoundingBox { x: paper.x + place.x, y: paper.y + place.y, width: 1.0, height: 1.0 }
+    at = letters_in(tab, sheet).find_where(it => it.overlaps(spot)) else panic("no letter is there")
+    expect tab.texts(css("{sheet} .tracing text"))[at] == letter
+    expect_clear_name(tab, page)
+  }
+}
