@@ -1,8 +1,9 @@
 // A sheet's name and the letters that it mustn't hide, as the browser lays them out.
 import json
+import random
 import test_tabs { BoundingBox, BrowserTab, css, open_tab }
 import ./design { Design }
-import ./frame { Frame }
+import ./frame { Frame, Tenths }
 import ./helpers { window_of }
 import ./point { Point }
 import ./starters { Starter }
@@ -65,5 +66,53 @@ test "the names on a pale Dahlia's sheets hide neither the A nor the C" {
     at = letters_in(tab, sheet).find_where(it => it.overlaps(spot)) else panic("no letter is there")
     expect tab.texts(css("{sheet} .tracing text"))[at] == letter
     expect_clear_name(tab, page)
+  }
+}
+
+// These are large enough for a sheet's corners to be on the cloth. The first is very crowded, and
+// the second has long names.
+fn draw_design(seed: Int) -> Design {
+  var rng = random.new(seed)
+  starter = Starter.all[rng.below(Starter.all.size)]
+  frame = Frame {
+    ribs: 5 + rng.below(6),
+    rib_length: Tenths.units(450 + rng.below(300)),
+    slope: rng.below(36),
+    bow: 5 * rng.below(21),
+  }
+
+  match seed {
+    0 => Design {
+      ..Starter.plume.applied_to(Design {}),
+      radius: 20,
+      frame: Frame { ribs: 5, rib_length: 47, slope: 0 },
+    }
+    1 => Starter.sparkler.applied_to(Design {
+      frame: Frame { ribs: 18, rib_length: 53 },
+      allowance: 0,
+    })
+    else => Design { ..starter.applied_to(Design { frame }), radius: 10 + rng.below(11) }
+  }
+}
+
+test "every printed sheet has its name inside its frame, and clear of every letter" {
+  set_time_limit(180s)
+  tab = open_pale(draw_design(each(0..6)))
+  tab.click("Just wedge 1")
+  tab.set_printing(true)
+  for page in 0..tab.count(css(".sheet")) { expect_clear_name(tab, 2 + page) }
+}
+
+test "in the preview too, each sheet has its name, and none is drawn over a letter" {
+  set_time_limit(180s)
+  tab = open_pale(draw_design(each(0..6)))
+  papers = tab.bounding_boxes(css(".template .paper"))
+  names = tab.bounding_boxes(css(".template .sheet-name"))
+  expect names.size == papers.size and papers.all(paper => names.any(it => is_inside(it, paper)))
+
+  // What's later in a drawing is on top.
+  letters = letters_in(tab, ".template")
+  for name in tab.bounding_boxes(css(".template .tracing ~ .sheet-name")) {
+    expect letters.filter(it => it.overlaps(grown(name, by: 2.0 * papers[0].width / 186.0))) == []
   }
 }
