@@ -221,15 +221,18 @@ test fills Chromium's storage until a design fits and the list doesn't.
   above.
 - Wedges that are alike are printed once, and the template names them all.
 - A pale piece under 9 mm² has no letter, because a smaller letter can't be read.
-- Each sheet's name is repeated inside its frame, to outlast trimming. It may lie over the pattern.
+- Each sheet's name is repeated inside its frame, to outlast trimming. It may lie over the pattern,
+  but hides no letter, on paper or in the preview. If a letter is in its corner, it moves along the top
+  and then down. With no room anywhere, it's drawn faintly beneath the letters, though no design has
+  been found that needs this. It's only tested.
 - Opening a link doesn't replace your saved design until you change something, and undoing that
   change puts yours back.
 
 ## The code
 
 It's all in site/src. The rules have no vars or views, and go in this order: grid, nudge (with its
-last resort in parting), diamonds, shapes, canopy, coloring, touch_ups, wedges, gore, templates and
-sheets. A rib's curve is in arc, and the twirl's bands are in dome. The design that's open and the
+last resort in parting), diamonds, shapes, canopy, coloring, touch_ups, wedges, gore, templates,
+sheets and sheet_names. A rib's curve is in arc, and the twirl's bands are in dome. The design that's open and the
 earlier ones are in studio.stet, with their rules in draft and earlier. The views start from
 app.stet.
 

@@ -1,6 +1,7 @@
 // What goes to the printer: a guide, and then the sheets of each template at their real size.
 import ./captions { centimeters }
 import ./gore { gap_at }
+import ./sheet_names
 import ./sheets { Sheet }
 import ./studio
 import ./template_view { Tracing }
@@ -56,6 +57,13 @@ view Guide() {
 }
 
 view PrintedSheet(template: Template, sheet: Sheet) {
+  pieces = template.pieces.filter(piece => sheet.shows(piece))
+  letters = workroom.finish.letters(pieces, workroom.gore)
+
+  // The heading is trimmed off, so it's repeated inside the frame.
+  text = "{captions.wedges(template.wedges)} · {sheet.name()}"
+  name = sheet_names.place(text, sheet, :printed, letters)
+
   <section class="sheet">
     <header>
       <h2>"{captions.wedges(template.wedges)} · sheet {sheet.name()}"</h2>
@@ -68,22 +76,7 @@ view PrintedSheet(template: Template, sheet: Sheet) {
       role="img"
       aria-label="Sheet {sheet.name()}"
     >
-      <Tracing pieces={template.pieces.filter(piece => sheet.shows(piece))}/>
-      <Tag sheet={sheet} text="{captions.wedges(template.wedges)} · {sheet.name()}"/>
+      <Tracing pieces={pieces} letters={letters} names={[name]}/>
     </svg>
   </section>
-}
-
-// The heading is trimmed off, so it's repeated in the corner that's furthest from the cloth.
-view Tag(sheet: Sheet, text: Str) {
-  is_on_the_right = sheet.corner.x + sheets.width / 2.0 > 0.0
-
-  <text
-    class="sheet-tag"
-    x={sheet.corner.x + if is_on_the_right { sheets.width - 3.0 } else { 3.0 }}
-    y={sheet.corner.y + 5.0}
-    text-anchor={if is_on_the_right { "end" } else { "start" }}
-  >
-    {text}
-  </text>
 }

@@ -106,6 +106,9 @@ test "every printed sheet has its name inside its frame, and clear of every lett
 test "in the preview too, each sheet has its name, and none is drawn over a letter" {
   set_time_limit(180s)
   tab = open_pale(draw_design(each(0..6)))
+
+  // A text's box is rounded to whole pixels, so they have to be small.
+  tab.resize(4000, 2400)
   papers = tab.bounding_boxes(css(".template .paper"))
   names = tab.bounding_boxes(css(".template .sheet-name"))
   expect names.size == papers.size and papers.all(paper => names.any(it => is_inside(it, paper)))
@@ -115,4 +118,22 @@ test "in the preview too, each sheet has its name, and none is drawn over a lett
   for name in tab.bounding_boxes(css(".template .tracing ~ .sheet-name")) {
     expect letters.filter(it => it.overlaps(grown(name, by: 2.0 * papers[0].width / 186.0))) == []
   }
+}
+
+fn letter_at(middle: Point) -> Letter { Letter { tile: 0, text: "A", middle, size: 6.0 } }
+
+test "a name keeps to its corner unless a letter is there, and gives way if there's no room" {
+  sheet = Sheet { row: 2, column: 2, corner: Point { y: 225.0 } }
+  (style, corner) =
+    each((Style.printed, Point { x: 183.0, y: 230.0 }), (Style.preview, Point { x: 6.0, y: 241.0 }))
+  usual = place("B2", sheet, style, [letter_at(Point { x: 90.0, y: 230.0 })])
+  moved = place("B2", sheet, style, [letter_at(corner)])
+  expect usual.at == corner and usual.has_room
+  expect moved.at.y == corner.y and 3.0 < (moved.at - corner).length() < 9.0 and moved.has_room
+
+  all_over = List.filled_by(24 * 30, i => {
+    letter_at(sheet.corner + Point { x: F64(i % 24), y: F64(i / 24) } * 8.0)
+  })
+
+  expect place("B2", sheet, style, all_over) == Name { ..usual, has_room: false }
 }

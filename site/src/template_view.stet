@@ -2,10 +2,12 @@
 import widgets/toasts
 import ./arrow_keys
 import ./captions
+import ./finishes { Letter }
 import ./patchwork { Patchwork }
 import ./paths
 import ./point { Point }
 import ./polygon
+import ./sheet_names { Name }
 import ./sheets
 import ./studio
 import ./templates { Template }
@@ -25,10 +27,11 @@ live key_piece = if @key_place is some(place) {
   none
 }
 
-pub view Tracing(pieces: [Piece]) {
+pub view Tracing(pieces: [Piece], letters: [Letter], names: [Name]) {
+  for name in names.filter(it => not it.has_room) { <SheetName name={name}/> }
   <g class="tracing" fill-opacity={workroom.finish.opacity}>
     <Patchwork pieces={pieces} palette={studio.palette}/>
-    for letter in workroom.finish.letters(pieces, workroom.gore) {
+    for letter in letters {
       <text x={letter.middle.x} y={letter.middle.y} font-size={letter.size}>{letter.text}</text>
     }
     <path class="stitching" d={paths.closed(workroom.gore.stitching_line())}/>
@@ -37,6 +40,21 @@ pub view Tracing(pieces: [Piece]) {
       <path class="notches" d={paths.segments(workroom.notches)}/>
     }
   </g>
+  for name in names.filter(it => it.has_room) { <SheetName name={name}/> }
+}
+
+view SheetName(name: Name) {
+  <text
+    class={name.style.class}
+    class.beneath={not name.has_room}
+    x={name.at.x}
+    y={name.at.y}
+    font-size={name.style.size}
+    stroke-width={2.0 * name.style.halo}
+    text-anchor={if name.is_on_the_right { "end" } else { "start" }}
+  >
+    {name.text}
+  </text>
 }
 
 fn touch_up(piece: Piece) {
@@ -58,6 +76,8 @@ fn place_of(event: PointerEvent, low: Point, high: Point) -> Point {
 // The template on all of its sheets, taped together.
 pub view TemplatePreview(template: Template) {
   (low, high) = polygon.bounds(workroom.sheets.flat_map(sheet => sheet.window()))
+  letters = workroom.finish.letters(template.pieces, workroom.gore)
+  names = workroom.sheets.map(it => sheet_names.place(it.name(), it, :preview, letters))
 
   <figure class="template">
     // allow(a11y): KeyBrush does for the keyboard what a click does here.
@@ -81,12 +101,9 @@ pub view TemplatePreview(template: Template) {
           height={sheets.height}
         />
       }
-      <Tracing pieces={template.pieces}/>
+      <Tracing pieces={template.pieces} letters={letters} names={names}/>
       for sheet in workroom.sheets key sheet.name() {
         <path class="join" d={paths.closed(sheet.window())}/>
-        <text class="sheet-name" x={sheet.corner.x + 6.0} y={sheet.corner.y + 16.0}>
-          {sheet.name()}
-        </text>
       }
       if @key_piece is some(piece) {
         <g class="key-piece">

@@ -34,15 +34,6 @@
 .sheet h2 { margin: 0; font: 600 10pt/1.2 var(--font-sans); letter-spacing: 0 }
 .sheet svg { display: block; max-width: none; outline: 0.25mm solid #888 }
 
-.sheet-tag {
-  fill: #000;
-  stroke: #fff;
-  stroke-width: 1;
-  stroke-linejoin: round;
-  paint-order: stroke;
-  font-size: 3px;
-}
-
 .ruler {
   flex: none;
   box-sizing: border-box;
