@@ -5,7 +5,7 @@ import ./canopy { grow }
 import ./design { Design }
 import ./helpers {
   click_template, copied_address, drawn, encloses, ink_at, key_counts, open_eight_ribs, open_print,
-  tiles_of,
+  open_phone, set_frame, tap_template, tiles_of,
 }
 import ./point { Point }
 import ./polygon
@@ -106,6 +106,24 @@ test "on a shared template it's the picked wedge that changes, and it stays unde
   tab.press_in("Wedge 1", "enter")
   expect title(tab) == "Wedges 1, 5, 7 and 9" and ink_at(tab, 40.0, 342.0) == "E"
   expect tab.is_visible("Print 13 pages")
+}
+
+fn open_eight_ribs_on_a_phone() -> BrowserTab {
+  tab = open_phone("/")
+  tab.click("Print")
+  set_frame(tab, 8, 48, slope: 30, bow: 0)
+  tab
+}
+
+// test/zoomed_taps.mjs does the same zoomed in, which a page test can't stay.
+test "on a phone, a tap changes the little piece that's under it" {
+  set_time_limit(120s)
+  tab = open_eight_ribs_on_a_phone()
+  tap_template(tab, 63.2, 452.1)
+  expect ink_at(tab, 63.2, 452.1) == "D" and key_counts(tab) == "147 A, 120 B, 260 C, 1 D, 124 E"
+  tab.click("Undo")
+  tap_template(tab, -122.1, 349.0)
+  expect ink_at(tab, -122.1, 349.0) == "C" and key_counts(tab) == "147 A, 119 B, 262 C, 124 E"
 }
 
 test "a diamond that's split by a seam is touched up on both wedges, and counted once" {

@@ -89,6 +89,11 @@ async function openTab(chromium, url) {
     settle,
     see: (text) => withButton(text, "(it) => it"),
     click: (text) => withButton(text, "(it) => it.click()"),
+    async reload() {
+      await evaluate("document.body.replaceChildren()");
+      await send("Page.reload");
+      await this.see("Print");
+    },
     // The page can redraw while the button is down, as it can for a person.
     async clickWithMouse(selector) {
       const place = await evaluate(`(it => {
