@@ -1,5 +1,6 @@
 // Touching up a piece on the template.
 import json
+import random
 import test_tabs { BrowserTab, css, open_tab }
 import ./canopy { grow }
 import ./design { Design }
@@ -124,6 +125,62 @@ test "on a phone, a tap changes the little piece that's under it" {
   tab.click("Undo")
   tap_template(tab, -122.1, 349.0)
   expect ink_at(tab, -122.1, 349.0) == "C" and key_counts(tab) == "147 A, 119 B, 262 C, 124 E"
+}
+
+const inks: List<Text> = ["A", "B", "C", "D", "E"]
+
+fn inked_pieces(tab: BrowserTab) -> List<(Text, List<Point>)> {
+  inks.flat_map(ink => drawn(tab, ".template [data-ink={ink}]").map(outline => (ink, outline)))
+}
+
+test "a tap or a click changes just the piece that's under it, however small or near its edge" {
+  set_time_limit(180s)
+  (is_finger, bow, width, height) =
+    each((true, 0, 390, 800), (true, 100, 568, 320), (false, 60, 900, 600))
+  tab = open_eight_ribs_on_a_phone()
+  tab.type("Bow", "{bow}")
+  tab.resize(width, height)
+  var rng = random.new(bow)
+  for turn in 0..20 {
+    before = inked_pieces(tab).sorted_by(it => polygon.area(it.1))
+    (ink, outline) = before[if turn < 8 { turn } else { rng.below(before.size) }]
+    middle = polygon.middle(outline)
+    place = middle + (outline[rng.below(outline.size)] - middle) * 0.8
+    expect encloses(outline, place)
+    if is_finger {
+      tap_template(tab, place.x, place.y)
+    } else {
+      click_template(tab, place.x, place.y)
+    }
+
+    next = inks[((inks.find(ink) else panic("it's an ink")) + 1) % 5]
+    expect inked_pieces(tab).filter(it => not before.has(it)) == [(next, outline)]
+  }
+}
+
+test "a pinch or a swipe touches up nothing, and a tap that rolls changes the piece that it landed on" {
+  set_time_limit(120s)
+  tab = open_eight_ribs_on_a_phone()
+  picture = css(".template svg")
+  for (x, y) in [(78.0, 60.0), (-120.0, 340.0)] {
+    tab.finger_down(picture, 78.0, 268.0)
+    tab.finger_move(picture, x, y)
+    tab.finger_up()
+  }
+
+  for spread_to in [120.0, 20.0] {
+    tab.finger_down(picture, 0.0, 400.0)
+    tab.finger_down(picture, 0.0, 120.0, finger: 2)
+    tab.finger_move(picture, 0.0, spread_to, finger: 2)
+    tab.finger_up(finger: 2)
+    tab.finger_up()
+  }
+
+  expect not tab.is_visible("Clear touch-ups")
+  tab.finger_down(picture, -122.1, 349.0)
+  tab.finger_move(picture, -107.0, 344.0)
+  tab.finger_up()
+  expect key_counts(tab) == "147 A, 119 B, 262 C, 124 E"
 }
 
 test "a diamond that's split by a seam is touched up on both wedges, and counted once" {
