@@ -124,6 +124,7 @@ On the Print tab, clicking or tapping a piece of the picked wedge's template mov
 ink: A, B, C, D, E, and then A again. From the keyboard, Tab past the wedges, go to a piece with the
 arrow keys, and press Enter or Space. A click in the allowance or on bare paper does nothing.
 
+- A tap changes the piece that the finger landed on, at any zoom. A pinch or a swipe changes none.
 - A touch-up changes only color, and never jumps to another part of the pattern (but see Fineness,
   below). With none, the pattern and the templates are just as they were.
 - It shows wherever the pattern does. The color key counts it under its new ink, and lists an ink

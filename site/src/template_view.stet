@@ -75,6 +75,12 @@ fn place_of(event: PointerEvent, low: Point, high: Point) -> Point {
 
 // The template on all of its sheets, taped together.
 pub view TemplatePreview(template: Template) {
+  // A click tells a tap from a pinch or a swipe, but its place is rounded to a pixel of the
+  // unzoomed page, which can be several pieces wide. So the place comes from the pointer's own
+  // events.
+  var landing = Point {}
+  var aimed_at: Piece? = none
+
   (low, high) = polygon.bounds(workroom.sheets.flat_map(sheet => sheet.window()))
   letters = workroom.finish.letters(template.pieces, workroom.gore)
   names = workroom.sheets.map(it => sheet_names.place(it.name(), it, :preview, letters))
@@ -85,12 +91,13 @@ pub view TemplatePreview(template: Template) {
       viewBox="{low.x} {low.y} {high.x - low.x} {high.y - low.y}"
       role="img"
       aria-label="The wedge, laid flat"
-      on.click={
-        place = place_of(event, low, high)
-        touch_up(
-          workroom.chosen_pieces.first_where(it => polygon.surrounds(it.outline, place)) else return
-        )
+      on.pointerdown={@landing = place_of(event, low, high)}
+      on.pointerup={
+        // A finger rolls as it's lifted.
+        place = if event.touch or event.pen { @landing } else { place_of(event, low, high) }
+        @aimed_at = workroom.chosen_pieces.first_where(it => polygon.surrounds(it.outline, place))
       }
+      on.click={touch_up(@aimed_at.take() else return)}
     >
       for sheet in workroom.sheets key sheet.name() {
         <rect

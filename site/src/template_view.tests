@@ -183,6 +183,14 @@ test "a pinch or a swipe touches up nothing, and a tap that rolls changes the pi
   expect key_counts(tab) == "147 A, 119 B, 262 C, 124 E"
 }
 
+test "a tap that also enters a rib's length changes the piece that was under it" {
+  set_time_limit(120s)
+  tab = open_eight_ribs_on_a_phone()
+  tab.type("Rib length", "96")
+  tap_template(tab, 63.2, 452.1)
+  expect tab.value("Rib length") == "96.0" and ink_at(tab, 126.4, 904.2) == "D"
+}
+
 test "a diamond that's split by a seam is touched up on both wedges, and counted once" {
   set_time_limit(120s)
   tab = open_eight_ribs()
