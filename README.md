@@ -15,7 +15,8 @@ Penrose-style canopy, which you can color, twirl and print as wedges to trace on
   Click a piece of the template to touch it up in another ink.
 
 Every change is kept in your browser. The buttons in the corner undo, redo and copy a link to it.
-If you change a link's design, your own goes under "Earlier designs", at the foot of the Lines tab.
+Undo goes back 200 steps, and each press of an arrow key on a slider is one. If you change a link's
+design, your own goes under "Earlier designs", at the foot of the Lines tab.
 
     stet run --watch       # serves it at http://127.0.0.1:8080
     stet prove             # proves the claims
@@ -63,8 +64,8 @@ browser refused to save it. While there's no room for the list of earlier design
 that the saved design hasn't changed.
 
 Page tests read the drawings and figures back. test/pages.mjs prints to PDF, and checks that each
-sheet has a page to itself on A4 and Letter. No template has been through a real printer or been
-sewn.
+sheet has a page to itself on A4 and Letter. The other scripts there try the Print button after a
+length is typed, and taps on a zoomed page. No template has been through a real printer or been sewn.
 
 The caption and the news of a nudge never cover each other, the parasol or a button. That's tested
 on every tab, in 60 windows from 280 by 240 to 1920 by 1100. One that's smaller than any phone may
@@ -82,8 +83,8 @@ to be from 10 to 120 cm. The field shows the length that was taken.
   brings a different one. Going to Lines, Colors or Twirl doesn't end it, and the page says so as you go.
 - The page can't stop the browser's own Print, which then prints for the old length.
 
-It's proved that the page starts no printing or download unless it has just asked the field, and been
-told that nothing is refused (app.stet). Reading, rounding and refusing a length are only tested.
+It's proved that no button prints or downloads without first asking the field, and being told to go
+ahead (app.stet). The field's answer is only tested, and so are reading and rounding a length.
 
 ## Bowed ribs
 
@@ -125,8 +126,9 @@ ink: A, B, C, D, E, and then A again. From the keyboard, Tab past the wedges, go
 arrow keys, and press Enter or Space. A click in the allowance or on bare paper does nothing.
 
 - A tap changes the piece that the finger landed on, at any zoom. A pinch or a swipe changes none.
-- A touch-up changes only color, and never jumps to another part of the pattern (but see Fineness,
-  below). With none, the pattern and the templates are just as they were.
+- A touch-up changes only color. With none, the pattern and the templates are just as they were.
+- It stays with its diamond, even when a nudge moves that diamond by a side. Very rarely, changing
+  Fineness does that, and REVIEWS.md has an example.
 - It shows wherever the pattern does. The color key counts it under its new ink, and lists an ink
   that only touch-ups use as "Touch-ups".
 - A piece that's clicked round to the ink that it would have anyway is no longer a touch-up.
@@ -151,9 +153,8 @@ This much is proved:
   starters.stet).
 
 Finding the piece that was clicked, the color key, the earlier designs' pictures and the news that
-touch-ups were cleared are only tested. So is keeping a touch-up, in its place, when anything else changes. Fineness is a known exception.
-Very rarely it changes a nudge, which can move a diamond by a side, and its touch-up goes with it.
-REVIEWS.md has an example.
+touch-ups were cleared are only tested. So is keeping a touch-up on its diamond when anything
+else changes.
 
 Where the ticket was silent:
 
@@ -190,6 +191,7 @@ Opening a link, changing it or picking an earlier design never loses a design of
 - A design that's listed already keeps its place. The one that the page first opens with isn't listed.
 - An entry leaves only by its Remove button, once you confirm. Undo never changes the list. Redo lists
   the design that it replaces again, if you've removed that since.
+- While Remove is asking its question, the browser's own Print gives no templates. Answer it first.
 - The list outlasts a reload, is the same in every tab, and is no part of a link. If the browser has
   no room for it, the page says so, and doesn't save over your design until there's room.
 
@@ -215,13 +217,15 @@ test fills Chromium's storage until a design fits and the list doesn't.
   part them, they'd be nudged one at a time, which always works but may spoil the symmetry.
 - A star is a ring of diamonds that all meet at their sharp corners. A diamond that's in two goes
   with the one that has more points. Where two colored ribbons cross, the one nearer the hub wins.
-- Ribbons that are equally far from the hub share an ink, even if that leaves some inks unused.
-  Symmetry matters more when it spins, and saved designs must keep their colors.
+- Ribbons that are equally far from the hub share an ink when the spacing colors both, even if that
+  leaves some inks unused. Symmetry matters more when it spins, and saved designs must keep their
+  colors. The spacing may color one and leave its twin as background.
 - The symmetry in the caption is that of the diamonds. Ribbons' colors may have less.
 - On a sloping frame each wedge is stretched toward its hem, so that the diamonds look true from
   above.
 - Wedges that are alike are printed once, and the template names them all.
-- A pale piece under 9 mm² has no letter, because a smaller letter can't be read.
+- A pale piece under 9 mm² has no letter, even if it's touched up, because a smaller letter can't be
+  read.
 - Each sheet's name is repeated inside its frame, to outlast trimming. It may lie over the pattern,
   but hides no letter, on paper or in the preview. If a letter is in its corner, it moves along the top
   and then down. With no room anywhere, it's drawn faintly beneath the letters, though no design has
