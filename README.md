@@ -65,7 +65,8 @@ that the saved design hasn't changed.
 
 Page tests read the drawings and figures back. test/pages.mjs prints to PDF, and checks that each
 sheet has a page to itself on A4 and Letter. The other scripts there try the Print button after a
-length is typed, and taps on a zoomed page. No template has been through a real printer or been sewn.
+length is typed, and taps on a zoomed page. No template has been through a real printer or been
+sewn.
 
 The caption and the news of a nudge never cover each other, the parasol or a button. That's tested
 on every tab, in 60 windows from 280 by 240 to 1920 by 1100. One that's smaller than any phone may
@@ -74,13 +75,14 @@ have to scroll.
 ## Rib length
 
 A length that you enter is used or plainly refused. It can have a point or a comma, any number of
-decimals, and "cm" after it. It's rounded to the nearest millimeter, with halves going up, and then has
-to be from 10 to 120 cm. The field shows the length that was taken.
+decimals, and "cm" after it. It's rounded to the nearest millimeter, with halves going up, and then
+has to be from 10 to 120 cm. The field shows the length that was taken.
 
 - Anything else stays in the field, with a message under it, and the design keeps its length. The
   Print and Download buttons then only take you back to the field.
-- The message stays until you enter a length, or Undo, Redo, an earlier design or another browser tab
-  brings a different one. Going to Lines, Colors or Twirl doesn't end it, and the page says so as you go.
+- The message stays until you enter a length, or Undo, Redo, an earlier design or another browser
+  tab brings a different one. Going to Lines, Colors or Twirl doesn't end it, and the page says so
+  as you go.
 - The page can't stop the browser's own Print, which then prints for the old length.
 
 It's proved that no button prints or downloads without first asking the field, and being told to go
@@ -137,10 +139,10 @@ arrow keys, and press Enter or Space. A click in the allowance or on bare paper 
   links and designs have none.
 - They keep their inks when the coloring, the palette, the frame, the allowance or Fineness changes.
   One that ends up beyond the hem comes back when there's room.
-- Sliding any lines, changing the directions, choosing a pattern or "Surprise me" clears them, in the
-  same step for Undo. The page then says how many it cleared, and that Undo brings them back. For a
-  drag it says so once, as you let go. It says nothing if none were cleared, or for "Clear touch-ups"
-  or Redo.
+- Sliding any lines, changing the directions, choosing a pattern or "Surprise me" clears them, in
+  the same step for Undo. The page then says how many it cleared, and that Undo brings them back.
+  For a drag it says so once, as you let go. It says nothing if none were cleared, or for "Clear
+  touch-ups" or Redo.
 - A design can have 100. One more is refused, with a message that says why.
 
 This much is proved:
@@ -174,7 +176,8 @@ Where the ticket was silent:
 
 Scrolling never changes the design. A finger moves a slider only by tapping it, or by dragging it
 sideways. Until it has done one or the other, only the knob follows it, and that goes back if the
-controls scroll. A finger that lands while they're scrolling, or that stops their glide, isn't a tap.
+controls scroll. A finger that lands while they're scrolling, or that stops their glide, isn't a
+tap. The picture of the lines doesn't scroll at all, so a swipe there drags a line.
 
 This is only tested, on every slider of every tab, with Chromium's emulated touch screen. It hasn't
 been tried on a real phone.
@@ -227,9 +230,9 @@ test fills Chromium's storage until a design fits and the list doesn't.
 - A pale piece under 9 mm² has no letter, even if it's touched up, because a smaller letter can't be
   read.
 - Each sheet's name is repeated inside its frame, to outlast trimming. It may lie over the pattern,
-  but hides no letter, on paper or in the preview. If a letter is in its corner, it moves along the top
-  and then down. With no room anywhere, it's drawn faintly beneath the letters, though no design has
-  been found that needs this. It's only tested.
+  but hides no letter, on paper or in the preview. If a letter is in its corner, it moves along the
+  top and then down. With no room anywhere, it's drawn faintly beneath the letters, though no design
+  has been found that needs this. It's only tested.
 - Opening a link doesn't replace your saved design until you change something, and undoing that
   change puts yours back.
 
@@ -237,9 +240,9 @@ test fills Chromium's storage until a design fits and the list doesn't.
 
 It's all in site/src. The rules have no vars or views, and go in this order: grid, nudge (with its
 last resort in parting), diamonds, shapes, canopy, coloring, touch_ups, wedges, gore, templates,
-sheets and sheet_names. A rib's curve is in arc, and the twirl's bands are in dome. The design that's open and the
-earlier ones are in studio.stet, with their rules in draft and earlier. The views start from
-app.stet.
+sheets and sheet_names. A rib's curve is in arc, and the twirl's bands are in dome. The design
+that's open and the earlier ones are in studio.stet, with their rules in draft and earlier. The
+views start from app.stet.
 
 The longer proofs have files of their own, which share the geometry in sites.stet. That diamonds
 don't overlap is in overlap. That they leave no gaps goes through extents, search, nearness and

@@ -8,7 +8,8 @@ const phone = { width: 390, height: 800, deviceScaleFactor: 3, mobile: true };
 
 // These three run in the page. The first gives the place's spot in the part that's then in sight.
 function bringIntoSight([x, y]) {
-  const spot = new DOMPoint(x, y).matrixTransform(document.querySelector(".template svg").getScreenCTM());
+  const picture = document.querySelector(".template svg");
+  const spot = new DOMPoint(x, y).matrixTransform(picture.getScreenCTM());
   const marker = document.body.appendChild(document.createElement("div"));
   Object.assign(marker.style, { position: "absolute", left: `${spot.x}px`, top: `${spot.y}px` });
   marker.scrollIntoView({ block: "center", inline: "center" });
@@ -21,7 +22,9 @@ function inkAt([x, y]) {
   return inks.filter((it) => it.isPointInFill(new DOMPoint(x, y))).map((it) => it.dataset.ink);
 }
 
-const nextClick = () => new Promise((heard) => addEventListener("click", () => heard(), { once: true }));
+function nextClick() {
+  return new Promise((heard) => addEventListener("click", () => heard(), { once: true }));
+}
 
 await withPage(async (tab) => {
   const call = (inPage, value) => tab.evaluate(`(${inPage})(${JSON.stringify(value)})`);

@@ -74,7 +74,9 @@ view Printing() {
     <button class="primary" on.click={print()}>
       <Icon name={icons.printer}/>"Print {@pages} pages"
     </button>
-    <button on.click={if rib_length.allows_going_ahead() { workroom.download() }}><Icon name={icons.download}/>"Download SVG"</button>
+    <button on.click={if rib_length.allows_going_ahead() { workroom.download() }}>
+      <Icon name={icons.download}/>"Download SVG"
+    </button>
   </div>
 }
 

@@ -81,7 +81,8 @@ async function openTab(chromium, url) {
   }
 
   // Waits for the page to answer what's been done, and to draw.
-  const settle = () => evaluate("new Promise((done) => requestAnimationFrame(() => setTimeout(done, 50)))");
+  const settle = () =>
+    evaluate("new Promise((done) => requestAnimationFrame(() => setTimeout(done, 50)))");
 
   return {
     send,
