@@ -1,6 +1,6 @@
 import test_tabs { BoundingBox, css, open_tab }
-import ./helpers { all_tiles, at_hub, tiles_of }
 import ./polygon
+import ./testing/reading { all_tiles, at_hub, tiles_of }
 
 with test_tabs
 

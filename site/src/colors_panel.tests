@@ -1,6 +1,6 @@
 import test_tabs { BrowserTab, css, open_tab }
-import ./helpers { all_tiles, at_hub, tiles_of }
 import ./polygon
+import ./testing/reading { tiles_of }
 
 with test_tabs
 

@@ -1,9 +1,9 @@
 // The bow and the touch-ups are part of the design, wherever that goes.
 import test_tabs { BrowserTab, css, open_blank_tab, open_tab }
-import ./helpers {
-  copied_address, drawn, ink_at, key_counts, open_print, open_touched_up, set_frame, set_rib_length,
-  tiles_of,
+import ./testing/driving {
+  copied_address, key_counts, open_print, open_touched_up, set_frame, set_rib_length,
 }
+import ./testing/reading { drawn, ink_at, tiles_of }
 
 with test_tabs
 

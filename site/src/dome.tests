@@ -1,7 +1,7 @@
 import ./canopy { Percent, grow }
 import ./coloring { Scheme }
 import ./frame { Frame }
-import ./helpers { distance_from, encloses }
+import ./testing/geometry { distance_from, encloses }
 import ./twirl { Pose, Spin }
 import ./wedges { cut, paint }
 

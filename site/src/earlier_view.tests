@@ -1,10 +1,8 @@
 import json
 import test_tabs { BrowserTab, css, open_tab }
 import ./frame { Frame, Tenths }
-import ./helpers {
-  all_tiles, at_hub, copied_address, drawn, key_counts, open_touched_up, set_rib_length, tiles_of,
-  window_of,
-}
+import ./testing/driving { copied_address, key_counts, open_touched_up, set_rib_length }
+import ./testing/reading { all_tiles, at_hub, drawn, tiles_of, window_of }
 
 with test_tabs
 

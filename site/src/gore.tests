@@ -1,6 +1,6 @@
 import ./canopy { Percent, grow }
 import ./coloring { Scheme }
-import ./helpers { distance_from, length_of, point_along, sides_of }
+import ./testing/geometry { distance_from, length_of, point_along, sides_of }
 import ./wedges { cut, paint }
 
 // A slow model, which walks down a rib in space, and measures the cloth beside it with a tape.

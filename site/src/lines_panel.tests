@@ -1,7 +1,7 @@
 import test_tabs { BrowserTab, css, open_tab }
-import ./helpers { all_tiles, at_hub }
 import ./point { Point }
 import ./polygon
+import ./testing/reading { all_tiles, at_hub }
 
 with test_tabs
 

@@ -1,5 +1,5 @@
 import test_tabs { BrowserTab, css, open_tab }
-import ./helpers { drawn }
+import ./testing/reading { drawn }
 
 with test_tabs
 

@@ -1,7 +1,8 @@
 import test_tabs { BrowserTab, css }
-import ./helpers { drawn, open_print, set_frame, set_rib_length }
 import ./point { Point }
 import ./polygon
+import ./testing/driving { open_print, set_frame, set_rib_length }
+import ./testing/reading { drawn }
 
 with test_tabs
 

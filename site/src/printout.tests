@@ -1,6 +1,7 @@
-import test_tabs { BrowserTab, css, open_tab }
-import ./helpers { drawn, open_print, set_frame, set_rib_length, window_of }
+import test_tabs { css, open_tab }
 import ./polygon
+import ./testing/driving { open_print, set_frame, set_rib_length }
+import ./testing/reading { drawn, window_of }
 
 with test_tabs
 

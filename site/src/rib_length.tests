@@ -3,7 +3,7 @@ import json
 import random
 import test_tabs { BrowserTab, css, open_tab, wait }
 import ./design { Design }
-import ./helpers { open_phone, open_print, set_rib_length }
+import ./testing/driving { open_phone, open_print, set_rib_length }
 
 with test_tabs
 

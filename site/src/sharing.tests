@@ -1,6 +1,7 @@
 import random
-import test_tabs { BrowserTab, css, open_tab }
-import ./helpers { all_tiles, copied_address, set_rib_length }
+import test_tabs { css, open_tab }
+import ./testing/driving { copied_address, set_rib_length }
+import ./testing/reading { all_tiles }
 
 with test_tabs
 

@@ -4,9 +4,9 @@ import random
 import test_tabs { BoundingBox, BrowserTab, css, open_tab }
 import ./design { Design }
 import ./frame { Frame, Tenths }
-import ./helpers { window_of }
 import ./point { Point }
 import ./starters { Starter }
+import ./testing/reading { window_of }
 
 with test_tabs
 

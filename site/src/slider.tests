@@ -1,7 +1,8 @@
 // The sliders under a finger, which may only mean to scroll.
 import random
 import test_tabs { BrowserTab, css }
-import ./helpers { copied_address, ink_at, open_phone, sliders_in, tap_template }
+import ./testing/driving { copied_address, open_phone, tap_template }
+import ./testing/reading { ink_at, sliders_in }
 
 with test_tabs
 

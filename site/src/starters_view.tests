@@ -1,5 +1,5 @@
 import test_tabs { css, open_tab }
-import ./helpers { at_hub, tiles_of }
+import ./testing/reading { at_hub, tiles_of }
 
 with test_tabs
 

@@ -1,9 +1,8 @@
 import json
 import test_tabs { BrowserTab, css, open_blank_tab, open_tab, wait }
 import ./canopy { grow }
-import ./helpers {
-  sliders_in, all_tiles, click_template, ink_at, open_eight_ribs, open_touched_up, tiles_of,
-}
+import ./testing/driving { click_template, open_eight_ribs, open_touched_up }
+import ./testing/reading { all_tiles, ink_at, sliders_in, tiles_of }
 
 with test_tabs
 

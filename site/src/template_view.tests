@@ -4,12 +4,14 @@ import random
 import test_tabs { BrowserTab, css, open_tab }
 import ./canopy { grow }
 import ./design { Design }
-import ./helpers {
-  click_template, copied_address, drawn, encloses, ink_at, key_counts, open_eight_ribs, open_print,
-  open_phone, set_frame, tap_template, tiles_of,
-}
 import ./point { Point }
 import ./polygon
+import ./testing/driving {
+  click_template, copied_address, key_counts, open_eight_ribs, open_phone, open_print, set_frame,
+  tap_template,
+}
+import ./testing/geometry { encloses }
+import ./testing/reading { drawn, ink_at, tiles_of }
 import ./touch_ups { TouchUps }
 
 with test_tabs

@@ -3,8 +3,8 @@ import ./coloring { Ink, Mode, Scheme }
 import ./finishes { Finish }
 import ./frame { Frame }
 import ./grid { Directions }
-import ./helpers { encloses, point_along, sides_of }
 import ./point { Point }
+import ./testing/geometry { encloses, point_along, sides_of }
 import ./wedges { cut, paint }
 
 fn wedges_of(

@@ -1,7 +1,7 @@
 import test_tabs { BrowserTab, css, open_tab, wait }
-import ./helpers { drawn }
 import ./point { toward }
 import ./polygon
+import ./testing/reading { drawn }
 
 with test_tabs
 

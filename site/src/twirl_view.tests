@@ -1,6 +1,8 @@
 import test_tabs { BrowserTab, css, open_blank_tab, open_tab, wait }
-import ./helpers { drawn, encloses, open_print, open_touched_up, set_frame, tiles_of }
 import ./polygon
+import ./testing/driving { open_print, open_touched_up, set_frame }
+import ./testing/geometry { encloses }
+import ./testing/reading { drawn, tiles_of }
 
 with test_tabs
 

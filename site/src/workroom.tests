@@ -1,11 +1,12 @@
 // Follows the colors from the picture of the canopy to what's traced, on paper and in the file.
 import test_tabs { BrowserTab, css, open_tab }
-import ./helpers {
-  click_template, encloses, ink_at, key_counts, open_eight_ribs, distance_from, drawn, length_of,
-  open_print, place_on, set_frame, set_rib_length, shapes_in, sides_of, window_of,
-}
 import ./point { Point, toward }
 import ./polygon
+import ./testing/driving {
+  click_template, key_counts, open_eight_ribs, open_print, set_frame, set_rib_length,
+}
+import ./testing/geometry { distance_from, encloses, length_of, place_on, sides_of }
+import ./testing/reading { drawn, ink_at, shapes_in, window_of }
 
 with test_tabs
 
