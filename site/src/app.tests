@@ -1,5 +1,6 @@
 import test_tabs { BoundingBox, css, open_tab }
 import ./polygon
+import ./testing/geometry { clearance }
 import ./testing/reading { all_tiles, at_hub, tiles_of }
 
 with test_tabs
@@ -41,6 +42,11 @@ test "the buttons don't cover the news of a nudge on a phone that's on its side"
   expect not tab.bounding_box(css(".notice p")).overlaps(tab.bounding_box(css(".toolbar")))
 }
 
+// Rounding can put what fills a box up to half a pixel past its right or its bottom.
+fn with_rounding(box: BoundingBox) -> BoundingBox {
+  BoundingBox { ..box, width: box.width + 0.5, height: box.height + 0.5 }
+}
+
 test "the news of a nudge is in sight and clear of the buttons, in a window of any shape" {
   tab = open_tab("/")
   tab.type("All together", "0")
@@ -51,8 +57,7 @@ test "the news of a nudge is in sight and clear of the buttons, in a window of a
       tab.resize(width, height)
       notice = tab.bounding_box(css(".notice p"))
       stage = tab.bounding_box(css(".stage"))
-      expect stage.x <= notice.x and notice.x + notice.width <= stage.x + stage.width + 0.5
-      expect stage.y <= notice.y and notice.y + notice.height <= stage.y + stage.height + 0.5
+      expect clearance(notice, within: with_rounding(stage)) >= 0.0
       expect tab.bounding_boxes(css(".stage button")).all(button => not button.overlaps(notice))
     }
   }
@@ -79,13 +84,6 @@ test "the news of a nudge doesn't cover the caption on an upright phone" {
     tab.click(step)
     expect not tab.bounding_box(css(".notice p")).overlaps(tab.bounding_box(css(".caption")))
   }
-}
-
-fn is_inside(part: BoundingBox, whole: BoundingBox) -> Bool {
-  whole.x <= part.x
-    and part.x + part.width <= whole.x + whole.width + 0.5
-    and whole.y <= part.y
-    and part.y + part.height <= whole.y + whole.height + 0.5
 }
 
 // The twirl's parts are named too, since they can be drawn outside its picture.
@@ -118,10 +116,13 @@ test "the caption and the news of a nudge cover nothing, on any tab in a window 
       window = BoundingBox { x: 0.0, y: 0.0, width: F64(width), height: F64(height) }
       expect not caption.overlaps(notice)
       for words in [caption, notice] {
-        expect is_inside(words, stage) and (drawn + buttons).all(it => not it.overlaps(words))
+        expect clearance(words, within: with_rounding(stage)) >= 0.0
+        expect (drawn + buttons).all(it => not it.overlaps(words))
 
         // A window that's smaller than any phone may have to scroll.
-        if height >= 320 and max(width, height) >= 480 { expect is_inside(words, window) }
+        if height >= 320 and max(width, height) >= 480 {
+          expect clearance(words, within: with_rounding(window)) >= 0.0
+        }
       }
 
       // Making room for the words mustn't squeeze out the parasol or the controls.

@@ -1,6 +1,6 @@
 import test_tabs { BrowserTab, css, open_tab }
 import ./polygon
-import ./testing/reading { tiles_of }
+import ./testing/reading { ink_letters, tiles_of }
 
 with test_tabs
 
@@ -48,7 +48,7 @@ test "the first family's ribbons are made of diamonds with an upright side" {
   tab.click("Ribbon")
   for family in 2..=5 { tab.click("Ribbons of family {family}") }
   tab.type("Spacing", "1")
-  for letter in ["A", "B", "C", "D", "E"] {
+  for letter in ink_letters {
     inner = tiles_of(tab, letter).filter(tile => polygon.middle(tile).length() < 11.0)
     expect not inner.is_empty()
     for tile in inner {

@@ -3,7 +3,7 @@ import test_tabs { BrowserTab, css, open_blank_tab, open_tab }
 import ./testing/driving {
   copied_address, key_counts, open_print, open_touched_up, set_frame, set_rib_length,
 }
-import ./testing/reading { drawn, ink_at, tiles_of }
+import ./testing/reading { drawn, ink_at, ink_letters, measurements, tiles_of }
 
 with test_tabs
 
@@ -60,7 +60,7 @@ test "the bow outlasts a pattern, a surprise and a reload, and goes in a link" {
   tab.reload()
   for it in [tab, open_tab(copied_address(tab), browser: "friend")] {
     it.click("Print")
-    expect it.value("Bow") == "60" and it.texts(css(".measurements dd"))[3] == "17.2 cm"
+    expect it.value("Bow") == "60" and measurements(it)[3] == "17.2 cm"
   }
 }
 
@@ -103,8 +103,8 @@ test "the bow changes no diamond, nudge, ink, caption or color key" {
     tab.click("Print")
     tab.type("Bow", bow)
     tab.click("Colors")
-    inks = ["A", "B", "C", "D", "E"].map(it => tab.attribute(css(".top-view [data-ink={it}]"), "d"))
-    (inks, tab.texts(css(".caption, .notice p, .panel .key li")))
+    paths = ink_letters.map(it => tab.attribute(css(".top-view [data-ink={it}]"), "d"))
+    (paths, tab.texts(css(".caption, .notice p, .panel .key li")))
   })
 
   expect seen[0] == seen[1] and seen[0].1.size > 3

@@ -2,7 +2,7 @@ import json
 import test_tabs { BrowserTab, css, open_tab }
 import ./frame { Frame, Tenths }
 import ./testing/driving { copied_address, key_counts, open_touched_up, set_rib_length }
-import ./testing/reading { all_tiles, at_hub, drawn, tiles_of, window_of }
+import ./testing/reading { all_tiles, at_hub, caption, drawn, tiles_of, window_of }
 
 with test_tabs
 
@@ -11,7 +11,6 @@ const dahlia = "10 ribs, 42.0 cm"
 const delft = "10 ribs, 60.0 cm"
 
 fn listed(tab: BrowserTab) -> List<Text> { tab.texts(css(".earlier .pick")) }
-fn caption(tab: BrowserTab) -> Text { tab.texts(css(".caption"))[0] }
 
 fn link_to(starter: Str) -> Text {
   friend = open_tab("/", browser: "friend")

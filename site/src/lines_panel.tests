@@ -1,11 +1,9 @@
 import test_tabs { BrowserTab, css, open_tab }
 import ./point { Point }
 import ./polygon
-import ./testing/reading { all_tiles, at_hub }
+import ./testing/reading { all_tiles, at_hub, caption, readings }
 
 with test_tabs
-
-fn readings(tab: BrowserTab) -> List<Text> { tab.texts(css(".sliders .reading")) }
 
 // Whether the drawing lands on itself when it's turned by one part in `folds`.
 fn has_symmetry(tab: BrowserTab, folds: Int) -> Bool {
@@ -20,13 +18,12 @@ fn has_symmetry(tab: BrowserTab, folds: Int) -> Bool {
 test "sliding one family regrows the canopy, and moves no other" {
   tab = open_tab("/")
   expect has_symmetry(tab, 5) and not has_symmetry(tab, 10)
-  expect tab.texts(css(".caption"))
-    == ["{all_tiles(tab).size} diamonds · 5-fold symmetry · a true Penrose tiling"]
+  expect caption(tab) == "{all_tiles(tab).size} diamonds · 5-fold symmetry · a true Penrose tiling"
 
   tab.type("Family 2", "47")
   expect readings(tab) == ["mixed", "20%", "47%", "20%", "20%", "20%"]
   expect not has_symmetry(tab, 5)
-  expect tab.texts(css(".caption")) == ["{all_tiles(tab).size} diamonds"]
+  expect caption(tab) == "{all_tiles(tab).size} diamonds"
   expect all_tiles(tab).sum(tile => polygon.area(tile)).is_near(496.68, 0.05)
 }
 
@@ -80,7 +77,7 @@ test "lines that all meet at the hub are nudged alike, and stay symmetric" {
   expect tab.texts(css(".notice p"))
     == ["Three lines met at a point, so all 5 families were nudged by 0.01% of a gap."]
   expect has_symmetry(tab, 5)
-  expect tab.texts(css(".caption")) == ["{all_tiles(tab).size} diamonds · 5-fold symmetry"]
+  expect caption(tab) == "{all_tiles(tab).size} diamonds · 5-fold symmetry"
 }
 
 test "a finer pattern fits more diamonds on the same ribs" {

@@ -1,12 +1,10 @@
 import test_tabs { BrowserTab, css, open_tab }
-import ./testing/reading { drawn }
+import ./testing/reading { drawn, readings }
 
 with test_tabs
 
 // With five directions, the rim is 2.2 gaps from the hub.
 const one_gap = 100.0 / 2.2
-
-fn readings(tab: BrowserTab) -> List<Text> { tab.texts(css(".family .reading")) }
 
 // The first family's lines are level, and this is how many gaps each is above the hub.
 fn heights(tab: BrowserTab) -> List<Text> {
@@ -21,11 +19,11 @@ test "a dragged line follows the pointer, and takes its family with it" {
   tab.pointer_down()
   tab.point_at(css(".loom"), 30.0, -0.65 * one_gap)
   tab.pointer_up()
-  expect readings(tab) == ["65%", "20%", "20%", "20%", "20%"]
+  expect readings(tab) == ["mixed", "65%", "20%", "20%", "20%", "20%"]
   expect heights(tab) == ["-1.35", "-0.35", "0.65", "1.65"]
 
   tab.point_at(css(".loom"), 0.0, 0.0)
-  expect readings(tab) == ["65%", "20%", "20%", "20%", "20%"]
+  expect readings(tab) == ["mixed", "65%", "20%", "20%", "20%", "20%"]
 }
 
 test "a family can be dragged by its handle, and goes round past a whole gap" {
@@ -35,7 +33,7 @@ test "a family can be dragged by its handle, and goes round past a whole gap" {
   tab.pointer_down()
   tab.point_at(css(".loom"), (112.0 - 1.5 * one_gap) * x, (112.0 - 1.5 * one_gap) * y)
   tab.pointer_up()
-  expect readings(tab) == ["20%", "70%", "20%", "20%", "20%"]
+  expect readings(tab) == ["mixed", "20%", "70%", "20%", "20%", "20%"]
 }
 
 test "a second finger doesn't take over a drag, and an interrupted one ends" {
@@ -48,7 +46,7 @@ test "a second finger doesn't take over a drag, and an interrupted one ends" {
   expect tab.count(css(".loom.dragging")) == 1
   tab.cancel_touch()
   expect tab.count(css(".loom.dragging")) == 0 and tab.count(css(".overlay")) == 0
-  expect readings(tab) == ["10%", "20%", "20%", "20%", "20%"]
+  expect readings(tab) == ["mixed", "10%", "20%", "20%", "20%", "20%"]
 }
 
 test "each dot is where two of the drawn lines cross, and each crossing has a dot" {

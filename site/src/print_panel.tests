@@ -2,12 +2,9 @@ import test_tabs { BrowserTab, css }
 import ./point { Point }
 import ./polygon
 import ./testing/driving { open_print, set_frame, set_rib_length }
-import ./testing/reading { drawn }
+import ./testing/reading { caption, drawn, measurements, template_name }
 
 with test_tabs
-
-fn measurements(tab: BrowserTab) -> List<Text> { tab.texts(css(".measurements dd")) }
-fn title(tab: BrowserTab) -> List<Text> { tab.texts(css(".template figcaption")) }
 
 test "the measurements and the template follow the frame" {
   tab = open_print()
@@ -31,7 +28,7 @@ test "the bow changes the mid-rib gap, but not the diamonds or the pages of the 
     expect measurements(tab) == ["24.4 cm", "40.2 cm", "78.9 cm", gap]
     expect tab.is_visible("Print 9 pages")
     tab.click("Lines")
-    expect tab.texts(css(".caption"))[0].starts_with("680 diamonds")
+    expect caption(tab).starts_with("680 diamonds")
     tab.click("Print")
   }
 
@@ -88,10 +85,10 @@ test "a rib that's too long is explained, and stays in the field to be put right
 
 test "picking a wedge shows its template, and names the wedges that share it" {
   tab = open_print()
-  expect title(tab) == ["Wedges 1, 3, 5, 7 and 9"]
+  expect template_name(tab) == "Wedges 1, 3, 5, 7 and 9"
   first = drawn(tab, ".template [data-ink=A]")
   tab.press_in("Wedge 4", "enter")
-  expect title(tab) == ["Wedges 2, 4, 6, 8 and 10"] and tab.count(css(".alike")) == 5
+  expect template_name(tab) == "Wedges 2, 4, 6, 8 and 10" and tab.count(css(".alike")) == 5
   expect drawn(tab, ".template [data-ink=A]") != first
 }
 
@@ -99,7 +96,7 @@ test "a template has the colors of its wedge on the map" {
   tab = open_print()
   tab.type("Ribs", "8")
   tab.press_in("Wedge 3", "space")
-  expect title(tab) == ["Wedge 3"]
+  expect template_name(tab) == "Wedge 3"
   expect shares(tab, ".template") == shares(tab, "[aria-label='Wedge 3']")
   expect shares(tab, ".template") != shares(tab, "[aria-label='Wedge 2']")
 }
@@ -116,7 +113,7 @@ test "when the picked wedge goes with its rib, the first is shown" {
   tab = open_print()
   tab.press_in("Wedge 10", "enter")
   tab.type("Ribs", "6")
-  expect title(tab) == ["Wedge 1"]
+  expect template_name(tab) == "Wedge 1"
 }
 
 test "on a pale template, each letter is inside a piece of that ink" {

@@ -1,11 +1,10 @@
 import test_tabs { css, open_tab }
 import ./polygon
 import ./testing/driving { open_print, set_frame, set_rib_length }
-import ./testing/reading { drawn, window_of }
+import ./testing/geometry { clearance }
+import ./testing/reading { drawn, pixels_a_millimeter, window_of }
 
 with test_tabs
-
-const pixels_a_millimeter = 96.0 / 25.4
 
 test "the printout has the pages that the button promises" {
   tab = open_print()
@@ -136,8 +135,7 @@ test "every sheet is named inside its frame, whatever the size of the parasol" {
   expect tab.texts(css(".sheet svg text")) == headings.map(it => it.replace("sheet ", ""))
   frames = tab.bounding_boxes(css(".sheet svg"))
   for i, name in tab.bounding_boxes(css(".sheet svg text")) {
-    expect frames[i].x < name.x and name.x + name.width < frames[i].x + frames[i].width
-    expect frames[i].y < name.y and name.y + name.height < frames[i].y + frames[i].height
+    expect clearance(name, within: frames[i]) > 0.0
     expect name.height / pixels_a_millimeter > 2.5
   }
 }

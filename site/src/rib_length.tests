@@ -4,10 +4,9 @@ import random
 import test_tabs { BrowserTab, css, open_tab, wait }
 import ./design { Design }
 import ./testing/driving { open_phone, open_print, set_rib_length }
+import ./testing/reading { tip_to_tip }
 
 with test_tabs
-
-fn tip_to_tip(tab: BrowserTab) -> Text { tab.texts(css(".measurements dd"))[0] }
 
 fn shows_refusal(tab: BrowserTab) -> Bool { tab.has_text(css(".panel"), "10 to 120 cm") }
 

@@ -1,7 +1,7 @@
 import random
 import test_tabs { css, open_tab }
 import ./testing/driving { copied_address, set_rib_length }
-import ./testing/reading { all_tiles }
+import ./testing/reading { all_tiles, caption }
 
 with test_tabs
 
@@ -63,7 +63,7 @@ test "one's own design can be had back after a link's is changed and the page is
   tab.reload()
   expect tab.is_visible("Earlier designs")
   tab.click("10 ribs, 55.0 cm")
-  expect tab.texts(css(".caption")) == ["782 diamonds · 18-fold symmetry"]
+  expect caption(tab) == "782 diamonds · 18-fold symmetry"
 }
 
 type Move = undo | redo | slide | open_link

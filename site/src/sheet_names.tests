@@ -6,11 +6,10 @@ import ./design { Design }
 import ./frame { Frame, Tenths }
 import ./point { Point }
 import ./starters { Starter }
-import ./testing/reading { window_of }
+import ./testing/geometry { clearance }
+import ./testing/reading { pixels_a_millimeter, window_of }
 
 with test_tabs
-
-const pixels_a_millimeter = 96.0 / 25.4
 
 fn open_pale(design: Design) -> BrowserTab {
   tab = open_tab("/?design={json.encode(design).percent_encode()}")
@@ -28,13 +27,6 @@ fn grown(box: BoundingBox, by: F64) -> BoundingBox {
   }
 }
 
-fn is_inside(part: BoundingBox, whole: BoundingBox) -> Bool {
-  whole.x < part.x
-    and part.x + part.width < whole.x + whole.width
-    and whole.y < part.y
-    and part.y + part.height < whole.y + whole.height
-}
-
 fn letters_in(tab: BrowserTab, within: Str) -> List<BoundingBox> {
   letters = css("{within} .tracing text")
   if tab.count(letters) == 0 { [] } else { tab.bounding_boxes(letters) }
@@ -44,7 +36,7 @@ fn letters_in(tab: BrowserTab, within: Str) -> List<BoundingBox> {
 fn expect_clear_name(tab: BrowserTab, page: Int) {
   sheet = ".sheet:nth-of-type({page})"
   name = grown(tab.bounding_box(css("{sheet} .sheet-tag")), by: 0.5 * pixels_a_millimeter)
-  expect is_inside(name, tab.bounding_box(css("{sheet} svg")))
+  expect clearance(name, within: tab.bounding_box(css("{sheet} svg"))) > 0.0
   expect letters_in(tab, sheet).filter(it => it.overlaps(name)) == []
 }
 
@@ -111,7 +103,8 @@ test "in the preview too, each sheet has its name, and none is drawn over a lett
   tab.resize(4000, 2400)
   papers = tab.bounding_boxes(css(".template .paper"))
   names = tab.bounding_boxes(css(".template .sheet-name"))
-  expect names.size == papers.size and papers.all(paper => names.any(it => is_inside(it, paper)))
+  expect names.size == papers.size
+  expect papers.all(paper => names.any(it => clearance(it, within: paper) > 0.0))
 
   // What's later in a drawing is on top.
   letters = letters_in(tab, ".template")

@@ -2,7 +2,7 @@
 import random
 import test_tabs { BrowserTab, css }
 import ./testing/driving { copied_address, open_phone, tap_template }
-import ./testing/reading { ink_at, sliders_in }
+import ./testing/reading { ink_at, sliders_in, tip_to_tip }
 
 with test_tabs
 
@@ -25,8 +25,6 @@ fn tap(tab: BrowserTab, slider: Str, along: F64) {
   _ = land_on(tab, slider, along)
   tab.finger_up()
 }
-
-fn tip_to_tip(tab: BrowserTab) -> Text { tab.texts(css(".measurements dd"))[0] }
 
 test "a swipe from Slope's track only scrolls, and a tap there moves it" {
   tab = open_phone("/")

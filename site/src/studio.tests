@@ -2,11 +2,9 @@ import json
 import test_tabs { BrowserTab, css, open_blank_tab, open_tab, wait }
 import ./canopy { grow }
 import ./testing/driving { click_template, open_eight_ribs, open_touched_up }
-import ./testing/reading { all_tiles, ink_at, sliders_in, tiles_of }
+import ./testing/reading { all_tiles, ink_at, readings, sliders_in, tiles_of }
 
 with test_tabs
-
-fn readings(tab: BrowserTab) -> List<Text> { tab.texts(css(".family .reading")) }
 
 test "Undo and Redo go through the changes one at a time" {
   tab = open_tab("/")
@@ -16,14 +14,14 @@ test "Undo and Redo go through the changes one at a time" {
   tab.type("Family 2", "44")
   tab.click("7 directions")
   tab.click("Undo")
-  expect readings(tab) == ["33%", "44%", "20%", "20%", "20%"]
+  expect readings(tab) == ["mixed", "33%", "44%", "20%", "20%", "20%"]
   tab.press("ctrl+z")
-  expect readings(tab) == ["33%", "20%", "20%", "20%", "20%"]
+  expect readings(tab) == ["mixed", "33%", "20%", "20%", "20%", "20%"]
   tab.press("ctrl+z")
   expect all_tiles(tab) == at_first and tab.is_disabled("Undo")
   tab.press("ctrl+shift+z")
   tab.click("Redo")
-  expect readings(tab) == ["33%", "44%", "20%", "20%", "20%"]
+  expect readings(tab) == ["mixed", "33%", "44%", "20%", "20%", "20%"]
   tab.type("Family 3", "55")
   expect tab.is_disabled("Redo")
 }
@@ -33,7 +31,7 @@ test "a choice that's made twice is one step" {
   tab.click("9 directions")
   tab.click("9 directions")
   tab.click("Undo")
-  expect readings(tab).size == 5 and tab.is_disabled("Undo")
+  expect readings(tab).size == 6 and tab.is_disabled("Undo")
 }
 
 test "a whole drag is one step, and is saved when it ends" {
@@ -42,9 +40,9 @@ test "a whole drag is one step, and is saved when it ends" {
   tab.pointer_down()
   for y in [-110.0, -108.0, -107.45] { tab.point_at(css(".loom"), 0.0, y) }
   tab.pointer_up()
-  expect readings(open_tab("/")) == ["10%", "20%", "20%", "20%", "20%"]
+  expect readings(open_tab("/")) == ["mixed", "10%", "20%", "20%", "20%", "20%"]
   tab.click("Undo")
-  expect readings(tab) == List.filled(5, "20%") and tab.is_disabled("Undo")
+  expect readings(tab) == List.filled(6, "20%") and tab.is_disabled("Undo")
 }
 
 test "every part of the design is there after a reload" {
@@ -72,7 +70,8 @@ test "a second tab follows the first, and can't undo its work" {
   (first, second) = (open_tab("/"), open_tab("/"))
   second.type("Family 1", "33")
   first.type("Family 2", "44")
-  expect readings(second) == ["33%", "44%", "20%", "20%", "20%"] and second.is_disabled("Undo")
+  expect readings(second) == ["mixed", "33%", "44%", "20%", "20%", "20%"]
+    and second.is_disabled("Undo")
 }
 
 test "a saved design that makes no sense gives way to the usual one" {
@@ -83,7 +82,7 @@ test "a saved design that makes no sense gives way to the usual one" {
     each("nonsense", `{"lines":{"directions":"nine","offsets":[1]}}`, `{"radius":9000}`),
   )
   tab.visit("/")
-  expect readings(tab) == List.filled(5, "20%") and tab.value("Fineness") == "13"
+  expect readings(tab) == List.filled(6, "20%") and tab.value("Fineness") == "13"
 }
 
 test "a drag that's cut short by leaving the step is still saved" {
@@ -95,7 +94,7 @@ test "a drag that's cut short by leaving the step is still saved" {
   tab.pointer_up()
   expect tab.is_visible("Palettes") and tab.count(css(".overlay")) == 0
   tab.reload()
-  expect readings(tab) == ["10%", "20%", "20%", "20%", "20%"]
+  expect readings(tab) == ["mixed", "10%", "20%", "20%", "20%", "20%"]
 }
 
 // Drags a slider's thumb two fifths of the way along, and back to where it was.
@@ -120,9 +119,9 @@ test "families that All together has evened out stay so, though it ended where i
   tab = open_tab("/")
   tab.type("Family 2", "47")
   drag_and_return(tab, "All together")
-  expect readings(tab) == List.filled(5, "20%")
+  expect readings(tab) == List.filled(6, "20%")
   tab.reload()
-  expect readings(tab) == List.filled(5, "20%")
+  expect readings(tab) == List.filled(6, "20%")
 }
 
 test "a slider that ends where it began doesn't join the next drag's step" {
@@ -147,10 +146,10 @@ test "a change that can't be saved is told of, and is saved with the next one th
   tab = open_tab("/")
   tab.set_storage_full(true)
   tab.type("Family 1", "33")
-  expect tab.is_visible(css("#notices")) and readings(tab)[0] == "33%"
+  expect tab.is_visible(css("#notices")) and readings(tab)[1] == "33%"
   tab.set_storage_full(false)
   tab.type("Family 2", "44")
-  expect readings(open_tab("/")) == ["33%", "44%", "20%", "20%", "20%"]
+  expect readings(open_tab("/")) == ["mixed", "33%", "44%", "20%", "20%", "20%"]
 }
 
 fn has_touch_ups(tab: BrowserTab) -> Bool {
@@ -181,7 +180,7 @@ test "new lines or a pattern clear the touch-ups, in the same step" {
 
     expect not has_touch_ups(tab)
     tab.click("Undo")
-    expect readings(tab) == List.filled(5, "20%") and tiles_of(tab, "D") == touched
+    expect readings(tab) == List.filled(6, "20%") and tiles_of(tab, "D") == touched
     expect touched.size == 1 and has_touch_ups(tab)
   }
 }

@@ -11,14 +11,12 @@ import ./testing/driving {
   tap_template,
 }
 import ./testing/geometry { encloses }
-import ./testing/reading { drawn, ink_at, tiles_of }
+import ./testing/reading { caption, drawn, ink_at, ink_letters, template_name, tiles_of }
 import ./touch_ups { TouchUps }
 
 with test_tabs
 
 const untouched = "147 A, 120 B, 261 C, 124 E"
-
-fn title(tab: BrowserTab) -> Text { tab.texts(css(".template figcaption"))[0] }
 
 test "a piece goes round the inks, a step at a time, until it's no touch-up" {
   set_time_limit(120s)
@@ -29,7 +27,7 @@ test "a piece goes round the inks, a step at a time, until it's no touch-up" {
   expect ink_at(tab, 78.0, 268.0) == "D" and tab.is_visible("Clear touch-ups")
 
   tab.click("Colors")
-  expect tab.texts(css(".caption"))[0].starts_with("652 diamonds")
+  expect caption(tab).starts_with("652 diamonds")
   expect tab.texts(css(".panel .key li"))[3] == "D Touch-ups 1 diamond, 0%"
   tab.type("Color D", "#123456")
   expect tab.attribute(css(".top-view [data-ink=D]"), "fill") == "#123456ff"
@@ -97,17 +95,17 @@ test "on a shared template it's the picked wedge that changes, and it stays unde
   tab = open_print()
   tab.resize(320, 568)
   tab.press_in("Wedge 3", "enter")
-  expect title(tab) == "Wedges 1, 3, 5, 7 and 9" and ink_at(tab, 40.0, 342.0) == "E"
+  expect template_name(tab) == "Wedges 1, 3, 5, 7 and 9" and ink_at(tab, 40.0, 342.0) == "E"
   picture = tab.bounding_box(css(".template svg"))
   for ink in ["A", "B"] {
     tab.finger_down(css(".template svg"), 40.0, 342.0)
     tab.finger_up()
-    expect title(tab) == "Wedge 3" and ink_at(tab, 40.0, 342.0) == ink
+    expect template_name(tab) == "Wedge 3" and ink_at(tab, 40.0, 342.0) == ink
     expect tab.bounding_box(css(".template svg")) == picture
   }
 
   tab.press_in("Wedge 1", "enter")
-  expect title(tab) == "Wedges 1, 5, 7 and 9" and ink_at(tab, 40.0, 342.0) == "E"
+  expect template_name(tab) == "Wedges 1, 5, 7 and 9" and ink_at(tab, 40.0, 342.0) == "E"
   expect tab.is_visible("Print 13 pages")
 }
 
@@ -129,10 +127,10 @@ test "on a phone, a tap changes the little piece that's under it" {
   expect ink_at(tab, -122.1, 349.0) == "C" and key_counts(tab) == "147 A, 119 B, 262 C, 124 E"
 }
 
-const inks: List<Text> = ["A", "B", "C", "D", "E"]
-
 fn inked_pieces(tab: BrowserTab) -> List<(Text, List<Point>)> {
-  inks.flat_map(ink => drawn(tab, ".template [data-ink={ink}]").map(outline => (ink, outline)))
+  ink_letters.flat_map(
+    ink => drawn(tab, ".template [data-ink={ink}]").map(outline => (ink, outline))
+  )
 }
 
 test "a tap or a click changes just the piece that's under it, however small or near its edge" {
@@ -155,7 +153,7 @@ test "a tap or a click changes just the piece that's under it, however small or 
       click_template(tab, place.x, place.y)
     }
 
-    next = inks[((inks.find(ink) else panic("it's an ink")) + 1) % 5]
+    next = ink_letters[((ink_letters.find(ink) else panic("it's an ink")) + 1) % 5]
     expect inked_pieces(tab).filter(it => not before.has(it)) == [(next, outline)]
   }
 }

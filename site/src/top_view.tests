@@ -1,7 +1,7 @@
 import test_tabs { BrowserTab, css, open_tab, wait }
 import ./point { toward }
 import ./polygon
-import ./testing/reading { drawn }
+import ./testing/reading { caption, drawn }
 
 with test_tabs
 
@@ -10,8 +10,7 @@ test "pointing at a diamond shows the two lines that make it, and their crossing
 
   // The star at the hub points down, between the third and fourth families' normals.
   tab.point_at(css(".top-view"), 0.0, 6.0)
-  expect tab.texts(css(".caption"))
-    == ["Families 3 and 4 cross to make this 72° diamond, in a star with 5 points."]
+  expect caption(tab) == "Families 3 and 4 cross to make this 72° diamond, in a star with 5 points."
   expect polygon.contains(drawn(tab, ".lit-tile")[0], Point { y: 6.0 })
   expect tab.count(css(".overlay .thread")) == 2
 
@@ -52,13 +51,12 @@ test "a diamond can be pointed at with a tap" {
   tab = open_tab("/")
   tab.finger_down(css(".top-view"), 0.0, 6.0)
   tab.finger_up()
-  expect tab.texts(css(".caption"))
-    == ["Families 3 and 4 cross to make this 72° diamond, in a star with 5 points."]
+  expect caption(tab) == "Families 3 and 4 cross to make this 72° diamond, in a star with 5 points."
 }
 
 // All that the page shows of what's being pointed at.
 fn pointed_at(tab: BrowserTab) -> List<Text?> {
-  var shown: List<Text?> = [tab.texts(css(".caption"))[0]]
+  var shown: List<Text?> = [caption(tab)]
   for selector in [".overlay .thread:last-child", ".lit-tile", ".lit-crossing"] {
     if tab.count(css(selector)) > 0 { shown.push(tab.attribute(css(selector), "d")) }
   }

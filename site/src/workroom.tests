@@ -6,7 +6,7 @@ import ./testing/driving {
   click_template, key_counts, open_eight_ribs, open_print, set_frame, set_rib_length,
 }
 import ./testing/geometry { distance_from, encloses, length_of, place_on, sides_of }
-import ./testing/reading { drawn, ink_at, shapes_in, window_of }
+import ./testing/reading { drawn, ink_at, ink_letters, shapes_in, window_of }
 
 with test_tabs
 
@@ -14,7 +14,7 @@ with test_tabs
 data Patch { color: Text, outline: List<Point> }
 
 fn patches(tab: BrowserTab, within: Str) -> List<Patch> {
-  ["A", "B", "C", "D", "E"].flat_map(letter => {
+  ink_letters.flat_map(letter => {
     selector = "{within} [data-ink={letter}]"
     fill = tab.attribute(css(selector), "fill") else panic("{selector} has no color")
     drawn(tab, selector).map(outline => Patch { color: fill.first_bytes(7), outline })

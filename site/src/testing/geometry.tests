@@ -1,4 +1,5 @@
 // Plane geometry for the tests. It's written apart from polygon.stet, so that it can check that.
+import test_tabs { BoundingBox }
 import ../point { Point }
 
 // A template's right side and its left, each from the top down.
@@ -50,4 +51,11 @@ pub fn encloses(outline: [Point], point: Point) -> Bool {
   }
 
   is_inside
+}
+
+// How far a box keeps from the nearest edge of one that's round it. It's negative if it sticks out.
+pub fn clearance(part: BoundingBox, within: BoundingBox) -> F64 {
+  across = min(part.x - within.x, within.x + within.width - (part.x + part.width))
+  down = min(part.y - within.y, within.y + within.height - (part.y + part.height))
+  min(across, down)
 }

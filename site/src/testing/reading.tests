@@ -3,6 +3,12 @@ import test_tabs { BrowserTab, css }
 import ../point { Point }
 import ./geometry { encloses }
 
+// They're written out, so that they don't come from the code that they check.
+pub const ink_letters: List<Text> = ["A", "B", "C", "D", "E"]
+
+// A browser prints 96 pixels to the inch.
+pub const pixels_a_millimeter = 96.0 / 25.4
+
 // The polygons or segments in a path such as "M0 0L1 0L0 1Z".
 pub fn shapes_in(path: Str) -> List<List<Point>> {
   path.replace("Z", "")
@@ -39,7 +45,7 @@ pub fn tiles_of(tab: BrowserTab, letter: Str) -> List<List<Point>> {
 }
 
 pub fn all_tiles(tab: BrowserTab) -> List<List<Point>> {
-  ["A", "B", "C", "D", "E"].flat_map(letter => tiles_of(tab, letter))
+  ink_letters.flat_map(letter => tiles_of(tab, letter))
 }
 
 pub fn at_hub(tiles: [List<Point>]) -> Int {
@@ -48,8 +54,7 @@ pub fn at_hub(tiles: [List<Point>]) -> Int {
 
 // The ink of the piece at that place, in a drawing of a template.
 pub fn ink_at(tab: BrowserTab, x: F64, y: F64, within: Str = ".template") -> Text {
-  letters: List<Text> = ["A", "B", "C", "D", "E"]
-  letters
+  ink_letters
     .filter(letter => drawn(tab, "{within} [data-ink={letter}]")
       .any(it => encloses(it, Point { x, y })))
     .join("")
@@ -62,3 +67,17 @@ pub fn sliders_in(tab: BrowserTab) -> List<Text> {
   expect sliders.size == tab.count(css("[type=range]")) > 0
   sliders
 }
+
+fn only_text(tab: BrowserTab, selector: Str) -> Text {
+  [text] = tab.texts(css(selector)) else panic("there should be just one {selector}")
+  text
+}
+
+pub fn caption(tab: BrowserTab) -> Text { only_text(tab, ".caption") }
+pub fn template_name(tab: BrowserTab) -> Text { only_text(tab, ".template figcaption") }
+
+// What the lines' sliders say: "All together" first, and then each family.
+pub fn readings(tab: BrowserTab) -> List<Text> { tab.texts(css(".sliders .reading")) }
+
+pub fn measurements(tab: BrowserTab) -> List<Text> { tab.texts(css(".measurements dd")) }
+pub fn tip_to_tip(tab: BrowserTab) -> Text { measurements(tab)[0] }
