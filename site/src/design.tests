@@ -1,7 +1,7 @@
 // The bow and the touch-ups are part of the design, wherever that goes.
 import test_tabs { BrowserTab, css, open_blank_tab, open_tab }
 import ./testing/driving {
-  copied_address, key_counts, open_print, open_touched_up, set_frame, set_rib_length,
+  copied_address, drag_slider, key_counts, open_print, open_touched_up, set_frame, set_rib_length,
 }
 import ./testing/reading { drawn, ink_at, ink_letters, measurements, tiles_of }
 
@@ -39,14 +39,7 @@ test "Bow is under Slope on both tabs, and goes from 0% to 100% in steps of 5" {
 test "one drag of Bow is one step" {
   tab = open_print()
   set_frame(tab, 8, 48, slope: 30, bow: 0)
-  (thumb, width) = (16.0, tab.bounding_box("Bow").width)
-  tab.point_at("Bow", thumb / 2.0, 12.0)
-  tab.pointer_down()
-  for part in [0.22, 0.41, 0.61] {
-    tab.point_at("Bow", thumb / 2.0 + (width - thumb) * part, 12.0)
-  }
-
-  tab.pointer_up()
+  drag_slider(tab, "Bow", through: [22.0, 41.0, 61.0])
   tab.click("Undo")
   expect frame_of(tab) == ["8", "30", "0"]
   tab.click("Redo")

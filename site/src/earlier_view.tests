@@ -1,7 +1,9 @@
 import json
 import test_tabs { BrowserTab, css, open_tab }
 import ./frame { Frame, Tenths }
-import ./testing/driving { copied_address, key_counts, open_touched_up, set_rib_length }
+import ./testing/driving {
+  copied_address, hold_family_1, key_counts, open_touched_up, set_rib_length,
+}
 import ./testing/reading { all_tiles, at_hub, caption, drawn, tiles_of, window_of }
 
 with test_tabs
@@ -188,10 +190,9 @@ test "the list works by touch, on a small phone" {
 test "a design is listed as soon as a drag replaces it, and the loom stays under the pointer" {
   tab = open_plume()
   tab.visit(link_to("Penrose"))
-  tab.point_at(css(".loom"), 0.0, -112.0)
+  tab.hover(css(".loom"))
   loom = tab.bounding_box(css(".loom"))
-  tab.pointer_down()
-  for y in [-110.0, -108.0, -107.45] { tab.point_at(css(".loom"), 0.0, y) }
+  hold_family_1(tab, through: [16.0, 11.0, 10.0])
   expect listed(open_tab("/")) == [plume] and tab.bounding_box(css(".loom")) == loom
 }
 

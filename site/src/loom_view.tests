@@ -1,10 +1,8 @@
 import test_tabs { BrowserTab, css, open_tab }
+import ./testing/driving { one_gap, to_handle }
 import ./testing/reading { drawn, readings }
 
 with test_tabs
-
-// With five directions, the rim is 2.2 gaps from the hub.
-const one_gap = 100.0 / 2.2
 
 // The first family's lines are level, and this is how many gaps each is above the hub.
 fn heights(tab: BrowserTab) -> List<Text> {
@@ -29,20 +27,20 @@ test "a dragged line follows the pointer, and takes its family with it" {
 test "a family can be dragged by its handle, and goes round past a whole gap" {
   tab = open_tab("/")
   (x, y) = (0.951, -0.309)  // The second family slides this way.
-  tab.point_at(css(".loom"), 112.0 * x, 112.0 * y)
+  tab.point_at(css(".loom"), to_handle * x, to_handle * y)
   tab.pointer_down()
-  tab.point_at(css(".loom"), (112.0 - 1.5 * one_gap) * x, (112.0 - 1.5 * one_gap) * y)
+  tab.point_at(css(".loom"), (to_handle - 1.5 * one_gap) * x, (to_handle - 1.5 * one_gap) * y)
   tab.pointer_up()
   expect readings(tab) == ["mixed", "20%", "70%", "20%", "20%", "20%"]
 }
 
 test "a second finger doesn't take over a drag, and an interrupted one ends" {
   tab = open_tab("/")
-  tab.finger_down(css(".loom"), 0.0, -112.0)
+  tab.finger_down(css(".loom"), 0.0, -to_handle)
   tab.finger_down(css(".loom"), 106.0, -35.0, finger: 2)
   tab.finger_move(css(".loom"), 50.0, 40.0, finger: 2)
   tab.finger_up(finger: 2)
-  tab.finger_move(css(".loom"), 0.0, -112.0 + 0.1 * one_gap)
+  tab.finger_move(css(".loom"), 0.0, -to_handle + 0.1 * one_gap)
   expect tab.count(css(".loom.dragging")) == 1
   tab.cancel_touch()
   expect tab.count(css(".loom.dragging")) == 0 and tab.count(css(".overlay")) == 0

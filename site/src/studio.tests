@@ -1,7 +1,10 @@
 import json
 import test_tabs { BrowserTab, css, open_blank_tab, open_tab, wait }
 import ./canopy { grow }
-import ./testing/driving { click_template, open_eight_ribs, open_touched_up }
+import ./testing/driving {
+  click_template, drag_and_return, drag_slider, hold_family_1, open_eight_ribs, open_touched_up,
+  to_handle, track_middle,
+}
 import ./testing/reading { all_tiles, ink_at, readings, sliders_in, tiles_of }
 
 with test_tabs
@@ -36,9 +39,7 @@ test "a choice that's made twice is one step" {
 
 test "a whole drag is one step, and is saved when it ends" {
   tab = open_tab("/")
-  tab.point_at(css(".loom"), 0.0, -112.0)
-  tab.pointer_down()
-  for y in [-110.0, -108.0, -107.45] { tab.point_at(css(".loom"), 0.0, y) }
+  hold_family_1(tab, through: [16.0, 11.0, 10.0])
   tab.pointer_up()
   expect readings(open_tab("/")) == ["mixed", "10%", "20%", "20%", "20%", "20%"]
   tab.click("Undo")
@@ -87,32 +88,12 @@ test "a saved design that makes no sense gives way to the usual one" {
 
 test "a drag that's cut short by leaving the step is still saved" {
   tab = open_tab("/")
-  tab.point_at(css(".loom"), 0.0, -112.0)
-  tab.pointer_down()
-  tab.point_at(css(".loom"), 0.0, -107.45)
+  hold_family_1(tab, through: [10.0])
   tab.press_in("Lines", "right")
   tab.pointer_up()
   expect tab.is_visible("Palettes") and tab.count(css(".overlay")) == 0
   tab.reload()
   expect readings(tab) == ["mixed", "10%", "20%", "20%", "20%", "20%"]
-}
-
-// Drags a slider's thumb two fifths of the way along, and back to where it was.
-fn drag_and_return(tab: BrowserTab, slider: Str) {
-  [low, high, at] = [
-    tab.attribute(slider, "min"),
-    tab.attribute(slider, "max"),
-    tab.value(slider),
-  ].filter_map(it => it?.to_float()) else panic("{slider} isn't a slider")
-  (thumb, width) = (16.0, tab.bounding_box(slider).width)
-  part = (at - low) / (high - low)
-  tab.point_at(slider, thumb / 2.0 + (width - thumb) * part, 12.0)
-  tab.pointer_down()
-  for stop in [part + 0.4, part] {
-    tab.point_at(slider, thumb / 2.0 + (width - thumb) * stop, 12.0)
-  }
-
-  tab.pointer_up()
 }
 
 test "families that All together has evened out stay so, though it ended where it began" {
@@ -170,9 +151,7 @@ test "new lines or a pattern clear the touch-ups, in the same step" {
     match control {
       "Family 1" | "All together" => tab.type(control, "25")
       "loom" => {
-        tab.point_at(css(".loom"), 0.0, -112.0)
-        tab.pointer_down()
-        for y in [-110.0, -107.45] { tab.point_at(css(".loom"), 0.0, y) }
+        hold_family_1(tab, through: [16.0, 10.0])
         tab.pointer_up()
       }
       else => tab.click(control)
@@ -215,11 +194,7 @@ test "the page says once how many touch-ups it cleared, and that Undo brings the
   drag_and_return(tab, "Family 1")
   expect news(tab) == []
 
-  step = (tab.bounding_box("Family 1").width - 16.0) / 99.0
-  tab.point_at("Family 1", 8.0 + 20.0 * step, 12.0)
-  tab.pointer_down()
-  for offset in 21..=25 { tab.point_at("Family 1", 8.0 + F64(offset) * step, 12.0) }
-  tab.pointer_up()
+  drag_slider(tab, "Family 1", through: [21.0, 22.0, 23.0, 24.0, 25.0])
   expect tab.value("Family 1") == "25"
   expect news(tab) == ["That cleared 2 touch-ups. Undo brings them back."]
   tab.click("Undo")
@@ -235,9 +210,9 @@ test "a click on the lines that slips by a pixel says what it cleared" {
   set_time_limit(120s)
   tab = open_touched_up()
   tab.click("Lines")
-  tab.point_at(css(".loom"), 0.0, -112.0)
+  tab.point_at(css(".loom"), 0.0, -to_handle)
   tab.pointer_down()
-  tab.point_at(css(".loom"), 0.0, -111.0)
+  tab.point_at(css(".loom"), 0.0, -to_handle + 1.0)
   tab.pointer_up()
   expect news(tab) == ["That cleared 1 touch-up. Undo brings it back."]
 }
@@ -301,8 +276,8 @@ test "a finger's drag tells of the touch-ups as it ends, even if it's interrupte
   set_time_limit(120s)
   tab = open_touched_up()
   tab.click("Lines")
-  tab.finger_down("Family 1", 50.0, 12.0)
-  tab.finger_move("Family 1", 120.0, 12.0)
+  tab.finger_down("Family 1", 50.0, track_middle)
+  tab.finger_move("Family 1", 120.0, track_middle)
   expect tab.value("Family 1") != "20" and tab.count(css(".toast")) == 0
   if each(false, true) { tab.cancel_touch() } else { tab.finger_up() }
   expect news(tab) == ["That cleared 1 touch-up. Undo brings it back."]

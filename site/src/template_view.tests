@@ -6,10 +6,7 @@ import ./canopy { grow }
 import ./design { Design }
 import ./point { Point }
 import ./polygon
-import ./testing/driving {
-  click_template, copied_address, key_counts, open_eight_ribs, open_phone, open_print, set_frame,
-  tap_template,
-}
+import ./testing/driving { click_template, copied_address, key_counts, open_eight_ribs, open_phone, open_print, set_frame, tap_template }
 import ./testing/geometry { encloses }
 import ./testing/reading { caption, drawn, ink_at, ink_letters, template_name, tiles_of }
 import ./touch_ups { TouchUps }

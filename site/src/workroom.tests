@@ -2,9 +2,7 @@
 import test_tabs { BrowserTab, css, open_tab }
 import ./point { Point, toward }
 import ./polygon
-import ./testing/driving {
-  click_template, key_counts, open_eight_ribs, open_print, set_frame, set_rib_length,
-}
+import ./testing/driving { click_template, key_counts, open_eight_ribs, open_print, set_frame, set_rib_length }
 import ./testing/geometry { distance_from, encloses, length_of, place_on, sides_of }
 import ./testing/reading { drawn, ink_at, ink_letters, shapes_in, window_of }
 

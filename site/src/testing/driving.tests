@@ -15,6 +15,49 @@ pub fn open_phone(address: Str, browser: Str = "tab") -> BrowserTab {
   tab
 }
 
+// In pixels, as Chromium draws a slider. The thumb's middle stops half its width from each end.
+const thumb_width = 16.0
+pub const track_middle = 12.0
+
+// Returns the least value, the greatest, and the one that it's set to.
+fn range_of(tab: BrowserTab, slider: Str) -> (F64, F64, F64) {
+  texts = [tab.attribute(slider, "min"), tab.attribute(slider, "max"), tab.value(slider)]
+  [low, high, at] = texts.filter_map(it => it?.to_float()) else panic("{slider} isn't a slider")
+  (low, high, at)
+}
+
+// Takes a slider's thumb with the mouse to each of these values in turn, and lets go.
+pub fn drag_slider(tab: BrowserTab, slider: Str, through: [F64]) {
+  (low, high, at) = range_of(tab, slider)
+  travel = tab.bounding_box(slider).width - thumb_width
+  for i, value in [at] + through {
+    tab.point_at(slider, thumb_width / 2.0 + travel * (value - low) / (high - low), track_middle)
+    if i == 0 { tab.pointer_down() }
+  }
+
+  tab.pointer_up()
+}
+
+// Drags a slider's thumb two fifths of the way along, and back to where it was.
+pub fn drag_and_return(tab: BrowserTab, slider: Str) {
+  (low, high, at) = range_of(tab, slider)
+  drag_slider(tab, slider, through: [at + 0.4 * (high - low), at])
+}
+
+// In the loom's units, its rim is 100 from the hub, which is 2.2 gaps with five directions. The
+// families' handles are just outside that, and the first is straight up.
+pub const one_gap = 100.0 / 2.2
+pub const to_handle = 112.0
+
+// Takes the first of five families by its handle to each of these offsets in turn, and keeps hold.
+pub fn hold_family_1(tab: BrowserTab, through: [F64]) {
+  (_, _, at) = range_of(tab, "Family 1")
+  for i, offset in [at] + through {
+    tab.point_at(css(".loom"), 0.0, -to_handle - one_gap * (offset - at) / 100.0)
+    if i == 0 { tab.pointer_down() }
+  }
+}
+
 pub fn set_rib_length(tab: BrowserTab, typed: Str) {
   tab.type("Rib length", typed)
   tab.press("enter")
