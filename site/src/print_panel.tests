@@ -2,7 +2,7 @@ import test_tabs { BrowserTab, css }
 import ./point { Point }
 import ./polygon
 import ./testing/driving { open_print, set_frame, set_rib_length }
-import ./testing/reading { caption, drawn, measurements, template_name }
+import ./testing/reading { drawn, measurements, template_name }
 
 with test_tabs
 
@@ -21,22 +21,6 @@ test "the measurements and the template follow the frame" {
   expect drawn(tab, ".template .cutting")[0].map(it => it.y) == [-15.0, 465.694, 465.694, -15.0]
 }
 
-test "the bow changes the mid-rib gap, but not the diamonds or the pages of the opening design" {
-  tab = open_print()
-  for (bow, gap) in [("0", "12.2 cm"), ("100", "12.8 cm")] {
-    tab.type("Bow", bow)
-    expect measurements(tab) == ["24.4 cm", "40.2 cm", "78.9 cm", gap]
-    expect tab.is_visible("Print 9 pages")
-    tab.click("Lines")
-    expect caption(tab).starts_with("680 diamonds")
-    tab.click("Print")
-  }
-
-  expect tab.texts(css(".measurements dt"))
-    == ["Tip to tip", "Hub to hem", "Spinning width", "Mid-rib gap"]
-  expect tab.has_text(css(".panel"), "Tip to tip with Slope first, and then Mid-rib gap with Bow")
-}
-
 test "the measurements of bowed frames" {
   tab = open_print()
   for (ribs, rib_length, slope, bow, expected) in [
@@ -50,16 +34,6 @@ test "the measurements of bowed frames" {
     set_frame(tab, ribs, rib_length, slope, bow)
     expect measurements(tab).join(", ") == expected
   }
-}
-
-test "with no slope, the bow changes no template" {
-  tab = open_print()
-  for bow in [0, 100] {
-    set_frame(tab, 8, 48, slope: 0, bow: bow)
-    tab.click("Download SVG")
-  }
-
-  expect tab.downloads()[0].text() == tab.downloads()[1].text()
 }
 
 test "a rib can be measured to the millimeter, and is kept" {

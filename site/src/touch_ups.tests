@@ -1,3 +1,4 @@
+// The list of touch-ups by itself. The page is tested in the three touch_ups_ files beside this.
 import json
 
 fn crossing(number: Int) -> Crossing {

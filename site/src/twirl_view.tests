@@ -1,6 +1,6 @@
 import test_tabs { BrowserTab, css, open_blank_tab, open_tab, wait }
 import ./polygon
-import ./testing/driving { open_print, open_touched_up, set_frame }
+import ./testing/driving { open_print, set_frame }
 import ./testing/geometry { encloses }
 import ./testing/reading { drawn, tiles_of }
 
@@ -221,26 +221,4 @@ test "a dome that leans away hides its far side, and its near side is whole" {
     tips = drawn(tab, "[data-wedge='{wedge}'] .hem")[0]
     expect tab.is_visible(css("[data-wedge='{wedge}'] .hem")) == tips.all(tip => outline.has(tip))
   }
-}
-
-// From the hub outward. At Fineness 13 there are two to a diamond's side.
-fn ring_colors(tab: BrowserTab) -> List<Text?> {
-  List.filled_by(26, i => tab.attribute(css(".rings circle:nth-of-type({26 - i})"), "fill"))
-}
-
-test "a touch-up twirls on its wedge, and tints just the rings that it passes through" {
-  set_time_limit(120s)
-  tab = open_touched_up()
-  tab.set_frame_rate(4)
-  tab.click("Twirl")
-  tab.click("Pause")
-  expect List.filled_by(8, i => drawn(tab, "[data-wedge='{i + 1}'] [data-ink=D]").size)
-    == [1, 0, 0, 0, 0, 0, 0, 0]
-  touched = ring_colors(tab)
-  for _ in 0..3 { tab.click("Undo") }
-  plain = ring_colors(tab)
-  changed = List.filled_by(26, i => i).filter(i => plain[i] != touched[i])
-
-  // The diamond's middle is about 7.3 sides from the hub.
-  expect changed.has(14) and changed.all(ring => 12 <= ring <= 16)
 }

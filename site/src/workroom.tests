@@ -2,14 +2,12 @@
 import test_tabs { BrowserTab, css, open_tab }
 import ./point { Point, toward }
 import ./polygon
-import ./testing/driving { click_template, key_counts, open_eight_ribs, open_print, set_frame, set_rib_length }
-import ./testing/geometry { distance_from, encloses, length_of, place_on, sides_of }
-import ./testing/reading { drawn, ink_at, ink_letters, shapes_in, window_of }
+import ./testing/download { Patch, between, downloaded, line_in, lines_in, number_in, patches_in }
+import ./testing/driving { open_print, set_frame, set_rib_length }
+import ./testing/geometry { distance_from, length_of, place_on, sides_of }
+import ./testing/reading { drawn, ink_letters, printed, shapes_in, window_of }
 
 with test_tabs
-
-// A shape that's filled with a color, such as "#ffc327".
-data Patch { color: Text, outline: List<Point> }
 
 fn patches(tab: BrowserTab, within: Str) -> List<Patch> {
   ink_letters.flat_map(letter => {
@@ -64,31 +62,6 @@ test "each printed wedge has the colors of its place on the canopy" {
   }
 }
 
-fn between(text: Str, start: Str, end: Str) -> Str {
-  (_, some(rest)) = text.cut_text(start) else panic("there's no {start}")
-  rest.cut_text(end).0
-}
-
-// The file's templates, each from its opening tag on.
-fn downloaded(tab: BrowserTab) -> List<Text> {
-  tab.click("Download SVG")
-  file = tab.downloads().last() else panic("nothing was downloaded")
-  file.text().replace("'", "\"").split_text("<g ").list()[1..].map(group => Text(group))
-}
-
-fn patches_in(group: Str) -> List<Patch> {
-  group.split_text("<path fill=\"").list()[1..].flat_map(path => {
-    shapes_in(between(path, " d=\"", "\""))
-      .map(outline => Patch { color: path.first_bytes(7), outline })
-  })
-}
-
-fn lines_in(group: Str, class: Str) -> List<List<Point>> {
-  shapes_in(between(between(group, "class=\"{class}\"", ">"), " d=\"", "\""))
-}
-
-fn line_in(group: Str, class: Str) -> List<Point> { lines_in(group, class)[0] }
-
 test "each wedge in the file has the colors of its place on the canopy" {
   (tab, canopy) = open_odd_parasol()
   groups = downloaded(tab)
@@ -119,11 +92,6 @@ test "the file's wedges have their seam allowance, and 15 mm clear all round" {
   }
 
   expect between(tab.downloads()[0].text(), "width=\"", "mm") == edge.to_fixed(1)
-}
-
-fn number_in(tag: Str, attribute: Str) -> F64? {
-  rest = try tag.cut('>').0.cut_text(" {attribute}=\"").1
-  rest.cut('"').0.to_float()
 }
 
 test "in each finish, the file has the letters and the tint of the template that's shown" {
@@ -162,12 +130,6 @@ fn corners_on(side: [Point], flat: [Patch]) -> List<F64> {
   }
 
   corners
-}
-
-// Every sheet of the template that's printed at this place in the order.
-fn printed(tab: BrowserTab, template: Int, of: Int) -> List<Text> {
-  count = tab.count(css(".sheet")) / of
-  List.filled_by(count, i => ".sheet:nth-of-type({2 + template * count + i})")
 }
 
 test "diamonds meet across a bowed seam, on the sheets and in the file" {
@@ -249,32 +211,4 @@ test "with no allowance there are no notches" {
   tab.type("Bow", each("0", "100"))
   tab.type("Allowance", "0")
   expect tab.count(css(".notches")) == 0 and not downloaded(tab)[0].contains("notches")
-}
-
-test "a touched-up piece has its new ink in the preview, on the sheets and in the file" {
-  set_time_limit(120s)
-  tab = open_eight_ribs()
-  is_pale = each(false, true)
-  if is_pale { tab.click("Pale, lettered") }
-  expect ink_at(tab, 78.0, 268.0) == "A"
-  click_template(tab, 78.0, 268.0)
-  expect ink_at(tab, 78.0, 268.0) == "B" and key_counts(tab) == "146 A, 121 B, 261 C, 124 E"
-  expect tab.is_visible("Print 49 pages")
-
-  group = downloaded(tab)[0]
-  [patch] = patches_in(group).filter(it => encloses(it.outline, Point { x: 78.0, y: 268.0 }))
-    else panic("one piece is there")
-  expect patch.color == "#ff3d7f"
-  letters = group.split_text("<text").list()[1..].filter(tag => {
-    encloses(patch.outline, Point {
-      x: number_in(tag, "x") else 0.0,
-      y: number_in(tag, "y") else 0.0,
-    })
-  })
-
-  expect letters.map(it => Text(between(it, ">", "<"))).join("") == if is_pale { "B" } else { "" }
-
-  tab.set_printing(true)
-  expect Set.of(printed(tab, 0, of: 8).map(page => ink_at(tab, 78.0, 268.0, within: page)))
-    == Set.of(["", "B"])
 }

@@ -70,12 +70,15 @@ pub fn set_frame(tab: BrowserTab, ribs: Int, rib_length: Int, slope: Int, bow: I
   tab.type("Bow", "{bow}")
 }
 
-// The design that the cases for touch-ups start from.
+// Penrose on 8 ribs of 48 cm, which most tests of touch-ups start from.
 pub fn open_eight_ribs() -> BrowserTab {
   tab = open_print()
   set_frame(tab, 8, 48, slope: 30, bow: 0)
   tab
 }
+
+// What `key_counts` gives for that design.
+pub const untouched_key = "147 A, 120 B, 261 C, 124 E"
 
 // A place on the template is in millimeters, to the right of its middle line and below the hub.
 pub fn click_template(tab: BrowserTab, x: F64, y: F64, times: Int = 1) {
@@ -112,3 +115,8 @@ pub fn copied_address(tab: BrowserTab) -> Text {
   (_, some(query)) = (tab.copied() else "").cut('?') else panic("no link was copied")
   "/?{query}"
 }
+
+// As the page wrote it before there was a bow or a touch-up.
+pub const old_design = """
+  \{"lines":\{"directions":"seven","offsets":[50,50,50,50,50,50,50]},"radius":12,"frame":\{"ribs":14,"rib_length":55.0,"slope":25},"allowance":10,"scheme":\{"mode":"shape","ribbon_spacing":3,"plain_families":[]},"palette":\{"colors":["#fff1d0","#ffb02e","#e8304a","#ff8fa8","#7d0f2b"]}}
+  """

@@ -81,3 +81,9 @@ pub fn readings(tab: BrowserTab) -> List<Text> { tab.texts(css(".sliders .readin
 
 pub fn measurements(tab: BrowserTab) -> List<Text> { tab.texts(css(".measurements dd")) }
 pub fn tip_to_tip(tab: BrowserTab) -> Text { measurements(tab)[0] }
+
+// Every sheet of the template that's printed at this place in the order.
+pub fn printed(tab: BrowserTab, template: Int, of: Int) -> List<Text> {
+  count = tab.count(css(".sheet")) / of
+  List.filled_by(count, i => ".sheet:nth-of-type({2 + template * count + i})")
+}

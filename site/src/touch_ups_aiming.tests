@@ -1,62 +1,16 @@
-// Touching up a piece on the template.
-import json
+// Which piece of the template a click, a tap or a key touches up.
 import random
 import test_tabs { BrowserTab, css, open_tab }
-import ./canopy { grow }
-import ./design { Design }
 import ./point { Point }
 import ./polygon
-import ./testing/driving { click_template, copied_address, key_counts, open_eight_ribs, open_phone, open_print, set_frame, tap_template }
+import ./testing/driving {
+  click_template, copied_address, key_counts, open_eight_ribs, open_phone, open_print, set_frame,
+  tap_template, untouched_key,
+}
 import ./testing/geometry { encloses }
-import ./testing/reading { caption, drawn, ink_at, ink_letters, template_name, tiles_of }
-import ./touch_ups { TouchUps }
+import ./testing/reading { drawn, ink_at, ink_letters }
 
 with test_tabs
-
-const untouched = "147 A, 120 B, 261 C, 124 E"
-
-test "a piece goes round the inks, a step at a time, until it's no touch-up" {
-  set_time_limit(120s)
-  tab = open_eight_ribs()
-  expect tab.has_text(css(".caption"), "click or tap a piece")
-  expect key_counts(tab) == untouched and not tab.is_visible("Clear touch-ups")
-  click_template(tab, 78.0, 268.0, times: 3)
-  expect ink_at(tab, 78.0, 268.0) == "D" and tab.is_visible("Clear touch-ups")
-
-  tab.click("Colors")
-  expect caption(tab).starts_with("652 diamonds")
-  expect tab.texts(css(".panel .key li"))[3] == "D Touch-ups 1 diamond, 0%"
-  tab.type("Color D", "#123456")
-  expect tab.attribute(css(".top-view [data-ink=D]"), "fill") == "#123456ff"
-  expect tiles_of(tab, "D").size == 1
-
-  tab.click("Print")
-  click_template(tab, 78.0, 268.0, times: 2)
-  expect ink_at(tab, 78.0, 268.0) == "A" and key_counts(tab) == untouched
-  expect not tab.is_visible("Clear touch-ups")
-  for ink in ["E", "D"] {
-    tab.click("Undo")
-    expect ink_at(tab, 78.0, 268.0) == ink
-  }
-}
-
-test "touch-ups are saved and linked, and are cleared in one step" {
-  set_time_limit(120s)
-  tab = open_eight_ribs()
-  click_template(tab, 78.0, 268.0, times: 3)
-  expect ink_at(tab, -73.0, 282.0) == "B"
-  click_template(tab, -73.0, 282.0)
-  touched = "146 A, 119 B, 262 C, 1 D, 124 E"
-  expect ink_at(tab, -73.0, 282.0) == "C" and key_counts(tab) == touched
-  expect key_counts(open_tab(copied_address(tab), browser: "friend")) == touched
-  tab.reload()
-  expect key_counts(tab) == touched
-
-  tab.click("Clear touch-ups")
-  expect key_counts(tab) == untouched and not tab.is_visible("Clear touch-ups")
-  tab.click("Undo")
-  expect key_counts(tab) == touched
-}
 
 test "a click in the allowance or on bare paper changes nothing, and is no step" {
   set_time_limit(120s)
@@ -65,7 +19,7 @@ test "a click in the allowance or on bare paper changes nothing, and is no step"
     click_template(tab, x, y)
   }
 
-  expect key_counts(tab) == untouched and not tab.is_visible("Clear touch-ups")
+  expect key_counts(tab) == untouched_key and not tab.is_visible("Clear touch-ups")
   tab.click("Undo")
   expect tab.value("Slope") == "20"
 }
@@ -85,25 +39,6 @@ test "a click finds its piece on a bowed template, in a window of any shape" {
   // The side bulges past where a straight one would be.
   click_template(tab, 84.0, 226.0)
   expect ink_at(tab, 84.0, 226.0) == "A"
-}
-
-test "on a shared template it's the picked wedge that changes, and it stays under the finger" {
-  set_time_limit(120s)
-  tab = open_print()
-  tab.resize(320, 568)
-  tab.press_in("Wedge 3", "enter")
-  expect template_name(tab) == "Wedges 1, 3, 5, 7 and 9" and ink_at(tab, 40.0, 342.0) == "E"
-  picture = tab.bounding_box(css(".template svg"))
-  for ink in ["A", "B"] {
-    tab.finger_down(css(".template svg"), 40.0, 342.0)
-    tab.finger_up()
-    expect template_name(tab) == "Wedge 3" and ink_at(tab, 40.0, 342.0) == ink
-    expect tab.bounding_box(css(".template svg")) == picture
-  }
-
-  tab.press_in("Wedge 1", "enter")
-  expect template_name(tab) == "Wedges 1, 5, 7 and 9" and ink_at(tab, 40.0, 342.0) == "E"
-  expect tab.is_visible("Print 13 pages")
 }
 
 fn open_eight_ribs_on_a_phone() -> BrowserTab {
@@ -188,42 +123,6 @@ test "a tap that also enters a rib's length changes the piece that was under it"
   expect tab.value("Rib length") == "96.0" and ink_at(tab, 126.4, 904.2) == "D"
 }
 
-test "a diamond that's split by a seam is touched up on both wedges, and counted once" {
-  set_time_limit(120s)
-  tab = open_eight_ribs()
-  click_template(tab, 0.0, 12.0, times: 3)
-  expect key_counts(tab) == "146 A, 120 B, 261 C, 1 D, 124 E"
-  expect List.filled_by(8, i => drawn(tab, "[aria-label='Wedge {i + 1}'] [data-ink=D]").size)
-    == [1, 1, 0, 0, 0, 0, 0, 0]
-}
-
-test "the 101st is refused with a reason, though the others are beyond the hem" {
-  set_time_limit(120s)
-  var touch_ups = TouchUps()
-  for tile in grow(:five, [20, 20, 20, 20, 20], 20, 10).tiles
-      .sorted_by(it => -it.origin.length())[..99] {
-    _ = touch_ups.advance(tile.crossing, usual: :c)
-  }
-
-  tab = open_tab("/?design={json.encode(Design { touch_ups }).percent_encode()}")
-  tab.click("Print")
-  click_template(tab, 40.0, 342.0)
-  refusal = "A design can have 100 touch-ups"
-  expect ink_at(tab, 40.0, 342.0) == "A" and not tab.has_text(css("body"), refusal)
-  click_template(tab, 0.0, 12.0)
-  expect ink_at(tab, 0.0, 12.0) == "A" and tab.has_text(css("body"), refusal)
-
-  // Web servers often refuse an address of over 8 KB.
-  expect copied_address(tab).size < 4500
-
-  // One that's there can still change, and the refusal was no step.
-  click_template(tab, 40.0, 342.0)
-  for ink in ["B", "A", "E"] {
-    expect ink_at(tab, 40.0, 342.0) == ink
-    tab.click("Undo")
-  }
-}
-
 const brush = "Touch up a piece with the arrow keys and Enter"
 
 fn outlined(tab: BrowserTab) -> List<Point> { drawn(tab, ".key-piece .thread")[0] }
@@ -250,7 +149,7 @@ test "the keyboard touches up the piece that it has gone to, just as a click doe
   expect keyboard.count(css(".key-piece")) == 0
 
   keyboard.press_in("Clear touch-ups", "enter")
-  expect keyboard.is_focused(css(".panel")) and key_counts(keyboard) == untouched
+  expect keyboard.is_focused(css(".panel")) and key_counts(keyboard) == untouched_key
 }
 
 test "the keyboard's hint doesn't cover the template" {
