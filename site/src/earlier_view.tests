@@ -54,6 +54,21 @@ fn remove(tab: BrowserTab, name: Str) {
   tab.click(css("dialog button", text: "Remove"))
 }
 
+test "one's own design can be had back after a link's is changed and the page is reloaded" {
+  friend = open_tab("/", browser: "friend")
+  friend.click("Dahlia")
+  tab = open_tab("/")
+  tab.click("Plume")
+  tab.click("Print")
+  set_rib_length(tab, "55")
+  tab.visit(copied_address(friend))
+  tab.type("Fineness", "13")
+  tab.reload()
+  expect tab.is_visible("Earlier designs")
+  tab.click("10 ribs, 55.0 cm")
+  expect caption(tab) == "782 diamonds · 18-fold symmetry"
+}
+
 test "designs are listed, picked and removed, in two tabs and over reloads" {
   set_time_limit(120s)
   tab = open_plume()

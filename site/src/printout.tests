@@ -1,7 +1,6 @@
 import test_tabs { css, open_tab }
 import ./polygon
 import ./testing/driving { open_print, set_frame, set_rib_length }
-import ./testing/geometry { clearance }
 import ./testing/reading { drawn, pixels_a_millimeter, window_of }
 
 with test_tabs
@@ -114,28 +113,4 @@ test "the guide numbers the wedges clockwise from the top" {
   expect tab.texts(css(".guide .wedge-number")) == ["1", "2", "3", "4", "5", "6"]
   places = tab.bounding_boxes(css(".guide .wedge-number"))
   expect places[0].x > places[5].x and places[0].y < places[1].y < places[2].y
-}
-
-test "a sheet that's been trimmed to its frame still says which it is" {
-  tab = open_print()
-  tab.set_printing(true)
-  expect tab.texts(css(".sheet:nth-of-type(7) svg text")) == ["Wedges 2, 4, 6, 8 and 10 · A2"]
-}
-
-test "every sheet is named inside its frame, whatever the size of the parasol" {
-  // These take one column of sheets with the longest names, two columns, and three.
-  (ribs, rib_length) = each(("18", "30"), ("7", "30"), ("9", "70"))
-  tab = open_tab("/")
-  tab.click("9 directions")
-  tab.click("Print")
-  tab.type("Ribs", ribs)
-  set_rib_length(tab, rib_length)
-  tab.set_printing(true)
-  headings = tab.texts(css(".sheet h2"))
-  expect tab.texts(css(".sheet svg text")) == headings.map(it => it.replace("sheet ", ""))
-  frames = tab.bounding_boxes(css(".sheet svg"))
-  for i, name in tab.bounding_boxes(css(".sheet svg text")) {
-    expect clearance(name, within: frames[i]) > 0.0
-    expect name.height / pixels_a_millimeter > 2.5
-  }
 }

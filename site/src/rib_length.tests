@@ -4,7 +4,7 @@ import random
 import test_tabs { BrowserTab, css, open_tab, wait }
 import ./design { Design }
 import ./testing/driving { open_phone, open_print, set_rib_length }
-import ./testing/reading { tip_to_tip }
+import ./testing/reading { measurements, tip_to_tip }
 
 with test_tabs
 
@@ -27,6 +27,15 @@ test "a length can have a point or a comma, any decimals and its unit" {
   expect tab.downloads()[0].text() == tab.downloads()[1].text()
 }
 
+test "a rib can be measured to the millimeter, and is kept" {
+  tab = open_print()
+  set_rib_length(tab, "42.5")
+  tab.type("Slope", "0")
+  tab.reload()
+  tab.click("Print")
+  expect measurements(tab) == ["26.3 cm", "40.4 cm", "85.0 cm", "13.1 cm"]
+}
+
 test "anything else is refused, and nothing downloads until there's a length" {
   tab = open_print()
   tab.type("Rib length", each("21 in", "9.94", "120.05", ""))
@@ -39,6 +48,18 @@ test "anything else is refused, and nothing downloads until there's a length" {
   set_rib_length(tab, "48")
   tab.click("Download SVG")
   expect not shows_refusal(tab) and tab.downloads().size == 1 and tab.is_visible("Print 13 pages")
+}
+
+test "a rib length that can't be used changes nothing" {
+  tab = open_print()
+  set_rib_length(tab, each("", "0", "9", "121", "4x", "-42"))
+  expect measurements(tab) == ["24.4 cm", "40.2 cm", "78.9 cm", "12.2 cm"]
+}
+
+test "a rib that's too long is explained, and stays in the field to be put right" {
+  tab = open_print()
+  set_rib_length(tab, "420")
+  expect tab.is_visible("Enter 10 to 120 cm, such as 48.5.") and tab.value("Rib length") == "420"
 }
 
 // Something that could be typed, and the millimeters that it stands for, if it should be taken.

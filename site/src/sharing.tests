@@ -1,7 +1,7 @@
 import random
 import test_tabs { css, open_tab }
-import ./testing/driving { copied_address, set_rib_length }
-import ./testing/reading { all_tiles, caption }
+import ./testing/driving { copied_address }
+import ./testing/reading { all_tiles }
 
 with test_tabs
 
@@ -49,21 +49,6 @@ test "going back and forth between a link and one's own design doesn't lose one'
   expect tab.value("Family 1") == "20"
   tab.reload()
   expect tab.value("Family 1") == "33"
-}
-
-test "one's own design can be had back after a link's is changed and the page is reloaded" {
-  friend = open_tab("/", browser: "friend")
-  friend.click("Dahlia")
-  tab = open_tab("/")
-  tab.click("Plume")
-  tab.click("Print")
-  set_rib_length(tab, "55")
-  tab.visit(copied_address(friend))
-  tab.type("Fineness", "13")
-  tab.reload()
-  expect tab.is_visible("Earlier designs")
-  tab.click("10 ribs, 55.0 cm")
-  expect caption(tab) == "782 diamonds · 18-fold symmetry"
 }
 
 type Move = undo | redo | slide | open_link

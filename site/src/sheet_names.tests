@@ -6,6 +6,7 @@ import ./design { Design }
 import ./frame { Frame, Tenths }
 import ./point { Point }
 import ./starters { Starter }
+import ./testing/driving { open_print, set_rib_length }
 import ./testing/geometry { clearance }
 import ./testing/reading { pixels_a_millimeter, window_of }
 
@@ -38,6 +39,30 @@ fn expect_clear_name(tab: BrowserTab, page: Int) {
   name = grown(tab.bounding_box(css("{sheet} .sheet-tag")), by: 0.5 * pixels_a_millimeter)
   expect clearance(name, within: tab.bounding_box(css("{sheet} svg"))) > 0.0
   expect letters_in(tab, sheet).filter(it => it.overlaps(name)) == []
+}
+
+test "a sheet that's been trimmed to its frame still says which it is" {
+  tab = open_print()
+  tab.set_printing(true)
+  expect tab.texts(css(".sheet:nth-of-type(7) svg text")) == ["Wedges 2, 4, 6, 8 and 10 · A2"]
+}
+
+test "every sheet is named inside its frame, whatever the size of the parasol" {
+  // These take one column of sheets with the longest names, two columns, and three.
+  (ribs, rib_length) = each(("18", "30"), ("7", "30"), ("9", "70"))
+  tab = open_tab("/")
+  tab.click("9 directions")
+  tab.click("Print")
+  tab.type("Ribs", ribs)
+  set_rib_length(tab, rib_length)
+  tab.set_printing(true)
+  headings = tab.texts(css(".sheet h2"))
+  expect tab.texts(css(".sheet svg text")) == headings.map(it => it.replace("sheet ", ""))
+  frames = tab.bounding_boxes(css(".sheet svg"))
+  for i, name in tab.bounding_boxes(css(".sheet svg text")) {
+    expect clearance(name, within: frames[i]) > 0.0
+    expect name.height / pixels_a_millimeter > 2.5
+  }
 }
 
 test "the names on a pale Dahlia's sheets hide neither the A nor the C" {

@@ -62,6 +62,28 @@ test "each printed wedge has the colors of its place on the canopy" {
   }
 }
 
+test "the SVG file has the templates that are shown, at their real size" {
+  tab = open_print()
+  tab.type("Allowance", "0")
+  tab.click("Download SVG")
+  [download] = tab.downloads() else panic("there should be one download")
+  file = download.text()
+  expect download.name == "parasol-wedges.svg"
+
+  // Two wedges of 243.9 by 401.9, each with 15 all round it.
+  expect file.contains(`width="547.8mm" height="431.9mm" viewBox="0 0 547.8 431.9"`)
+  expect file.contains("Wedges 1, 3, 5, 7 and 9") and file.contains("Wedges 2, 4, 6, 8 and 10")
+  pink = tab.attribute(css(".template [data-ink=B]"), "d") else panic("there's no pink")
+  expect file.replace("'", "\"").contains("fill=\"#ff3d7f\" d=\"{pink}\"")
+}
+
+test "the SVG file is lettered when the template that's shown is" {
+  tab = open_print()
+  tab.click("Pale, lettered")
+  tab.click("Download SVG")
+  expect tab.downloads()[0].text().contains(">A</text>")
+}
+
 test "each wedge in the file has the colors of its place on the canopy" {
   (tab, canopy) = open_odd_parasol()
   groups = downloaded(tab)
