@@ -1,5 +1,6 @@
 import test_tabs { BrowserTab, css, open_tab }
 import ./polygon
+import ./testing/driving { key_counts }
 import ./testing/reading { ink_letters, tiles_of }
 
 with test_tabs
@@ -61,6 +62,18 @@ test "the first family's ribbons are made of diamonds with an upright side" {
   expect tab.texts(css(".meaning")) == ["Background"]
   tab.click("Ribbons of family 1")
   expect tab.count(css(".meaning")) == 5
+}
+
+test "ribbons that are equally far from the hub share an ink only if the spacing colors both" {
+  tab = open_tab("/")
+  tab.type("All together", "50")
+  tab.click("Colors")
+  tab.click("Ribbon")
+  for family in 2..=5 { tab.click("Ribbons of family {family}") }
+  expect tab.value("Spacing") == "3" and key_counts(tab) == "30 A, 26 B, 22 C, 2 D, 580 E"
+  tab.click("Colors")
+  tab.type("Spacing", "1")
+  expect key_counts(tab) == "152 B, 112 D, 396 E"
 }
 
 test "a palette sets every color, and one of them can then be changed" {

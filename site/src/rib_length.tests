@@ -3,8 +3,8 @@ import json
 import random
 import test_tabs { BrowserTab, css, open_tab, wait }
 import ./design { Design }
-import ./testing/driving { open_phone, open_print, set_rib_length }
-import ./testing/reading { measurements, tip_to_tip }
+import ./testing/driving { click_template, news, open_phone, open_print, set_rib_length }
+import ./testing/reading { caption, measurements, tip_to_tip }
 
 with test_tabs
 
@@ -138,6 +138,43 @@ test "the length that's in use ends a refusal too, and so does one that Undo bri
   }
 
   expect tab.is_disabled("Undo")
+}
+
+test "a refusal outlasts the browser's own Print and another tab's slope, but not its length" {
+  set_time_limit(120s)
+  (first, second) = (open_print(), open_print())
+  set_rib_length(first, "21 in")
+  first.set_printing(true)
+  expect first.has_text(css(".particulars"), "10 ribs of 42.0 cm")
+  expect first.count(css(".sheet")) == 8
+  first.set_printing(false)
+
+  second.type("Slope", "30")
+  expect first.value("Slope") == "30" and first.value("Rib length") == "21 in"
+  expect shows_refusal(first)
+  set_rib_length(second, "48")
+  expect first.value("Rib length") == "48.0" and not shows_refusal(first)
+  expect tip_to_tip(first) == "25.7 cm"
+}
+
+test "an earlier design ends a refusal, and nothing is said of the touch-up that it replaces" {
+  set_time_limit(120s)
+  tab = open_tab("/")
+  tab.click("Plume")
+  tab.visit("/?design={json.encode(Design {}).percent_encode()}")
+  expect news(tab) == ["This design came from a link. Undo brings back your own."]
+  tab.click("Print")
+  click_template(tab, 30.0, 250.0)
+  expect tab.is_visible("Clear touch-ups")
+  set_rib_length(tab, "48")
+  set_rib_length(tab, "21 in")
+  tab.click("Lines")
+  expect news(tab) == ["Rib length is still 48.0 cm. Enter 10 to 120 cm, such as 48.5."]
+
+  tab.click("10 ribs, 42.0 cm")
+  expect caption(tab) == "782 diamonds · 18-fold symmetry" and news(tab) == []
+  tab.click("Print")
+  expect tab.value("Rib length") == "42.0" and not shows_refusal(tab)
 }
 
 test "a length that's still being typed outlasts a slider, and the browser's own Print uses it" {

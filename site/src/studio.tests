@@ -25,6 +25,24 @@ test "Undo and Redo go through the changes one at a time" {
   expect tab.is_disabled("Redo")
 }
 
+test "Undo goes back 200 steps, and each press of an arrow key is one" {
+  set_time_limit(180s)
+  tab = open_tab("/")
+  tab.focus("Fineness")
+  for _ in 0..2 { tab.press("left") }
+  for i in 0..199 {
+    tab.press(if i % 2 == 0 { "left" } else { "right" })
+  }
+
+  expect tab.value("Fineness") == "10"
+  for _ in 0..200 {
+    expect not tab.is_disabled("Undo")
+    tab.click("Undo")
+  }
+
+  expect tab.is_disabled("Undo") and tab.value("Fineness") == "12"
+}
+
 test "a choice that's made twice is one step" {
   tab = open_tab("/")
   tab.click("9 directions")

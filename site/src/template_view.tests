@@ -2,8 +2,8 @@
 import test_tabs { BrowserTab, css }
 import ./point { Point }
 import ./polygon
-import ./testing/driving { open_print }
-import ./testing/reading { drawn, template_name }
+import ./testing/driving { click_template, key_counts, open_eight_ribs, open_print }
+import ./testing/reading { drawn, ink_at, ink_letters, template_name }
 
 with test_tabs
 
@@ -53,4 +53,15 @@ test "on a pale template, each letter is inside a piece of that ink" {
     expect drawn(tab, ".template [data-ink={letter}]")
       .any(it => polygon.contains(it, Point { x, y }))
   }
+}
+
+test "a scrap that's too small for a letter has none when it's touched up" {
+  set_time_limit(120s)
+  tab = open_eight_ribs()
+  tab.click("Pale, lettered")
+  expect ink_letters.sum(ink => drawn(tab, ".template [data-ink={ink}]").size) == 97
+  expect tab.count(css(".template .tracing text")) == 94 and ink_at(tab, -122.1, 349.0) == "B"
+  click_template(tab, -122.1, 349.0)
+  expect key_counts(tab) == "147 A, 119 B, 262 C, 124 E"
+  expect tab.count(css(".template .tracing text")) == 94
 }

@@ -5,7 +5,7 @@ import ./point { Point }
 import ./polygon
 import ./testing/driving {
   click_template, copied_address, key_counts, open_eight_ribs, open_phone, open_print, set_frame,
-  tap_template, untouched_key,
+  set_rib_length, tap_template, untouched_key,
 }
 import ./testing/geometry { encloses }
 import ./testing/reading { drawn, ink_at, ink_letters }
@@ -150,6 +150,32 @@ test "the keyboard touches up the piece that it has gone to, just as a click doe
 
   keyboard.press_in("Clear touch-ups", "enter")
   expect keyboard.is_focused(css(".panel")) and key_counts(keyboard) == untouched_key
+}
+
+fn expect_outlined(tab: BrowserTab, ink: Str, x: F64, y: F64) {
+  middle = polygon.middle(outlined(tab))
+  expect (middle - Point { x, y }).length() < 1.0 and ink_at(tab, middle.x, middle.y) == ink
+}
+
+test "the keyboard keeps its place when it leaves, and takes the nearest piece if they change" {
+  set_time_limit(120s)
+  tab = open_eight_ribs()
+  set_rib_length(tab, "96")
+  tab.focus(brush)
+  for _ in 0..5 { tab.press("down") }
+  expect_outlined(tab, "A", -12.0, 306.0)
+  piece = outlined(tab)
+  tab.press("shift+tab")
+  expect tab.count(css(".key-piece")) == 0
+  tab.press("tab")
+  expect outlined(tab) == piece
+
+  tab.press("ctrl+z")
+  expect tab.value("Rib length") == "48.0"
+  expect_outlined(tab, "A", -6.0, 305.0)
+  tab.press("enter")
+  expect_outlined(tab, "B", -6.0, 305.0)
+  expect key_counts(tab) == "146 A, 121 B, 261 C, 124 E"
 }
 
 test "the keyboard's hint doesn't cover the template" {

@@ -1,11 +1,11 @@
 // What clears the touch-ups, and what the page says of it.
 import json
-import test_tabs { BrowserTab, css, open_blank_tab, wait }
+import test_tabs { BrowserTab, css, open_blank_tab }
 import ./canopy { grow }
 import ./design { Design }
 import ./testing/driving {
-  click_template, drag_and_return, drag_slider, hold_family_1, open_eight_ribs, open_touched_up,
-  to_handle, track_middle,
+  click_template, drag_and_return, drag_slider, hold_family_1, key_counts, news, open_eight_ribs,
+  open_touched_up, to_handle, track_middle,
 }
 import ./testing/reading { ink_at, readings, sliders_in, tiles_of }
 
@@ -54,14 +54,6 @@ test "lines that end where they began keep their touch-ups, and make no step" {
   expect ink_at(tab, 78.0, 268.0) == "C"
 }
 
-// What the page has said since this was last asked.
-fn news(tab: BrowserTab) -> List<Text> {
-  said = tab.texts(css(".toast")).map(it => Text(it.replace("×", "").trim()))
-  tab.hover("Copy a link")
-  wait(1m)
-  said
-}
-
 test "the page says once how many touch-ups it cleared, and that Undo brings them back" {
   set_time_limit(120s)
   tab = open_eight_ribs()
@@ -91,6 +83,46 @@ test "a click on the lines that slips by a pixel says what it cleared" {
   tab.point_at(css(".loom"), 0.0, -to_handle)
   tab.pointer_down()
   tab.point_at(css(".loom"), 0.0, -to_handle + 1.0)
+  tab.pointer_up()
+  expect news(tab) == ["That cleared 1 touch-up. Undo brings it back."]
+}
+
+test "Redo clears a touch-up again, and says nothing new" {
+  set_time_limit(120s)
+  tab = open_eight_ribs()
+  click_template(tab, 78.0, 268.0)
+  tab.click("Lines")
+  tab.click("Dahlia")
+  expect news(tab) == ["That cleared 1 touch-up. Undo brings it back."]
+  tab.click("Undo")
+  expect key_counts(tab) == "146 A, 121 B, 261 C, 124 E"
+  tab.click("Redo")
+  expect not has_touch_ups(tab) and news(tab) == []
+}
+
+test "Undo in the middle of a drag brings back the lines and the touch-up, and says nothing" {
+  set_time_limit(120s)
+  tab = open_eight_ribs()
+  click_template(tab, 78.0, 268.0)
+  tab.click("Lines")
+  touched = tiles_of(tab, "B")
+  hold_family_1(tab, through: [10.0])
+  expect tab.value("Family 1") == "10" and saved_touch_ups(tab) == 0
+  tab.press("ctrl+z")
+  expect tab.value("Family 1") == "20" and tiles_of(tab, "B") == touched
+  tab.pointer_up()
+  expect tab.value("Family 1") == "20" and saved_touch_ups(tab) == 1 and news(tab) == []
+  expect key_counts(tab) == "146 A, 121 B, 261 C, 124 E"
+}
+
+test "Redo in the middle of a drag leaves the lines where they are, and says what they cleared" {
+  set_time_limit(120s)
+  tab = open_touched_up()
+  tab.click("Undo")
+  tab.click("Lines")
+  hold_family_1(tab, through: [10.0])
+  tab.press("ctrl+y")
+  expect tab.value("Family 1") == "10" and tab.count(css(".toast")) == 1
   tab.pointer_up()
   expect news(tab) == ["That cleared 1 touch-up. Undo brings it back."]
 }

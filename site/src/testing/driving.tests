@@ -1,5 +1,5 @@
 // Opens the page, and works its controls.
-import test_tabs { BrowserTab, css, open_blank_tab, open_tab }
+import test_tabs { BrowserTab, css, open_blank_tab, open_tab, wait }
 
 pub fn open_print() -> BrowserTab {
   tab = open_tab("/")
@@ -120,3 +120,11 @@ pub fn copied_address(tab: BrowserTab) -> Text {
 pub const old_design = """
   \{"lines":\{"directions":"seven","offsets":[50,50,50,50,50,50,50]},"radius":12,"frame":\{"ribs":14,"rib_length":55.0,"slope":25},"allowance":10,"scheme":\{"mode":"shape","ribbon_spacing":3,"plain_families":[]},"palette":\{"colors":["#fff1d0","#ffb02e","#e8304a","#ff8fa8","#7d0f2b"]}}
   """
+
+// What the page has said since this was last asked.
+pub fn news(tab: BrowserTab) -> List<Text> {
+  said = tab.texts(css(".toast")).map(it => Text(it.replace("×", "").trim()))
+  tab.hover("Copy a link")
+  wait(1m)
+  said
+}
