@@ -4,54 +4,19 @@ import ./frame { Frame, Tenths }
 import ./testing/driving {
   copied_address, hold_family_1, key_counts, open_touched_up, set_rib_length,
 }
+import ./testing/earlier_designs {
+  dahlia, delft, link_to, listed, measure, open_plume, open_with_plume_listed, plume,
+  remove_earlier,
+}
 import ./testing/reading { all_tiles, at_hub, caption, drawn, tiles_of, window_of }
 
 with test_tabs
-
-const plume = "10 ribs, 55.0 cm"
-const dahlia = "10 ribs, 42.0 cm"
-const delft = "10 ribs, 60.0 cm"
-
-fn listed(tab: BrowserTab) -> List<Text> { tab.texts(css(".earlier .pick")) }
-
-fn link_to(starter: Str) -> Text {
-  friend = open_tab("/", browser: "friend")
-  friend.click(starter)
-  link = copied_address(friend)
-  friend.close()
-  link
-}
-
-fn measure(tab: BrowserTab, rib_length: Str) {
-  tab.click("Print")
-  set_rib_length(tab, rib_length)
-  tab.click("Lines")
-}
 
 fn rib_length(tab: BrowserTab) -> Text {
   tab.click("Print")
   length = tab.value("Rib length")
   tab.click("Lines")
   length
-}
-
-fn open_plume() -> BrowserTab {
-  tab = open_tab("/")
-  tab.click("Plume")
-  measure(tab, "55")
-  tab
-}
-
-fn open_with_plume_listed() -> BrowserTab {
-  tab = open_plume()
-  tab.visit(link_to("Dahlia"))
-  tab.type("Fineness", "13")
-  tab
-}
-
-fn remove(tab: BrowserTab, name: Str) {
-  tab.click("Remove {name}")
-  tab.click(css("dialog button", text: "Remove"))
 }
 
 test "one's own design can be had back after a link's is changed and the page is reloaded" {
@@ -106,7 +71,7 @@ test "designs are listed, picked and removed, in two tabs and over reloads" {
   tab.click("Remove {plume}")
   tab.click("Cancel")
   expect listed(tab) == [delft, dahlia, plume]
-  remove(tab, plume)
+  remove_earlier(tab, plume)
   for it in [tab, second] { expect listed(it) == [delft, dahlia] }
   tab.reload()
   expect listed(tab) == [delft, dahlia] and caption(tab) == "704 diamonds · 14-fold symmetry"
@@ -163,7 +128,7 @@ test "one's own design is kept though a link's passes through it, or starts out 
 
 test "a removed design is only listed again when it's replaced again" {
   tab = open_with_plume_listed()
-  remove(tab, plume)
+  remove_earlier(tab, plume)
   tab.type("Fineness", "14")
   tab.click("Undo")
   tab.click("Undo")
@@ -209,68 +174,6 @@ test "a design is listed as soon as a drag replaces it, and the loom stays under
   loom = tab.bounding_box(css(".loom"))
   hold_family_1(tab, through: [16.0, 11.0, 10.0])
   expect listed(open_tab("/")) == [plume] and tab.bounding_box(css(".loom")) == loom
-}
-
-test "one's own design isn't saved over until the list has it" {
-  tab = open_plume()
-  tab.visit(link_to("Dahlia"))
-  tab.set_storage_full(true)
-  tab.type("Fineness", "14")
-  expect tab.is_visible(css("#notices"))
-  expect caption(open_tab("/")) == "782 diamonds · 18-fold symmetry"
-  tab.set_storage_full(false)
-  tab.type("Fineness", "13")
-  tab.reload()
-  expect caption(tab) == "704 diamonds · 14-fold symmetry" and listed(tab) == [plume]
-}
-
-// Chromium has room for 5 Mi characters. This leaves 250, some of which are taken by keys that a
-// test can't see, and a list of one design needs over 300.
-fn fill_storage(tab: BrowserTab) {
-  used = tab.stored_keys(:local).sum(key => key.size + (tab.stored(:local, key) else "").size)
-  tab.store(:local, "filler", "x".repeat(5 * 1024 * 1024 - used - 250))
-}
-
-test "one's own design isn't saved over when there's room for a design, but not for the list" {
-  set_time_limit(120s)
-  link = link_to("Dahlia")
-  tab = open_tab("/")
-  tab.click("Plume")
-
-  // Only a real browser runs out of room, and asking for a size takes the test to one.
-  expect tab.bounding_box(css(".stage")).width > 0.0
-  fill_storage(tab)
-
-  // There's still room to save over it.
-  for fineness in ["15", "14"] {
-    tab.type("Fineness", fineness)
-    expect json.decode<Design>(tab.stored(:local, "design") else "").radius == fineness.to_int()
-  }
-
-  expect not tab.is_visible(css("#notices"))
-  tab.visit(link)
-  for fineness in ["13", "11"] {
-    tab.type("Fineness", fineness)
-    expect tab.has_text(css("#notices"), "Your changes couldn't be saved on this device.")
-    expect caption(open_tab("/")) == "782 diamonds · 18-fold symmetry"
-  }
-
-  tab.store(:local, "filler", none)
-  tab.type("Fineness", "13")
-  tab.reload()
-  expect caption(tab) == "704 diamonds · 14-fold symmetry" and listed(tab) == ["10 ribs, 42.0 cm"]
-}
-
-test "a change that was held back is saved once removing an entry lets the list be stored" {
-  set_time_limit(120s)
-  tab = open_with_plume_listed()
-  tab.visit(link_to("Delft"))
-  tab.set_storage_full(true)
-  tab.type("Fineness", "9")
-  tab.set_storage_full(false)
-  remove(tab, plume)
-  tab.reload()
-  expect tab.value("Fineness") == "9" and listed(tab) == [dahlia]
 }
 
 test "the keys reach the far end of a long list, which is drawn a part at a time" {

@@ -1,5 +1,4 @@
 // The design that's open, and what follows from it.
-import storage
 import extra/undo { History }
 import widgets/toasts
 import ./blur
@@ -8,27 +7,20 @@ import ./captions
 import ./color_key as color_keys
 import ./design { Design, Lines }
 import ./draft { Draft }
-import ./earlier { Earlier }
 import ./frame { Frame }
+import ./saving { saved_designs }
 import ./touch_ups { TouchUps }
 import ./wedges { cut, paint }
 
-live saved = storage.slot("design", Design {}, on.outside_change: follow_other_tab())
-live saved_earlier = storage.slot("earlier", Earlier())
-pub live earlier_designs = @saved_earlier.value.designs
+live saved = saved_designs(on.outside_change: follow_other_tab())
+pub live earlier_designs = @saved.earlier
 
-var draft = Draft.of(@saved.value)
+var draft = Draft.of(@saved.own)
 var history = History<Draft>.new(max_steps: 200)
 pub live design = @draft.shown
 
-// What was saved when the list last had to change. Only the claim below reads it.
-var saved_before_listing = @saved.value
-
-// The page can be closed after any event, even in the middle of a drag, and nothing is lost. While
-// the list can't be stored, the design that was saved stays.
-tested claim if not @saved.has_failed {
-  @saved.value == if @saved_earlier.has_failed { @saved_before_listing } else { @draft.own }
-}
+// The page can be closed after any event, even in the middle of a drag, and nothing is lost.
+tested claim @saved.has_failed or @saved.own == @draft.own
 
 // How things stood when the drag that's going on began.
 var before_gesture: Draft? = none
@@ -56,8 +48,12 @@ pub live rings = blur.rings(@painted, @palette, @canopy.radius, count: 2 * @radi
 pub fn adjust(design: Design) {
   before = @before_gesture else @draft
   @before_gesture = before
-  if design == before.shown { @draft = before } else { step_to(before.changed_to(design)) }
-  save()
+  if design == before.shown {
+    @draft = before
+    @saved.save(@draft.own)
+  } else {
+    step_to(before.changed_to(design))
+  }
 }
 
 // Lines that are dragged back to where they began have their touch-ups again.
@@ -122,20 +118,13 @@ pub fn pick(design: Design) {
   if design == @draft.shown and design == @draft.own { return }
   @history.record(@draft)
   step_to(@draft.replaced_by(design))
-  save()
 }
 
-// This may make room for the list, and so for a change that was held back.
-pub fn remove_earlier(design: Design) {
-  was_held_back = @saved_earlier.has_failed
-  @saved_before_listing = @saved.value
-  @saved_earlier.change(it => it.remove(design))
-  if was_held_back { save() }
-}
+pub fn remove_earlier(design: Design) { @saved.remove(design, latest_own: @draft.own) }
 
 pub fn undo() {
   record_gesture()
-  if @history.undo(edit @draft) { save() }
+  if @history.undo(edit @draft) { @saved.save(@draft.own) }
 }
 
 pub fn redo() {
@@ -143,32 +132,16 @@ pub fn redo() {
   var next = copy @draft
   if not @history.redo(edit next) { return }
   step_to(next)
-  save()
 }
 
 fn step_to(next: Draft) {
-  if next.replaced is some(design) {
-    @saved_before_listing = @saved.value
-    @saved_earlier.change(it => it.add(design))
-  }
-
   @draft = next
-}
-
-// Storage may have room for a design but not for a longer list. The saved design then has to stay,
-// since it's the only copy.
-fn save() {
-  if @saved_earlier.has_failed {
-    @saved_earlier.change(_ => {})
-  }
-
-  if not @saved_earlier.has_failed { @saved.set(@draft.own) }
+  @saved.save(next.own, replaced: next.replaced)
 }
 
 // The history is dropped, or Undo would erase the other tab's work.
 fn follow_other_tab() {
-  @draft = Draft.of(@saved.value)
-  @saved_before_listing = @saved.value
+  @draft = Draft.of(@saved.own)
   @before_gesture = none
   @history.clear()
 }
