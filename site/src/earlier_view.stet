@@ -34,7 +34,7 @@ view Entry(design: Design) {
   }
 
   <li>
-    <button class="plain pick" on.click={studio.pick(design)}>
+    <button class="plain pick" on.click={studio.pick_earlier(design)}>
       <Thumbnail middle={@middle} palette={design.palette}/>
       {@name}
     </button>

@@ -1,5 +1,4 @@
 // The design that's open, and what follows from it.
-import extra/undo { History }
 import widgets/toasts
 import ./blur
 import ./canopy as canopies
@@ -9,25 +8,22 @@ import ./design { Design, Lines }
 import ./draft { Draft }
 import ./frame { Frame }
 import ./saving { saved_designs }
+import ./timeline { Timeline }
 import ./touch_ups { TouchUps }
 import ./wedges { cut, paint }
 
 live saved = saved_designs(on.outside_change: follow_other_tab())
 pub live earlier_designs = @saved.earlier
 
-var draft = Draft.of(@saved.own)
-var history = History<Draft>.new(max_steps: 200)
+var timeline = Timeline.of(@saved.own)
+live draft = @timeline.draft
 pub live design = @draft.shown
 
 // The page can be closed after any event, even in the middle of a drag, and nothing is lost.
 tested claim @saved.has_failed or @saved.own == @draft.own
 
-// How things stood when the drag that's going on began.
-var before_gesture: Draft? = none
-
-live is_mid_step = @before_gesture is some(before) and before != @draft
-pub live can_undo = @history.can_undo() or @is_mid_step
-pub live can_redo = @history.can_redo() and not @is_mid_step
+pub live can_undo = @timeline.can_undo()
+pub live can_redo = @timeline.can_redo()
 
 // Each part has a live value of its own, so that a new color doesn't regrow the tiles.
 pub live lines = @design.lines
@@ -46,48 +42,44 @@ pub live rings = blur.rings(@painted, @palette, @canopy.radius, count: 2 * @radi
 
 // Shows one moment of a drag. The whole drag is one step for Undo, once `end_gesture` is called.
 pub fn adjust(design: Design) {
-  before = @before_gesture else @draft
-  @before_gesture = before
-  if design == before.shown {
-    @draft = before
-    @saved.save(@draft.own)
-  } else {
-    step_to(before.changed_to(design))
-  }
+  @timeline.adjust(design)
+  if @timeline.is_mid_step() { save_going_forward() } else { save_going_back() }
 }
 
 // Lines that are dragged back to where they began have their touch-ups again.
 pub fn adjust_lines(lines: Lines) {
-  began = (@before_gesture else @draft).shown
+  began = @timeline.gesture_start().shown
   adjust(Design { ..@design, lines: began.lines, touch_ups: began.touch_ups }.with_lines(lines))
 }
 
 pub fn adjust_frame(frame: Frame) { adjust(Design { ..@design, frame }) }
 
-// It tells of any touch-ups that the gesture has cleared, whichever control it was on.
+// Whichever control it was on, any touch-ups that it cleared were lost in passing, so it says so.
 pub fn end_gesture() {
-  had = @before_gesture?.shown.touch_ups.list.size else 0
-  if had > 0 and @touch_ups.list.is_empty() { toasts.show(captions.cleared(had), duration: 10s) }
-  record_gesture()
+  before = @timeline.end_gesture() else return
+  had = before.touch_ups.list.size
+  if had > 0 and @design.touch_ups.list.is_empty() {
+    toasts.show(captions.cleared(had), duration: 10s)
+  }
 }
 
-fn record_gesture() {
-  before = @before_gesture.take() else return
-  if before != @draft { @history.record(before) }
-}
-
-// Makes a change that's a step by itself.
+// A gesture that's over at once, such as a click on a button.
 pub fn change(design: Design) {
   end_gesture()
   adjust(design)
   end_gesture()
 }
 
-// Changes the touch-ups on purpose, as one step, so nothing is said of any that go.
+// These two choose the touch-ups on purpose, so they aren't gestures, and tell of none that go.
 pub fn set_touch_ups(touch_ups: TouchUps) {
+  step_to(@draft.changed_to(Design { ..@design, touch_ups }))
+}
+
+pub fn pick_earlier(design: Design) { step_to(@draft.replaced_by(design)) }
+
+fn step_to(next: Draft) {
   end_gesture()
-  adjust(Design { ..@design, touch_ups })
-  record_gesture()
+  if @timeline.step_to(next) { save_going_forward() }
 }
 
 // Moves one of the canopy's tiles on to its next ink, as one step. Returns false if that would make
@@ -105,43 +97,25 @@ pub fn touch_up(index: Size) -> Bool {
 
 // Opens someone else's design, which only replaces the saved one once it's changed. Returns false
 // if it was open already.
-pub fn look_at(design: Design) -> Bool {
-  is_new = design != @design
-  if is_new { @history.record(@draft) }
-  @draft = @draft.looking_at(design)
-  is_new
-}
-
-// Makes an earlier design one's own again, as one step.
-pub fn pick(design: Design) {
-  end_gesture()
-  if design == @draft.shown and design == @draft.own { return }
-  @history.record(@draft)
-  step_to(@draft.replaced_by(design))
-}
+pub fn look_at(link: Design) -> Bool { @timeline.look_at(link) }
 
 pub fn remove_earlier(design: Design) { @saved.remove(design, latest_own: @draft.own) }
 
+// In the middle of a drag, this brings back any touch-ups that it cleared, so none are told of.
 pub fn undo() {
-  record_gesture()
-  if @history.undo(edit @draft) { @saved.save(@draft.own) }
+  if @timeline.undo() { save_going_back() }
 }
 
+// In the middle of a drag, this leaves them cleared, so they're told of as usual.
 pub fn redo() {
   end_gesture()
-  var next = copy @draft
-  if not @history.redo(edit next) { return }
-  step_to(next)
+  if @timeline.redo() { save_going_forward() }
 }
 
-fn step_to(next: Draft) {
-  @draft = next
-  @saved.save(next.own, replaced: next.replaced)
-}
+// A step lists the design that it replaces. Coming back to that step doesn't list it again, since
+// it may have been removed.
+fn save_going_forward() { @saved.save(@draft.own, replaced: @draft.replaced) }
+fn save_going_back() { @saved.save(@draft.own) }
 
 // The history is dropped, or Undo would erase the other tab's work.
-fn follow_other_tab() {
-  @draft = Draft.of(@saved.own)
-  @before_gesture = none
-  @history.clear()
-}
+fn follow_other_tab() { @timeline = Timeline.of(@saved.own) }
