@@ -5,6 +5,7 @@ import widgets/tabs
 import widgets/toasts
 import ./captions
 import ./colors_panel { ColorsPanel }
+import ./editor
 import ./lines_panel { LinesPanel }
 import ./print_panel { PrintPanel }
 import ./printout { Printout }
@@ -20,7 +21,7 @@ import ./twirl_view { TwirlView }
 import ./wedge_map { WedgeMap }
 import ./workroom
 
-claim before studio.remove_earlier(_) { dialog.confirm returned true }
+claim before editor.remove_earlier(_) { dialog.confirm returned true }
 
 // Nothing is printed or downloaded past a rib length that's been typed and not used.
 claim before Window.print() { rib_length.allows_going_ahead returned true }
@@ -37,7 +38,7 @@ var step = Step.lines
 
 // The last step's pictures go away without hearing the pointer leave or let go.
 fn go_to(step: Step) {
-  studio.end_gesture()
+  editor.end_gesture()
   if @step == :print and step != :print { rib_length.leave() }
   @step = step
   spotlight.light_family(none)
@@ -69,8 +70,8 @@ var listener = shortcuts.Listener()
 
 fn press(key: KeyEvent) {
   match @listener.press(key, commands) {
-    some(:undo) => studio.undo()
-    some(:redo) => studio.redo()
+    some(:undo) => editor.undo()
+    some(:redo) => editor.redo()
     none => {}
   }
 }
@@ -129,7 +130,7 @@ view Stage() {
 
 view Controls() {
   // Each slider and color field sends a change when it's let go.
-  <aside class="controls" aria-label="Controls" on.change={studio.end_gesture()}>
+  <aside class="controls" aria-label="Controls" on.change={editor.end_gesture()}>
     <tabs.Tabs
       id="steps"
       aria-label="Steps"

@@ -3,6 +3,7 @@ import colors
 import ./color_key { Entry }
 import ./coloring { Ink, Mode, Scheme, Spacing }
 import ./design { Design }
+import ./editor
 import ./families
 import ./palettes { Swatch }
 import ./slider { Slider }
@@ -14,10 +15,10 @@ table explanation(mode: Mode) -> Str {
   :star   => "A star is a ring of diamonds that meet at their sharp corners. Its color counts its points."
 }
 
-fn set_scheme(scheme: Scheme) { studio.change(Design { ..studio.design, scheme }) }
+fn set_scheme(scheme: Scheme) { editor.change(Design { ..studio.design, scheme }) }
 
 fn adjust_spacing(ribbon_spacing: Spacing) {
-  studio.adjust(Design { ..studio.design, scheme: Scheme { ..studio.scheme, ribbon_spacing } })
+  editor.adjust(Design { ..studio.design, scheme: Scheme { ..studio.scheme, ribbon_spacing } })
 }
 
 pub view ColorsPanel() {
@@ -79,7 +80,7 @@ view Swatches() {
       <button
         class="plain"
         aria-pressed={palette == studio.palette}
-        on.click={studio.change(Design { ..studio.design, palette })}
+        on.click={editor.change(Design { ..studio.design, palette })}
       >
         <span class="stripes">
           for ink in Ink.all { <span style.background-color={palette.color(ink)}></span> }
@@ -93,7 +94,7 @@ view Swatches() {
 view KeyRow(entry: Entry) {
   fn pick(hex: Str) {
     color = colors.parse(hex) else return
-    studio.adjust(Design { ..studio.design, palette: studio.palette.with_color(entry.ink, color) })
+    editor.adjust(Design { ..studio.design, palette: studio.palette.with_color(entry.ink, color) })
   }
 
   <li>

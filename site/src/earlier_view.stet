@@ -2,17 +2,17 @@
 import widgets/dialog
 import ./captions
 import ./design { Design }
-import ./studio
+import ./editor
 import ./thumbnail { Thumbnail, middle_of }
 
 pub view EarlierDesigns() {
-  if studio.earlier_designs.is_empty() { return }
+  if editor.earlier_designs.is_empty() { return }
 
   // It takes the focus from an entry that's removed.
   <section class="earlier" aria-labelledby="earlier" tabindex="-1">
     <h2 id="earlier">"Earlier designs"</h2>
     <ul>
-      for design in studio.earlier_designs key design row_height 60 { <Entry design={design}/> }
+      for design in editor.earlier_designs key design row_height 60 { <Entry design={design}/> }
     </ul>
   </section>
 }
@@ -30,11 +30,11 @@ view Entry(design: Design) {
       accept: "Remove",
       is_destructive: true,
     )
-    if is_sure { studio.remove_earlier(design) }
+    if is_sure { editor.remove_earlier(design) }
   }
 
   <li>
-    <button class="plain pick" on.click={studio.pick_earlier(design)}>
+    <button class="plain pick" on.click={editor.pick_earlier(design)}>
       <Thumbnail middle={@middle} palette={design.palette}/>
       {@name}
     </button>

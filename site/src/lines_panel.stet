@@ -3,6 +3,7 @@ import ./canopy { Percent }
 import ./captions
 import ./design { Design, Lines }
 import ./earlier_view { EarlierDesigns }
+import ./editor
 import ./families
 import ./grid { Directions }
 import ./loom_view { Loom }
@@ -20,7 +21,7 @@ pub view LinesPanel() {
         <button
           aria-label="{directions.count} directions"
           aria-pressed={directions == studio.lines.directions}
-          on.click={studio.change(
+          on.click={editor.change(
             studio.design.with_lines(studio.lines.with_directions(directions))
           )}
         >
@@ -53,7 +54,7 @@ pub view LinesPanel() {
     low={6}
     high={20}
     reading="{studio.radius}"
-    on.slide={studio.adjust(Design { ..studio.design, radius: value })}
+    on.slide={editor.adjust(Design { ..studio.design, radius: value })}
   />
 
   // It's last, since it can grow in the middle of a drag, and would push away what's being dragged.
@@ -71,7 +72,7 @@ view AllTogether() {
       low={0}
       high={99}
       at={@shown}
-      on.slide={studio.adjust_lines(Lines.even(studio.lines.directions, value))}
+      on.slide={editor.adjust_lines(Lines.even(studio.lines.directions, value))}
     />
     <span class="reading">
       if @common is some(offset) { "{offset}%" } else { "mixed" }
@@ -94,7 +95,7 @@ view FamilySlider(family: Size, offset: Percent) {
       low={0}
       high={99}
       at={offset}
-      on.slide={studio.adjust_lines(studio.lines.slid(family, to: value))}
+      on.slide={editor.adjust_lines(studio.lines.slid(family, to: value))}
       // A click gives it the focus too, and the lines would then stay over the canopy.
       on.keyup={
         if event.key == "Tab" or event.key.starts_with("Arrow") { spotlight.light_family(family) }

@@ -1,5 +1,6 @@
 // The lines round the hub, with a dot at each crossing. Dragging a line slides its family.
 import ./canopy { magnification }
+import ./editor
 import ./families
 import ./loom { Drag }
 import ./paths
@@ -41,7 +42,7 @@ pub view Loom() {
   fn follow(event: PointerEvent) {
     if @drag is some(drag) {
       if drag.pointer != event.id { return }
-      studio.adjust_lines(studio.lines.slid(drag.family, to: drag.offset_at(point_of(event))))
+      editor.adjust_lines(studio.lines.slid(drag.family, to: drag.offset_at(point_of(event))))
     } else {
       spotlight.light_family(loom.family_at(@grid, point_of(event), @gaps_shown))
     }
@@ -50,7 +51,7 @@ pub view Loom() {
   fn let_go(event: PointerEvent) {
     if @drag?.pointer != event.id { return }
     @drag = none
-    studio.end_gesture()
+    editor.end_gesture()
     spotlight.light_family(none)
   }
 

@@ -2,6 +2,7 @@
 import icons { Icon }
 import ./captions { centimeters }
 import ./design { Design }
+import ./editor
 import ./finishes { Finish }
 import ./gore { gap_at }
 import ./rib_length { RibLength }
@@ -26,7 +27,7 @@ pub view PrintPanel() {
     low={0}
     high={25}
     reading="{studio.design.allowance} mm"
-    on.slide={studio.adjust(Design { ..studio.design, allowance: value })}
+    on.slide={editor.adjust(Design { ..studio.design, allowance: value })}
   />
   <div class="segmented wide" role="group" aria-label="Finish">
     for finish in Finish.all {
@@ -37,7 +38,7 @@ pub view PrintPanel() {
   </div>
   <Printing/>
   if not studio.touch_ups.list.is_empty() {
-    <button on.click={studio.set_touch_ups(TouchUps())}>
+    <button on.click={editor.set_touch_ups(TouchUps())}>
       <Icon name={icons.eraser}/>"Clear touch-ups"
     </button>
   }

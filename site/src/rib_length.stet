@@ -2,6 +2,7 @@
 // until there's a length, even on another step.
 import widgets/toasts
 import ./design { Design }
+import ./editor
 import ./frame { Frame, read_length }
 import ./studio
 
@@ -31,7 +32,7 @@ pub fn enter() -> Bool {
     return false
   }
 
-  studio.change(Design { ..studio.design, frame: Frame { ..studio.frame, rib_length } })
+  editor.change(Design { ..studio.design, frame: Frame { ..studio.frame, rib_length } })
   show_design()
   true
 }

@@ -4,6 +4,7 @@ import json
 import router
 import widgets/toasts
 import ./design { Design }
+import ./editor
 import ./studio
 
 pub action copy_link() {
@@ -27,7 +28,7 @@ task open_link {
     return
   }
 
-  if studio.look_at(shared) {
+  if editor.look_at(shared) {
     toasts.show("This design came from a link. Undo brings back your own.", duration: 10s)
   }
 }

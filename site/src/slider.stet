@@ -1,7 +1,7 @@
 // The sliders. The browser moves one as soon as a finger lands on it, though that finger may only
 // be scrolling. So the page doesn't hear of it until the finger is lifted or drags it sideways.
+import ./editor
 import ./point { Point }
-import ./studio
 
 // A slider in a row, between its name and what it's set to.
 pub view Slider(
@@ -91,7 +91,7 @@ pub view Track(at: Int, low: Int, high: Int, step: Int = 1, on.slide: Int, ...in
   // The browser sends no change for a drag that's interrupted, or that ends where it began.
   fn leave() {
     @finger = :away
-    studio.end_gesture()
+    editor.end_gesture()
   }
 
   // On the input, this handler would capture the pointer, which the browser's own dragging needs.

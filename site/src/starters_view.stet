@@ -1,6 +1,7 @@
 // A row of patterns to start from.
 import icons { Icon }
 import ./design { Design }
+import ./editor
 import ./starters { Starter, surprise }
 import ./studio
 import ./thumbnail { Thumbnail, middle_of }
@@ -12,7 +13,7 @@ pub view Starters() {
   <div class="starters" role="group" aria-label="Patterns to start from">
     for i, starter in Starter.all key i {
       design = starter.applied_to(studio.design)
-      <button class="plain" aria-pressed={design == studio.design} on.click={studio.change(design)}>
+      <button class="plain" aria-pressed={design == studio.design} on.click={editor.change(design)}>
         <Thumbnail middle={@thumbnails[i]} palette={design.palette}/>
         {starter.label}
       </button>
@@ -21,7 +22,7 @@ pub view Starters() {
 }
 
 pub view Surprise() {
-  <button on.click={studio.change(surprise(studio.design))}>
+  <button on.click={editor.change(surprise(studio.design))}>
     <Icon name={icons.dices}/>"Surprise me"
   </button>
 }

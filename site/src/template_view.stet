@@ -2,6 +2,7 @@
 import widgets/toasts
 import ./arrow_keys
 import ./captions
+import ./editor
 import ./finishes { Letter }
 import ./patchwork { Patchwork }
 import ./paths
@@ -57,8 +58,13 @@ view SheetName(name: Name) {
   </text>
 }
 
+// Moves the piece's whole diamond on to its next ink, as one step.
 fn touch_up(piece: Piece) {
-  if not studio.touch_up(piece.tile) {
+  tile = studio.canopy.tiles[piece.tile]
+  var next = copy studio.touch_ups
+  if next.advance(tile.crossing, usual: studio.scheme.ink(studio.canopy.settled.grid, tile)) {
+    editor.set_touch_ups(next)
+  } else {
     toasts.show(
       "A design can have {touch_ups.most} touch-ups, counting any beyond the hem. Take one off, or clear them, to make room.",
       kind: :error,

@@ -1,7 +1,7 @@
 // The buttons in the stage's corner, which work on the whole design.
 import icons { Icon }
+import ./editor
 import ./sharing
-import ./studio
 
 pub view Toolbar() {
   <div class="toolbar">
@@ -9,8 +9,8 @@ pub view Toolbar() {
       class="ghost icon"
       aria-label="Undo"
       title="Undo"
-      disabled={not studio.can_undo}
-      on.click={studio.undo()}
+      disabled={not editor.can_undo}
+      on.click={editor.undo()}
     >
       <Icon name={icons.undo_2}/>
     </button>
@@ -18,8 +18,8 @@ pub view Toolbar() {
       class="ghost icon"
       aria-label="Redo"
       title="Redo"
-      disabled={not studio.can_redo}
-      on.click={studio.redo()}
+      disabled={not editor.can_redo}
+      on.click={editor.redo()}
     >
       <Icon name={icons.redo_2}/>
     </button>

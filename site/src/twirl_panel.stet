@@ -1,5 +1,6 @@
 // The controls for the twirl, and for the frame that the canopy goes on.
 import icons { Icon }
+import ./editor
 import ./frame { Frame }
 import ./slider { Slider }
 import ./studio
@@ -63,7 +64,7 @@ pub view FrameSliders() {
       low={5}
       high={18}
       reading="{@frame.ribs}"
-      on.slide={studio.adjust_frame(Frame { ..@frame, ribs: value })}
+      on.slide={editor.adjust_frame(Frame { ..@frame, ribs: value })}
     />
     <Slider
       label="Slope"
@@ -71,7 +72,7 @@ pub view FrameSliders() {
       low={0}
       high={35}
       reading="{@frame.slope}°"
-      on.slide={studio.adjust_frame(Frame { ..@frame, slope: value })}
+      on.slide={editor.adjust_frame(Frame { ..@frame, slope: value })}
     />
     <Slider
       label="Bow"
@@ -80,7 +81,7 @@ pub view FrameSliders() {
       high={100}
       step={5}
       reading="{@frame.bow}%"
-      on.slide={studio.adjust_frame(Frame { ..@frame, bow: value })}
+      on.slide={editor.adjust_frame(Frame { ..@frame, bow: value })}
     />
   </div>
   if @frame.ribs % @count != 0 {
