@@ -7,10 +7,11 @@ import ./paths
 import ./point { Point }
 import ./spotlight
 import ./studio
+import ./view_box { ViewBox }
 
 // In the picture's units, the lines end at the rim, and the handles are just outside it.
 const rim = 100.0
-const extent = 124.0
+const picture = ViewBox.square(124.0)
 
 // The rim stands for this many diamonds' sides on the canopy.
 const sides_shown = 5.5
@@ -25,14 +26,9 @@ pub live meetings = in_sight(studio.canopy.settled.meetings.map(it => @grid.spot
 pub view Loom() {
   var drag: Drag? = none
 
-  fn point_of(event: PointerEvent) -> Point {
-    Point { x: event.x / event.width - 0.5, y: event.y / event.height - 0.5 }
-      * (2.0 * extent / @scale)
-  }
-
   fn pick_up(event: PointerEvent) {
     if event.button != 0 or @drag is not none { return }
-    from = point_of(event)
+    from = picture.place_of(event) / @scale
     family = loom.family_at(@grid, from, @gaps_shown)
     offset = studio.lines.offsets[family]
     @drag = Drag { pointer: event.id, family, normal: @grid.direction(family), from, offset }
@@ -40,11 +36,12 @@ pub view Loom() {
   }
 
   fn follow(event: PointerEvent) {
+    place = picture.place_of(event) / @scale
     if @drag is some(drag) {
       if drag.pointer != event.id { return }
-      editor.adjust_lines(studio.lines.slid(drag.family, to: drag.offset_at(point_of(event))))
+      editor.adjust_lines(studio.lines.slid(drag.family, to: drag.offset_at(place)))
     } else {
-      spotlight.light_family(loom.family_at(@grid, point_of(event), @gaps_shown))
+      spotlight.light_family(loom.family_at(@grid, place, @gaps_shown))
     }
   }
 
@@ -58,7 +55,7 @@ pub view Loom() {
   <svg
     class="loom"
     class.dragging={@drag is not none}
-    viewBox="{-extent} {-extent} {2.0 * extent} {2.0 * extent}"
+    viewBox={picture.attribute()}
     role="img"
     aria-label="The lines round the hub"
     on.pointerdown={pick_up(event)}

@@ -13,6 +13,7 @@ import ./sheets
 import ./studio
 import ./templates { Template }
 import ./touch_ups
+import ./view_box { ViewBox }
 import ./wedges { Piece }
 import ./workroom
 
@@ -72,13 +73,6 @@ fn touch_up(piece: Piece) {
   }
 }
 
-// The picture is as large as fits in its element, and is in the middle of it.
-fn place_of(event: PointerEvent, low: Point, high: Point) -> Point {
-  from_middle = Point { x: event.x - event.width / 2.0, y: event.y - event.height / 2.0 }
-  (low + high) / 2.0
-    + from_middle * max((high.x - low.x) / event.width, (high.y - low.y) / event.height)
-}
-
 // The template on all of its sheets, taped together.
 pub view TemplatePreview(template: Template) {
   // A click tells a tap from a pinch or a swipe, but its place is rounded to a pixel of the
@@ -87,20 +81,20 @@ pub view TemplatePreview(template: Template) {
   var landing = Point {}
   var aimed_at: Piece? = none
 
-  (low, high) = polygon.bounds(workroom.sheets.flat_map(sheet => sheet.window()))
+  picture = ViewBox.around(workroom.sheets.flat_map(sheet => sheet.window()))
   letters = workroom.finish.letters(template.pieces, workroom.gore)
   names = workroom.sheets.map(it => sheet_names.place(it.name(), it, :preview, letters))
 
   <figure class="template">
     // allow(a11y): KeyBrush does for the keyboard what a click does here.
     <svg
-      viewBox="{low.x} {low.y} {high.x - low.x} {high.y - low.y}"
+      viewBox={picture.attribute()}
       role="img"
       aria-label="The wedge, laid flat"
-      on.pointerdown={@landing = place_of(event, low, high)}
+      on.pointerdown={@landing = picture.place_of(event)}
       on.pointerup={
         // A finger rolls as it's lifted.
-        place = if event.touch or event.pen { @landing } else { place_of(event, low, high) }
+        place = if event.touch or event.pen { @landing } else { picture.place_of(event) }
         @aimed_at = workroom.chosen_pieces.first_where(it => polygon.surrounds(it.outline, place))
       }
       on.click={touch_up(@aimed_at.take() else return)}

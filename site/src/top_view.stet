@@ -11,9 +11,10 @@ import ./point { Point }
 import ./polygon
 import ./spotlight
 import ./studio
+import ./view_box { ViewBox }
 
-// The picture runs this far each way from the hub, and the ribs are 100 long.
-const extent = 106.0
+// In the picture's units, the ribs are 100 long.
+const picture = ViewBox.square(106.0)
 
 live scale = 100.0 / studio.canopy.radius
 
@@ -21,12 +22,12 @@ pub view TopView() {
   <Zoomable label="The canopy" class="zoomer" fills={true} most={6.0}>
     <svg
       class="top-view"
-      viewBox="{-extent} {-extent} {2.0 * extent} {2.0 * extent}"
+      viewBox={picture.attribute()}
       role="img"
       aria-label="The canopy from above"
-      on.pointermove={spotlight.point_at(place_of(event))}
+      on.pointermove={spotlight.point_at(picture.place_of(event) / @scale)}
       // A finger points by touching, and leaves as soon as it's lifted.
-      on.pointerdown={spotlight.point_at(place_of(event))}
+      on.pointerdown={spotlight.point_at(picture.place_of(event) / @scale)}
       on.pointerleave={if not event.touch { spotlight.point_at(none) }}
     >
       <g transform="scale({@scale})">
@@ -69,12 +70,6 @@ view KeyPointer() {
   >
     "Point at a diamond with the arrow keys."
   </div>
-}
-
-// The picture is square, and is in the middle of its element.
-fn place_of(event: PointerEvent) -> Point {
-  from_middle = Point { x: event.x - event.width / 2.0, y: event.y - event.height / 2.0 }
-  from_middle * (2.0 * extent / min(event.width, event.height) / @scale)
 }
 
 view Frame(tips: [Point]) {
