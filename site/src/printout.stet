@@ -4,8 +4,8 @@ import ./gore { gap_at }
 import ./sheet_names
 import ./sheets { Sheet }
 import ./studio
-import ./template_view { Tracing }
 import ./templates { Template }
+import ./tracing { Tracing }
 import ./wedge_map { LooseWedge }
 import ./workroom
 

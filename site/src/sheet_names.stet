@@ -6,9 +6,9 @@ import ./sheets { Sheet }
 
 // `halo` is the white round the text. `indent` and `drop` go from the sheet's corner to the end of
 // the text's baseline.
-pub table Style | class: Literal | size: F64 | halo: F64 | indent: F64 | drop: F64 {
-  printed       | "sheet-tag"    | 3.0       | 0.5       | 3.0         | 5.0
-  preview       | "sheet-name"   | 13.0      | 2.0       | 6.0         | 16.0
+pub table Style | size: F64 | halo: F64 | indent: F64 | drop: F64 {
+  printed       | 3.0       | 0.5       | 3.0         | 5.0
+  preview       | 13.0      | 2.0       | 6.0         | 16.0
 }
 
 // `at` is the right end of its baseline if it's on the right, and otherwise the left. One that has

@@ -36,7 +36,7 @@ fn letters_in(tab: BrowserTab, within: Str) -> List<BoundingBox> {
 // The guide is page 1. A name has half a millimeter of white round it.
 fn expect_clear_name(tab: BrowserTab, page: Int) {
   sheet = ".sheet:nth-of-type({page})"
-  name = grown(tab.bounding_box(css("{sheet} .sheet-tag")), by: 0.5 * pixels_a_millimeter)
+  name = grown(tab.bounding_box(css("{sheet} .sheet-name")), by: 0.5 * pixels_a_millimeter)
   expect clearance(name, within: tab.bounding_box(css("{sheet} svg"))) > 0.0
   expect letters_in(tab, sheet).filter(it => it.overlaps(name)) == []
 }

@@ -1,18 +1,18 @@
-// A wedge laid flat, as it's printed. The drawing's units are millimeters.
+// The picked wedge's template, where a click, a tap or the keys touch up a piece. The picture's
+// units are millimeters.
 import widgets/toasts
 import ./arrow_keys
 import ./captions
 import ./editor
-import ./finishes { Letter }
-import ./patchwork { Patchwork }
 import ./paths
 import ./point { Point }
 import ./polygon
-import ./sheet_names { Name }
+import ./sheet_names
 import ./sheets
 import ./studio
 import ./templates { Template }
 import ./touch_ups
+import ./tracing { Tracing }
 import ./view_box { ViewBox }
 import ./wedges { Piece }
 import ./workroom
@@ -27,36 +27,6 @@ live key_piece = if @key_place is some(place) {
   workroom.chosen_pieces.min_by(it => (workroom.gore.middle_of(it.outline) - place).length())
 } else {
   none
-}
-
-pub view Tracing(pieces: [Piece], letters: [Letter], names: [Name]) {
-  for name in names.filter(it => not it.has_room) { <SheetName name={name}/> }
-  <g class="tracing" fill-opacity={workroom.finish.opacity}>
-    <Patchwork pieces={pieces} palette={studio.palette}/>
-    for letter in letters {
-      <text x={letter.middle.x} y={letter.middle.y} font-size={letter.size}>{letter.text}</text>
-    }
-    <path class="stitching" d={paths.closed(workroom.gore.stitching_line())}/>
-    <path class="cutting" d={paths.closed(workroom.cutting_line)}/>
-    if not workroom.notches.is_empty() {
-      <path class="notches" d={paths.segments(workroom.notches)}/>
-    }
-  </g>
-  for name in names.filter(it => it.has_room) { <SheetName name={name}/> }
-}
-
-view SheetName(name: Name) {
-  <text
-    class={name.style.class}
-    class.beneath={not name.has_room}
-    x={name.at.x}
-    y={name.at.y}
-    font-size={name.style.size}
-    stroke-width={2.0 * name.style.halo}
-    text-anchor={if name.is_on_the_right { "end" } else { "start" }}
-  >
-    {name.text}
-  </text>
 }
 
 // Moves the piece's whole diamond on to its next ink, as one step.

@@ -171,12 +171,11 @@
 .paper { fill: #fff }
 .join { fill: none; stroke: #a99fb8; vector-effect: non-scaling-stroke }
 
-.sheet-name, .sheet-tag { stroke: #fff; stroke-linejoin: round; paint-order: stroke }
-.sheet-name { fill: #554b63 }
-.sheet-tag { fill: #000 }
+.sheet-name { fill: #554b63; stroke: #fff; stroke-linejoin: round; paint-order: stroke }
+.printout .sheet-name { fill: #000 }
 
 /* Letters are drawn over this one, and have to stand out from it. */
-.sheet-name.beneath, .sheet-tag.beneath { fill: #a99fb8 }
+.sheet-name.beneath { fill: #a99fb8 }
 
 .tracing .patchwork { stroke: #000; stroke-width: 0.35 }
 .tracing text { fill: #000; fill-opacity: 1; text-anchor: middle; dominant-baseline: central }
