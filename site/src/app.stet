@@ -13,13 +13,11 @@ import ./rib_length
 import ./slider
 import ./spotlight
 import ./studio
-import ./template_view { KeyBrush, TemplatePreview }
+import ./template_view { CuttingTable }
 import ./toolbar { Toolbar }
 import ./top_view { TopView }
 import ./twirl_panel { TwirlPanel }
 import ./twirl_view { TwirlView }
-import ./wedge_map { WedgeMap }
-import ./workroom
 
 claim before editor.remove_earlier(_) { dialog.confirm returned true }
 
@@ -112,11 +110,7 @@ view Stage() {
         </p>
       }
       :print => {
-        <div class="cutting-table">
-          <WedgeMap/>
-          if workroom.chosen_template is some(template) { <TemplatePreview template={template}/> }
-        </div>
-        <KeyBrush/>
+        <CuttingTable/>
         <p class="caption">
           "Pick a wedge, and click or tap a piece of its template for the next ink. Stitch on the solid line, and cut on the dashed one."
         </p>

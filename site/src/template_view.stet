@@ -1,9 +1,9 @@
 // The picked wedge's template, where a click, a tap or the keys touch up a piece. The picture's
 // units are millimeters.
 import widgets/toasts
-import ./arrow_keys
 import ./captions
 import ./editor
+import ./key_pointer { KeyPointer }
 import ./paths
 import ./point { Point }
 import ./polygon
@@ -14,19 +14,48 @@ import ./templates { Template }
 import ./touch_ups
 import ./tracing { Tracing }
 import ./view_box { ViewBox }
+import ./wedge_map { WedgeMap }
 import ./wedges { Piece }
 import ./workroom
 
-// Where the keyboard is on the template, while it's there.
-var key_place: Point? = none
+// The wedges to pick from, the picked one's template, and the keyboard's stop for touching it up.
+pub view CuttingTable() {
+  var key_place = Point {}
+  var has_key_focus = false
+  live middles = workroom.chosen_pieces.map(piece => workroom.gore.middle_of(piece.outline))
 
-live middles = workroom.chosen_pieces.map(piece => workroom.gore.middle_of(piece.outline))
+  // The pieces can change under the keyboard, as when a change to the frame is undone.
+  live key_piece = if @has_key_focus {
+    workroom.chosen_pieces.min_by(it => (workroom.gore.middle_of(it.outline) - @key_place).length())
+  } else {
+    none
+  }
 
-// The pieces can change under it, as when a change to the frame is undone.
-live key_piece = if @key_place is some(place) {
-  workroom.chosen_pieces.min_by(it => (workroom.gore.middle_of(it.outline) - place).length())
-} else {
-  none
+  <div class="cutting-table">
+    <WedgeMap/>
+    if workroom.chosen_template is some(template) {
+      <TemplatePreview template={template} key_piece={@key_piece}/>
+    }
+  </div>
+  <KeyPointer
+    aria-label="Touch up a piece with the arrow keys and Enter"
+    place={edit @key_place}
+    middles={() => @middles}
+    snaps={true}
+    on.point={@has_key_focus = true}
+    on.blur={@has_key_focus = false}
+    on.keydown={
+      if event.key is "Enter" | " " {
+        event.prevent_default()
+        touch_up(@key_piece else return)
+      }
+    }
+  >
+    "Arrow keys pick a piece. Enter changes its ink."
+    <b aria-live="polite">
+      if @key_piece is some(piece) { "This one is {piece.ink.letter}." }
+    </b>
+  </KeyPointer>
 }
 
 // Moves the piece's whole diamond on to its next ink, as one step.
@@ -44,7 +73,7 @@ fn touch_up(piece: Piece) {
 }
 
 // The template on all of its sheets, taped together.
-pub view TemplatePreview(template: Template) {
+view TemplatePreview(template: Template, key_piece: Piece?) {
   // A click tells a tap from a pinch or a swipe, but its place is rounded to a pixel of the
   // unzoomed page, which can be several pieces wide. So the place comes from the pointer's own
   // events.
@@ -56,7 +85,7 @@ pub view TemplatePreview(template: Template) {
   names = workroom.sheets.map(it => sheet_names.place(it.name(), it, :preview, letters))
 
   <figure class="template">
-    // allow(a11y): KeyBrush does for the keyboard what a click does here.
+    // allow(a11y): The KeyPointer does for the keyboard what a click does here.
     <svg
       viewBox={picture.attribute()}
       role="img"
@@ -82,7 +111,7 @@ pub view TemplatePreview(template: Template) {
       for sheet in workroom.sheets key sheet.name() {
         <path class="join" d={paths.closed(sheet.window())}/>
       }
-      if @key_piece is some(piece) {
+      if key_piece is some(piece) {
         <g class="key-piece">
           <path class="casing" d={paths.closed(piece.outline)}/>
           <path class="thread" d={paths.closed(piece.outline)}/>
@@ -91,38 +120,4 @@ pub view TemplatePreview(template: Template) {
     </svg>
     <figcaption>{captions.wedges(template.wedges)}</figcaption>
   </figure>
-}
-
-// The keyboard's way to touch up a piece. It's a stop of its own, which shows when focused.
-pub view KeyBrush() {
-  var place = Point {}
-
-  fn go_to(found: Point?) {
-    @place = found else @place
-    @key_place = @place
-  }
-
-  <div
-    class="key-pointer"
-    role="application"
-    tabindex="0"
-    aria-label="Touch up a piece with the arrow keys and Enter"
-    on.focus={go_to(arrow_keys.nearest(@middles, to: @place))}
-    on.blur={@key_place = none}
-    on.keydown={
-      if arrow_keys.direction_of(event.key) is some(direction) {
-        event.prevent_default()
-        from = arrow_keys.nearest(@middles, to: @place) else return
-        go_to(arrow_keys.next(@middles, from, direction))
-      } else if event.key is "Enter" | " " {
-        event.prevent_default()
-        touch_up(@key_piece else return)
-      }
-    }
-  >
-    "Arrow keys pick a piece. Enter changes its ink."
-    <b aria-live="polite">
-      if @key_piece is some(piece) { "This one is {piece.ink.letter}." }
-    </b>
-  </div>
 }

@@ -1,9 +1,9 @@
 // The canopy from above, with the lines behind whatever is being pointed at.
 import extra/zoomable { Zoomable }
-import ./arrow_keys
 import ./canopy { magnification }
 import ./families
 import ./grid { Line }
+import ./key_pointer { KeyPointer }
 import ./loom
 import ./patchwork { Patchwork }
 import ./paths
@@ -42,34 +42,23 @@ pub view TopView() {
       }
     </svg>
   </Zoomable>
-  <KeyPointer/>
+  <DiamondPointer/>
 }
 
-// The picture's own arrow keys pan it, so pointing has a stop of its own, which shows when focused.
-view KeyPointer() {
+// The picture's own arrow keys pan it, so they can't point too.
+view DiamondPointer() {
   var place = Point {}
   live middles = studio.canopy.tiles.map(tile => polygon.middle(tile.outline))
 
-  fn go_to(found: Point?) {
-    @place = found else @place
-    spotlight.point_at(@place)
-  }
-
-  <div
-    class="key-pointer"
-    role="application"
-    tabindex="0"
+  <KeyPointer
     aria-label="Point at a diamond with the arrow keys"
-    on.focus={go_to(arrow_keys.nearest(@middles, to: @place))}
+    place={edit @place}
+    middles={() => @middles}
+    on.point={spotlight.point_at(@place)}
     on.blur={spotlight.point_at(none)}
-    on.keydown={
-      direction = arrow_keys.direction_of(event.key) else return
-      event.prevent_default()
-      go_to(arrow_keys.next(@middles, @place, direction))
-    }
   >
     "Point at a diamond with the arrow keys."
-  </div>
+  </KeyPointer>
 }
 
 view Frame(tips: [Point]) {

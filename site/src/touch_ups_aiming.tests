@@ -178,6 +178,17 @@ test "the keyboard keeps its place when it leaves, and takes the nearest piece i
   expect key_counts(tab) == "146 A, 121 B, 261 C, 124 E"
 }
 
+test "when the pieces change under the keyboard, an arrow goes on from the one that's outlined" {
+  set_time_limit(120s)
+  tab = open_eight_ribs()
+  set_rib_length(tab, "96")
+  tab.focus(brush)
+  for key in ["down", "down", "down", "down", "down", "ctrl+z"] { tab.press(key) }
+  from = polygon.middle(outlined(tab))
+  tab.press("right")
+  expect polygon.middle(outlined(tab)).x > from.x + 1.0
+}
+
 test "the keyboard's hint doesn't cover the template" {
   tab = open_print()
   tab.focus(brush)
