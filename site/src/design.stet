@@ -3,9 +3,9 @@ import json { Json }
 import ./canopy { Percent, Radius }
 import ./coloring { Scheme }
 import ./frame { Frame }
+import ./gore { Allowance }
 import ./grid { Directions }
 import ./palettes { Palette, Swatch }
-import ./templates { Allowance }
 import ./touch_ups { TouchUps }
 
 pub data Lines { directions: Directions, offsets: List<Percent> }

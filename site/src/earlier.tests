@@ -3,8 +3,8 @@ import ./canopy { Percent, Radius }
 import ./coloring { Ink, Scheme }
 import ./design { Lines }
 import ./frame { Frame }
+import ./gore { Allowance }
 import ./grid { Directions }
-import ./templates { Allowance }
 
 test "any design is read back from the list just as it was saved" (
   directions: Directions,

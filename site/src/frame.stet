@@ -1,7 +1,6 @@
 // The real parasol's frame. The canopy is a low pyramid on it, or a dome if the ribs bow.
 import unicode
 import ./canopy { Ribs }
-import ./point { Point }
 
 pub type Tenths = Decimal(1)
 pub type Centimeters = Tenths where 10 <= it <= 120
@@ -30,27 +29,6 @@ pub fn Frame.rib_millimeters(self) -> F64 { F64(@rib_length.units) }
 
 // How far out a rib's tip is, as a part of the rib's length.
 pub fn Frame.spread(self) -> F64 { F64(@slope).to_radians().cos() }
-
-// Stretches and turns the plane about the hub. It says where a step along each axis goes.
-pub data Stretch { across: Point, down: Point }
-
-// The stretch that takes the two rib tips of a wedge, as seen from above, to two other places.
-pub fn Stretch.taking(from: (Point, Point), to: (Point, Point)) -> Stretch {
-  area = from.0.cross(from.1)
-  Stretch {
-    across: (to.0 * from.1.y - to.1 * from.0.y) / area,
-    down: (to.1 * from.0.x - to.0 * from.1.x) / area,
-  }
-}
-
-pub fn Stretch.apply(self, point: Point) -> Point { @across * point.x + @down * point.y }
-
-test "a stretch takes each tip where it was asked to" {
-  from = (Point { x: 1.0, y: -3.0 }, Point { x: 2.0, y: 2.0 })
-  to = (Point { x: -5.0, y: 7.0 }, Point { x: 4.0, y: 0.5 })
-  stretch = Stretch.taking(from, to)
-  expect stretch.apply(from.0) == to.0 and stretch.apply(from.1) == to.1
-}
 
 test "a length is read to the millimeter, however many digits it has" {
   for (typed, millimeters) in [

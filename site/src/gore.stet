@@ -2,11 +2,14 @@
 // The hub is at the origin and the hem is below it, with the right side of the fabric showing.
 import math { pi }
 import ./arc { Arc }
-import ./frame { Frame, Stretch }
+import ./frame { Frame }
 import ./point { Point }
 import ./polygon
-import ./templates { Allowance }
+import ./stretch { Stretch }
 import ./wedges { Piece, Wedge }
+
+// The fabric that's left outside the stitching.
+pub type Allowance = Int where 0 <= it <= 25
 
 // A curve is drawn in straight steps, which stray about this far from it at most.
 const greatest_stray = 0.04

@@ -4,12 +4,12 @@ import ./captions { centimeters }
 import ./design { Design }
 import ./editor
 import ./finishes { Finish }
+import ./frame_sliders { FrameSliders }
 import ./gore { gap_at }
 import ./rib_length { RibLength }
 import ./slider { Slider }
 import ./studio
 import ./touch_ups { TouchUps }
-import ./twirl_panel { FrameSliders }
 import ./workroom
 
 pub view PrintPanel() {

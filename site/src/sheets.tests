@@ -1,6 +1,5 @@
 import ./frame { Frame }
-import ./gore { Gore }
-import ./templates { Allowance }
+import ./gore { Allowance, Gore }
 
 test "the sheets hold all of a template, and none of it twice" (
   frame: Frame,

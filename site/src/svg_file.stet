@@ -3,11 +3,11 @@ import markup
 import ./captions
 import ./coloring { Ink }
 import ./finishes { Finish }
-import ./gore { Gore }
+import ./gore { Allowance, Gore }
 import ./palettes { Palette }
 import ./paths
 import ./polygon
-import ./templates { Allowance, Template }
+import ./templates { Template }
 
 // In millimeters, as the whole file is.
 const margin = 15.0

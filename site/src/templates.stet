@@ -4,9 +4,6 @@ import ./grid { once_if }
 import ./polygon
 import ./wedges { Piece, Wedge }
 
-// The fabric that's left outside the stitching.
-pub type Allowance = Int where 0 <= it <= 25
-
 // One drawing, and the indexes of all the wedges that can be traced from it.
 pub data Template { wedges: List<Size>, pieces: List<Piece> }
 

@@ -2,6 +2,7 @@ import ./canopy { Percent, grow }
 import ./coloring { Ink, Mode, Scheme }
 import ./finishes { Finish }
 import ./frame { Frame }
+import ./gore { Allowance }
 import ./grid { Directions }
 import ./point { Point }
 import ./testing/geometry { encloses, point_along, sides_of }

@@ -4,10 +4,10 @@ import ./arc { Arc }
 import ./blur
 import ./coloring { Ink }
 import ./dome { Band }
-import ./frame { Stretch }
 import ./patchwork { Patchwork }
 import ./paths
 import ./point { Point }
+import ./stretch { Stretch }
 import ./studio
 import ./turntable
 import ./twirl { Pose }
