@@ -3,7 +3,7 @@ import widgets/dialog
 import ./captions
 import ./design { Design }
 import ./editor
-import ./thumbnail { Thumbnail, middle_of }
+import ./thumbnail { Thumbnail, close_up_of }
 
 pub view EarlierDesigns() {
   if editor.earlier_designs.is_empty() { return }
@@ -18,7 +18,7 @@ pub view EarlierDesigns() {
 }
 
 view Entry(design: Design) {
-  live middle = middle_of(design)
+  live close_up = close_up_of(design)
   live name = captions.measurements(design.frame)
 
   action ask_to_remove() {
@@ -35,7 +35,7 @@ view Entry(design: Design) {
 
   <li>
     <button class="plain pick" on.click={editor.pick_earlier(design)}>
-      <Thumbnail middle={@middle} palette={design.palette}/>
+      <Thumbnail close_up={@close_up} palette={design.palette}/>
       {@name}
     </button>
     <button class="ghost" aria-label="Remove {@name}" on.click={ask_to_remove()}>"Remove"</button>
