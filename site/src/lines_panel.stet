@@ -7,7 +7,7 @@ import ./editor
 import ./families
 import ./grid { Directions }
 import ./loom_view { Loom }
-import ./slider { Slider, Track }
+import ./slider { Slider }
 import ./spotlight
 import ./starters_view { Starters, Surprise }
 import ./studio
@@ -63,51 +63,43 @@ pub view LinesPanel() {
 
 view AllTogether() {
   live common = studio.lines.common_offset()
-  live shown: Percent = @common else studio.lines.offsets[0]
 
-  <label class="slider together">
-    <span>"All together"</span>
-    <Track
-      aria-label="All together"
-      low={0}
-      high={99}
-      at={@shown}
-      on.slide={editor.adjust_lines(Lines.even(studio.lines.directions, value))}
-    />
-    <span class="reading">
-      if @common is some(offset) { "{offset}%" } else { "mixed" }
-    </span>
-  </label>
+  <Slider
+    class="together"
+    label="All together"
+    at={@common else studio.lines.offsets[0]}
+    low={0}
+    high={99}
+    reading={if @common is some(offset) { "{offset}%" } else { "mixed" }}
+    speaks_reading={false}
+    on.slide={editor.adjust_lines(Lines.even(studio.lines.directions, value))}
+  />
 }
 
 view FamilySlider(family: Size, offset: Percent) {
-  live count = studio.lines.directions.count
-  live nudge = studio.canopy.settled.nudges[family]
+  live is_nudged = studio.canopy.settled.nudges[family] > 0
+  live nudged_to = studio.canopy.settled.grid.families[family].offset
 
-  <label
-    class="slider family"
+  <Slider
+    class="family"
+    label="Family {family + 1}"
+    at={offset}
+    low={0}
+    high={99}
+    reading={if @is_nudged { captions.percent(@nudged_to) } else { "{offset}%" }}
+    speaks_reading={false}
+    is_nudged={@is_nudged}
+    on.slide={editor.adjust_lines(studio.lines.slid(family, to: value))}
     on.pointerenter={spotlight.light_family(family)}
     on.pointerleave={spotlight.light_family(none)}
+    // A click gives it the focus too, and the lines would then stay over the canopy.
+    on.keyup={
+      if event.key == "Tab" or event.key.starts_with("Arrow") { spotlight.light_family(family) }
+    }
+    on.focusout={if spotlight.family == family { spotlight.light_family(none) }}
   >
-    <span>"Family " <families.Badge family={family} count={@count}/></span>
-    <Track
-      aria-label="Family {family + 1}"
-      low={0}
-      high={99}
-      at={offset}
-      on.slide={editor.adjust_lines(studio.lines.slid(family, to: value))}
-      // A click gives it the focus too, and the lines would then stay over the canopy.
-      on.keyup={
-        if event.key == "Tab" or event.key.starts_with("Arrow") { spotlight.light_family(family) }
-      }
-      on.blur={if spotlight.family == family { spotlight.light_family(none) }}
-    />
-    <span class="reading" class.nudged={@nudge > 0}>
-      if @nudge > 0 {
-        {captions.percent(studio.canopy.settled.grid.families[family].offset)}
-      } else {
-        "{offset}%"
-      }
-    </span>
-  </label>
+    view shown_label() {
+      "Family " <families.Badge family={family} count={studio.lines.directions.count}/>
+    }
+  </Slider>
 }

@@ -3,7 +3,8 @@
 import ./editor
 import ./point { Point }
 
-// A slider in a row, between its name and what it's set to.
+// A slider in a row, between its name and what it's set to. Any `shown_label` takes the place of
+// `label` on screen. A screen reader says the bare number unless it `speaks_reading`.
 pub view Slider(
   label: Str,
   at: Int,
@@ -11,20 +12,24 @@ pub view Slider(
   high: Int,
   step: Int = 1,
   reading: Str,
+  speaks_reading: Bool = true,
+  is_nudged: Bool = false,
   on.slide: Int,
+  shown_label: view() = view() { {label} },
+  ...label,
 ) {
-  <label class="slider">
-    <span>{label}</span>
+  <label class="slider" ...>
+    <span>shown_label()</span>
     <Track
       aria-label={label}
-      aria-valuetext={reading}
+      aria-valuetext={if speaks_reading { reading }}
       low={low}
       high={high}
       step={step}
       at={at}
       on.slide={on.slide(value)}
     />
-    <span class="reading">{reading}</span>
+    <span class="reading" class.nudged={is_nudged}>{reading}</span>
   </label>
 }
 
@@ -45,7 +50,7 @@ type Finger = away | landed(Landing) | sliding | scrolling
 const wobble = 16.0
 
 // The slider itself. Each tap or drag is one step for Undo.
-pub view Track(at: Int, low: Int, high: Int, step: Int = 1, on.slide: Int, ...input) {
+view Track(at: Int, low: Int, high: Int, step: Int = 1, on.slide: Int, ...input) {
   var finger = Finger.away
   live knob = if @finger is :landed(landing) { landing.held else at } else { at }
 
