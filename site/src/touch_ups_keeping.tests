@@ -2,7 +2,8 @@
 import json
 import test_tabs { BrowserTab, css, open_tab }
 import ./canopy { grow }
-import ./design { Design }
+import ./coloring { Scheme }
+import ./design { Design, Lines }
 import ./point { Point }
 import ./testing/download { between, downloaded, number_in, patches_in }
 import ./testing/driving {
@@ -176,6 +177,22 @@ test "a touch-up stays on its diamond when the frame, the allowance or Fineness 
   expect_only_d_at(tab, 78.0, 268.0)
   set_rib_length(tab, "24")
   expect_only_d_at(tab, 39.0, 134.0)
+}
+
+test "a touch-up goes with its diamond when Fineness brings a nudge that moves it" {
+  set_time_limit(120s)
+  lines = Lines { directions: :seven, offsets: [29, 46, 48, 3, 61, 78, 84] }
+  design = Design { lines, radius: 18, scheme: Scheme { mode: :shape } }
+  tab = open_tab("/?design={json.encode(design).percent_encode()}")
+  tab.click("Print")
+  tab.press_in("Wedge 5", "enter")
+  click_template(tab, 37.0, 168.0, times: 3)
+  expect ink_at(tab, 37.0, 168.0) == "E" and drawn(tab, "[aria-label='Wedge 4'] [data-ink=E]") == []
+
+  // With no nudge, it would only have shrunk toward the hub.
+  set_fineness(tab, "19")
+  expect ink_at(tab, 35.0, 159.0) != "E" and ink_at(tab, 37.0, 135.0) == "E"
+  expect drawn(tab, "[aria-label='Wedge 4'] [data-ink=E]").size == 1
 }
 
 test "a touch-up keeps its ink when the coloring or the palette changes" {
